@@ -1,0 +1,19 @@
+# Notes
+
+## Open questions
+- **How does a share pass down a level?** SPEC.md divides a node's own change, but its children have to add up to its contribution, which is in the result's units. We multiply their shares by what one unit of the node's change is worth in the result. That equals scaling them in proportion, and still has an answer when the node didn't move: if one region gains what another loses, they get equal and opposite contributions, and not zeros.
+- **Should regrouping matter?** "Level by level" means that it does. `a × b × c` and `(a × b) × c` can give different shares, since the second never changes `c` between `a` and `b`.
+- **Is subtraction allowed?** SPEC.md names sums, products and ratios. We added differences and constants, without which a profit or a percentage needs made-up inputs.
+
+## Rules that always hold
+1. The contributions explain the whole change: the top one is the new result minus the old, and children add up exactly to their parent.
+2. The rounded figures add up in the same way, and none is a whole last digit or more from its exact figure.
+3. An input that didn't change gets zero, both before and after rounding.
+4. Each child's share is its average effect over all the orders in which it and its siblings could have changed.
+5. Reordering a sum or a product never alters anyone's exact share.
+6. A division by zero is reported with its node. It never crashes or gives a made-up number.
+
+## Other rules
+- An empty sum is 0, and an empty product is 1.
+- Values that the formula doesn't use are ignored. Names are compared byte for byte.
+- If a formula has several problems, the first is reported: children from left to right, then their parent, and `before` ahead of `after`.

@@ -1,0 +1,3 @@
+# why_moved
+
+Divides the change in a formula's result among its inputs, so that the contributions add up exactly.

@@ -1,0 +1,4 @@
+// Divides the change in a formula's result among its inputs, so that the contributions add up
+// exactly.
+
+pub module
