@@ -2,3 +2,7 @@
 // exactly.
 
 pub module
+
+import ./src/fraction
+
+pub type Fraction = fraction.Fraction
