@@ -1,0 +1,54 @@
+// A slow model, written from the words of SPEC.md. It really does try every order.
+
+import ./fraction { Fraction }
+import ./samples { over }
+
+pub type Operation = sum | difference | product | ratio
+
+pub data ZeroDivisor {}
+
+pub fn Operation.apply(self, operands: [Fraction]) -> Fraction {
+  match self {
+    :sum => total(operands)
+    :difference => operands[0].sub(operands[1])
+    :product => {
+      var product = over(1, 1)
+      for operand in operands { product = product.mul(operand) }
+      product
+    }
+    :ratio => operands[0].div(operands[1]) else fail ZeroDivisor {}
+  }
+}
+
+pub fn total(numbers: [Fraction]) -> Fraction {
+  var sum = over(0, 1)
+  for number in numbers { sum = sum.add(number) }
+  sum
+}
+
+// Changes the operands one at a time, and averages what each one's step did to the result.
+pub fn average_effects(
+  operation: Operation,
+  before: [Fraction],
+  after: [Fraction],
+) -> List<Fraction> {
+  orders = all_orders(before.size)
+  var effects = List.filled(before.size, over(0, 1))
+  for order in orders {
+    var operands = copy before, previous = operation.apply(before)
+    for i in order {
+      operands[i] = after[i]
+      next = operation.apply(operands)
+      effects[i] = effects[i].add(next.sub(previous))
+      previous = next
+    }
+  }
+
+  effects.map(effect => effect.mul(over(1, orders.size)))
+}
+
+fn all_orders(size: Int) -> List<List<Int>> {
+  if size == 0 { return [[]] }
+  all_orders(size - 1)
+    .flat_map(order => List.filled_by(size, at => order[..at] + [size - 1] + order[at..]))
+}
