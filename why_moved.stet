@@ -1,8 +1,47 @@
 // Divides the change in a formula's result among its inputs, so that the contributions add up
-// exactly.
+// exactly. Build a `Formula`, and call `explain` with the values from before and after.
 
 pub module
 
+import big
+import ./src/contribution
+import ./src/formula as formulas
 import ./src/fraction
 
+pub type Contribution = contribution.Contribution
+pub type Formula = formulas.Formula
 pub type Fraction = fraction.Fraction
+pub type Problem = formulas.Problem
+pub type Reason = formulas.Reason
+pub type Side = formulas.Side
+pub type Values = formulas.Values
+
+// Divides the change in the formula's result among its nodes. At each one, a child's share is its
+// average effect over all the orders in which the children could have changed.
+pub fn explain(formula: Formula, before: Values, after: Values) -> Contribution fails Problem {
+  contribution.of_root(formulas.evaluate(formula, before, after))
+}
+
+// Each case holds the name of the input.
+pub type BadValue = unreadable(Text) | repeated(Text)
+
+pub BadValue is Shown {
+  fn text(self) -> Text {
+    match self {
+      :unreadable(name) =>
+        "the value of {name} isn't a number of at most {big.max_decimal_digits} digits"
+      :repeated(name) => "{name} has more than one value"
+    }
+  }
+}
+
+// Reads pairs of a name and a number, such as ("conversion", "0.025"), by `Fraction.parse`.
+pub fn parse_values(pairs: [(Str, Str)]) -> Values fails BadValue {
+  var values = Values()
+  for (name, text) in pairs {
+    if values.has(name) { fail :repeated(name) }
+    values[name] = Fraction.parse(text) else fail :unreadable(name)
+  }
+
+  values
+}

@@ -1,0 +1,64 @@
+import ./src/samples { number }
+
+fn revenue() -> Formula {
+  :product("revenue", [:input("traffic"), :input("conversion"), :input("price")])
+}
+
+fn shop(traffic: Str, conversion: Str, price: Str) -> Values {
+  parse_values([("traffic", traffic), ("conversion", conversion), ("price", price)])
+}
+
+fn amounts(parent: Contribution) -> List<Text> { parent.children.map(child => "{child.amount}") }
+
+test "a fall in revenue is divided among traffic, conversion and price" {
+  found = explain(revenue(), shop("1000", "0.05", "20"), shop("900", "0.04", "22"))
+  expect "{found.before} {found.after} {found.amount}" == "1000 792 -208"
+  expect amounts(found) == ["-283/3", "-598/3", "257/3"]
+}
+
+test "a group is divided as one, and then among its own children" {
+  orders: Formula = :product("orders", [:input("traffic"), :input("conversion")])
+  grouped: Formula = :product("revenue", [orders, :input("price")])
+  found = explain(grouped, shop("1000", "0.05", "20"), shop("900", "0.04", "22"))
+  expect amounts(found) == ["-294", "86"]
+  expect amounts(found.children[0]) == ["-189/2", "-399/2"]
+}
+
+test "changes that cancel are still shown" {
+  units: Formula = :sum("units", [:input("north"), :input("south")])
+  found = explain(
+    :product("revenue", [units, :input("price")]),
+    parse_values([("north", "10"), ("south", "20"), ("price", "2")]),
+    parse_values([("north", "15"), ("south", "15"), ("price", "4")]),
+  )
+
+  expect amounts(found) == ["0", "60"]
+  expect amounts(found.children[0]) == ["15", "-15"]
+}
+
+test "a product that starts from zero is divided too" {
+  expect amounts(explain(revenue(), shop("0", "0", "5"), shop("10", "1", "5"))) == ["25", "25", "0"]
+}
+
+test "an input that's used twice has a total" {
+  profit: Formula = :difference("profit", :input("revenue"), :input("cost"))
+  found = explain(
+    :ratio("margin", profit, :input("revenue")),
+    parse_values([("revenue", "100"), ("cost", "80")]),
+    parse_values([("revenue", "200"), ("cost", "120")]),
+  )
+
+  expect amounts(found) == ["9/20", "-1/4"]
+  expect found.total_for("revenue") == number("0.5") and found.total_for("cost") == number("-0.3")
+  expect found.total_for("profit") == number("0.45") and found.total_for("tax") is none
+}
+
+test "a node inside another of the same name isn't counted twice" {
+  found = explain(:sum("price", [:input("price")]), shop("1", "1", "1"), shop("1", "1", "3"))
+  expect found.total_for("price") == number("2")
+}
+
+test "a bad or repeated value is refused by name" {
+  expect parse_values([("price", "$5")]) fails :unreadable("price")
+  expect parse_values([("price", "5"), ("price", "6")]) fails :repeated("price")
+}
