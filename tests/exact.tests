@@ -1,0 +1,157 @@
+// The rules about exact shares, tried on whole formulas as a user would call them.
+
+import random
+import why_moved { Contribution, Formula, Fraction, Problem, Values, explain }
+import /src/model
+import /src/samples { number, over }
+import ./cases { Case, random_case }
+
+fn operands_of(formula: Formula) -> List<Formula> {
+  match formula {
+    :input(_) | :constant(_, _) => []
+    :sum(_, operands) | :product(_, operands) => operands
+    :difference(_, left, right) | :ratio(_, left, right) => [left, right]
+  }
+}
+
+fn operation_of(formula: Formula) -> model.Operation {
+  match formula {
+    :input(_) | :constant(_, _) => panic("a leaf has no operation")
+    :sum(_, _) => :sum
+    :product(_, _) => :product
+    :difference(_, _, _) => :difference
+    :ratio(_, _, _) => :ratio
+  }
+}
+
+fn name_of(formula: Formula) -> Text {
+  match formula {
+    :input(name) | :constant(name, _) | :sum(name, _) | :product(name, _) => name
+    :difference(name, _, _) | :ratio(name, _, _) => name
+  }
+}
+
+fn value_of(formula: Formula, values: Values) -> Fraction fails model.ZeroDivisor {
+  match formula {
+    :input(name) => values.get(name) else panic("a case has every value")
+    :constant(_, value) => value
+    else => {
+      var operands = List<Fraction>()
+      for operand in operands_of(formula) { operands.push(value_of(operand, values)) }
+      operation_of(formula).apply(operands)
+    }
+  }
+}
+
+fn expect_as_in_model(found: Contribution, formula: Formula, case: Case) {
+  expect found.name == name_of(formula)
+  expect found.before == value_of(formula, case.before)
+  expect found.after == value_of(formula, case.after)
+  if found.before == found.after { expect found.amount.is_zero() }
+
+  operands = operands_of(formula)
+  expect found.children.size == operands.size
+  if operands.is_empty() { return }
+  expect model.total(found.children.map(child => child.amount)) == found.amount
+
+  effects = model.average_effects(
+    operation_of(formula),
+    found.children.map(child => child.before),
+    found.children.map(child => child.after),
+  )
+
+  for at, child in found.children {
+    // Siblings' amounts are in the same proportions as their average effects.
+    for other, sibling in found.children {
+      expect child.amount.mul(effects[other]) == sibling.amount.mul(effects[at])
+    }
+
+    expect_as_in_model(child, operands[at], case)
+  }
+}
+
+fn expect_zero_denominator(problem: Problem, case: Case) {
+  var node = copy case.formula, names: List<Text> = [name_of(case.formula)]
+  for at in problem.path {
+    node = operands_of(node)[at]
+    names.push(name_of(node))
+  }
+
+  values = if problem.side is :before { case.before } else { case.after }
+  expect problem.reason is :division_by_zero and problem.names == names
+  expect node is :ratio(_, _, denominator) and value_of(denominator, values).is_zero()
+}
+
+test "a formula is divided as in the model, or its zero denominator is found" (seed: u64) {
+  case = random_case(seed)
+  found = explain(case.formula, case.before, case.after) catch problem {
+    return expect_zero_denominator(problem, case)
+  }
+
+  expect found.amount == found.after.sub(found.before)
+  expect_as_in_model(found, case.formula, case)
+}
+
+fn shuffled(formula: Formula, edit rng: random.Rng) -> Formula {
+  var operands = List<Formula>()
+  for operand in operands_of(formula) { operands.push(shuffled(operand, edit rng)) }
+  if formula is :sum(_, _) | :product(_, _) { rng.shuffle(edit operands) }
+
+  match formula {
+    :input(_) | :constant(_, _) => formula
+    :sum(name, _) => :sum(name, operands)
+    :product(name, _) => :product(name, operands)
+    :difference(name, _, _) => :difference(name, operands[0], operands[1])
+    :ratio(name, _, _) => :ratio(name, operands[0], operands[1])
+  }
+}
+
+data Share { name: Text, amount: Fraction, children: List<Share> }
+
+fn shares(found: Contribution) -> Share {
+  Share { name: found.name, amount: found.amount, children: found.children.map(shares) }
+}
+
+// Given the same random numbers, this makes the same moves as `shuffled`.
+fn shuffle_shares(edit share: Share, formula: Formula, edit rng: random.Rng) {
+  for at, operand in operands_of(formula) {
+    shuffle_shares(edit share.children[at], operand, edit rng)
+  }
+
+  if formula is :sum(_, _) | :product(_, _) { rng.shuffle(edit share.children) }
+}
+
+test "reordering sums and products moves the shares, and alters none" (seed: u64, order: u64) {
+  case = random_case(seed)
+  var rng = random.new(order), same_rng = random.new(order)
+  reordered = shuffled(case.formula, edit rng)
+  found = explain(case.formula, case.before, case.after) catch _ {
+    expect explain(reordered, case.before, case.after) fails Problem {
+      reason: :division_by_zero,
+      ..,
+    }
+
+    return
+  }
+
+  var expected = shares(found)
+  shuffle_shares(edit expected, case.formula, edit same_rng)
+  expect shares(explain(reordered, case.before, case.after)) == expected
+}
+
+test "the random cases include deep trees that moved, and divisions by zero" {
+  var deep = 0, refused = 0
+  for seed in 0..200 {
+    case = random_case(u64(seed))
+    found = explain(case.formula, case.before, case.after) catch _ {
+      refused += 1
+      continue
+    }
+
+    if found.children.any(child => child.children.any(inner => not inner.amount.is_zero())) {
+      deep += 1
+    }
+  }
+
+  expect deep >= 50 and refused >= 10
+}
