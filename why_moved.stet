@@ -7,12 +7,14 @@ import big
 import ./src/contribution
 import ./src/formula as formulas
 import ./src/fraction
+import ./src/rounded
 
 pub type Contribution = contribution.Contribution
 pub type Formula = formulas.Formula
 pub type Fraction = fraction.Fraction
 pub type Problem = formulas.Problem
 pub type Reason = formulas.Reason
+pub type Rounded = rounded.Rounded
 pub type Side = formulas.Side
 pub type Values = formulas.Values
 

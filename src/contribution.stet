@@ -2,6 +2,7 @@
 
 import ./formula { Node }
 import ./fraction { Fraction }
+import ./rounded { Rounded }
 
 // What one node of a formula added to the change in the whole formula's result. The tree has the
 // formula's shape and order.
@@ -44,3 +45,7 @@ pub fn Contribution.total_for(self, name: Str) -> Fraction? {
   for amount in amounts { total = total.add(amount) }
   total
 }
+
+// Rounds the tree to a number of decimal places. This node goes to the nearest figure, with a half
+// going away from zero. Each one below is rounded down or up, so that children still add up.
+pub fn Contribution.round(self, places: Size) -> Rounded { rounded.of_root(self, places) }

@@ -1,0 +1,47 @@
+// The rules about rounded figures, tried on whole formulas as a user would call them.
+
+import why_moved { Contribution, Formula, Rounded, explain, parse_values }
+import /src/model
+import /src/samples { number }
+import ./cases { random_case }
+
+type FewPlaces = Int where 0 <= it <= 3
+
+// This reads back the text, since that's what a person will add up.
+fn expect_close_and_adding_up(shown: Rounded, exact: Contribution, places: Int) {
+  figure = number(shown.amount_text())
+  (error, step) = (figure.sub(exact.amount), number("1e-{places}"))
+  expect error.compare(step) < 0 and error.neg().compare(step) < 0
+  if exact.before == exact.after { expect figure.is_zero() }
+
+  expect shown.name == exact.name and shown.places == places
+  expect shown.children.size == exact.children.size
+  if shown.children.is_empty() { return }
+  expect model.total(shown.children.map(child => number(child.amount_text()))) == figure
+  for at, child in shown.children {
+    expect_close_and_adding_up(child, exact.children[at], places)
+  }
+}
+
+test "the figures shown add up, and stay close to the exact ones" (seed: u64, places: FewPlaces) {
+  case = random_case(seed)
+  exact = explain(case.formula, case.before, case.after) catch _ { return }
+  expect_close_and_adding_up(exact.round(places), exact, places)
+}
+
+fn shown(change: Str, places: Size) -> Text {
+  explain(:input("x"), parse_values([("x", "0")]), parse_values([("x", change)]))
+    .round(places)
+    .amount_text()
+}
+
+test "the top figure is the nearest, and a half goes away from zero" {
+  expect shown("2.5", 0) == "3" and shown("-2.5", 0) == "-3" and shown("2.49", 0) == "2"
+}
+
+test "a figure has all of its places, and zero has no sign" {
+  expect shown("12.5", 2) == "12.50"
+    and shown("-0.05", 2) == "-0.05"
+    and shown("-0.004", 2) == "0.00"
+  expect shown("2/3", 30) == "0.666666666666666666666666666667"
+}
