@@ -1,6 +1,7 @@
 // Contributions rounded for display, so that the figures shown still add up.
 
 import big { Integer }
+import unicode
 import ./apportion { apportion }
 import ./contribution { Contribution }
 import ./fraction { Fraction }
@@ -35,4 +36,18 @@ pub fn Rounded.amount_text(self) -> Text {
   digits = @units.magnitude.decimal().pad_start(@places + 1, '0')
   point = digits.size - @places
   if @places == 0 { "{sign}{digits}" } else { "{sign}{digits[..point]}.{digits[point..]}" }
+}
+
+// A table with a line for each node, and children indented under their parent.
+pub Rounded is Shown {
+  fn text(self) -> Text {
+    var rows = List<List<Text>>()
+    @add_rows(edit rows, "")
+    unicode.format_table(rows, [:left, :right]).trim_end()
+  }
+}
+
+fn Rounded.add_rows(self, edit rows: List<List<Text>>, indent: Str) {
+  rows.push(["{indent}{@name}", @amount_text()])
+  for child in @children { child.add_rows(edit rows, "{indent}  ") }
 }

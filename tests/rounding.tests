@@ -45,3 +45,9 @@ test "a figure has all of its places, and zero has no sign" {
     and shown("-0.004", 2) == "0.00"
   expect shown("2/3", 30) == "0.666666666666666666666666666667"
 }
+
+test "a wide or broken name doesn't spoil the table" {
+  formula: Formula = :sum("合計", [:input("a\nb")])
+  exact = explain(formula, parse_values([("a\nb", "0")]), parse_values([("a\nb", "1")]))
+  expect "{exact.round(0)}" == "合計   1\n  a\u{fffd}b  1"
+}
