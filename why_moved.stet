@@ -7,6 +7,7 @@ import big
 import ./src/contribution
 import ./src/formula as formulas
 import ./src/fraction
+import ./src/rational
 import ./src/rounded
 
 pub type Contribution = contribution.Contribution
@@ -17,6 +18,9 @@ pub type Reason = formulas.Reason
 pub type Rounded = rounded.Rounded
 pub type Side = formulas.Side
 pub type Values = formulas.Values
+
+// What a Fraction is worth. Only claims use this.
+pub type Rational = rational.Rational
 
 // Divides the change in the formula's result among its nodes. At each one, a child's share is its
 // average effect over all the orders in which the children could have changed.

@@ -29,6 +29,7 @@ pub fn total_weights(factors: [Factor]) -> List<Integer> {
 // `factors` go first. All in one half need the other half taken in, so they share that work.
 fn totals_from(tally: [Integer], factors: [Factor]) -> List<Integer> {
   require tally.size == factors.size
+  claim terminates
 
   if factors.size <= 1 { return tally }
   half = factors.size / 2

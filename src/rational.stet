@@ -1,0 +1,193 @@
+// The rational numbers, which claims use to say what a Fraction is worth. None of this is compiled.
+
+// Each number has just one form, so a proof can put one for another wherever they're equal.
+pub spec data Rational { top: Int, bottom: Int }
+  where bottom > 0 and lowest_terms(top, bottom) == (top, bottom)
+
+// Takes a fraction apart by Euclid's algorithm, and builds it again from the quotients alone.
+spec fn lowest_terms(top: Int, bottom: Int) -> (Int, Int) {
+  opaque
+
+  require bottom > 0
+  decreases bottom
+  claim result.1 > 0 and result.0 * bottom == top * result.1
+
+  whole = top.floor_div(bottom)
+  rest = top - whole * bottom
+  if rest == 0 { return (whole, 1) }
+  flipped = lowest_terms(bottom, rest)
+  (whole * flipped.0 + flipped.1, flipped.0)
+}
+
+proof fn scale_is_ignored(top: Int, bottom: Int, scale: Int) {
+  require bottom > 0, scale > 0
+  decreases bottom
+  claim lowest_terms(top * scale, bottom * scale) == lowest_terms(top, bottom)
+
+  whole = top.floor_div(bottom)
+  rest = top - whole * bottom
+  prove 0 <= rest * scale < bottom * scale
+  prove (top * scale).floor_div(bottom * scale) == whole
+  prove top * scale - whole * (bottom * scale) == rest * scale
+  if rest != 0 { scale_is_ignored(bottom, rest, scale) }
+  unfold lowest_terms(top, bottom)
+  unfold lowest_terms(top * scale, bottom * scale)
+}
+
+proof fn one_form(a: Int, b: Int, c: Int, d: Int) {
+  require b > 0, d > 0, a * d == c * b
+  claim lowest_terms(a, b) == lowest_terms(c, d)
+
+  scale_is_ignored(a, b, d)
+  scale_is_ignored(c, d, b)
+}
+
+// The number `top / bottom`.
+pub spec fn quotient(top: Int, bottom: Int) -> Rational {
+  opaque
+
+  require bottom > 0
+  claim result.top * bottom == top * result.bottom
+
+  lowest = lowest_terms(top, bottom)
+  proof one_form(lowest.0, lowest.1, top, bottom)
+  Rational { top: lowest.0, bottom: lowest.1 }
+}
+
+pub spec fn whole(number: Int) -> Rational { quotient(number, 1) }
+
+pub spec fn Rational.plus(self, other: Rational) -> Rational {
+  opaque
+  quotient(@top * other.bottom + other.top * @bottom, @bottom * other.bottom)
+}
+
+pub spec fn Rational.times(self, other: Rational) -> Rational {
+  opaque
+  quotient(@top * other.top, @bottom * other.bottom)
+}
+
+pub spec fn Rational.minus(self, other: Rational) -> Rational { @plus(whole(-1).times(other)) }
+
+// Equality means what it should: two quotients are equal exactly when they cross-multiply.
+pub proof fn equal_quotients(a: Int, b: Int, c: Int, d: Int) {
+  require b > 0, d > 0
+  claim (quotient(a, b) == quotient(c, d)) == (a * d == c * b)
+
+  x = quotient(a, b)
+  if a * d == c * b {
+    one_form(a, b, c, d)
+    unfold quotient(a, b)
+    unfold quotient(c, d)
+  }
+
+  if x == quotient(c, d) { prove (a * d - c * b) * x.bottom == 0 }
+}
+
+pub proof fn is_quotient(x: Rational) {
+  claim x == quotient(x.top, x.bottom)
+
+  unfold quotient(x.top, x.bottom)
+}
+
+pub proof fn add_quotients(a: Int, b: Int, c: Int, d: Int) {
+  require b > 0, d > 0
+  claim quotient(a, b).plus(quotient(c, d)) == quotient(a * d + c * b, b * d)
+
+  x = quotient(a, b)
+  y = quotient(c, d)
+  unfold x.plus(y)
+  prove (x.top * y.bottom + y.top * x.bottom) * (b * d) == (a * d + c * b) * (x.bottom * y.bottom)
+  equal_quotients(x.top * y.bottom + y.top * x.bottom, x.bottom * y.bottom, a * d + c * b, b * d)
+}
+
+pub proof fn multiply_quotients(a: Int, b: Int, c: Int, d: Int) {
+  require b > 0, d > 0
+  claim quotient(a, b).times(quotient(c, d)) == quotient(a * c, b * d)
+
+  x = quotient(a, b)
+  y = quotient(c, d)
+  unfold x.times(y)
+  prove (x.top * y.top) * (b * d) == (a * c) * (x.bottom * y.bottom)
+  equal_quotients(x.top * y.top, x.bottom * y.bottom, a * c, b * d)
+}
+
+pub proof fn zero_and_one(x: Rational) {
+  claim x.plus(whole(0)) == x and x.times(whole(1)) == x and x.times(whole(0)) == whole(0)
+  claim whole(0).plus(x) == x and whole(1).times(x) == x and x.minus(x) == whole(0)
+
+  is_quotient(x)
+  commutative(x, whole(0))
+  commutative(x, whole(1))
+  add_quotients(x.top, x.bottom, 0, 1)
+  multiply_quotients(x.top, x.bottom, 1, 1)
+  multiply_quotients(x.top, x.bottom, 0, 1)
+  subtract_quotients(x.top, x.bottom, x.top, x.bottom)
+  equal_quotients(0, x.bottom, 0, 1)
+  equal_quotients(0, x.bottom * x.bottom, 0, 1)
+}
+
+pub proof fn subtract_quotients(a: Int, b: Int, c: Int, d: Int) {
+  require b > 0, d > 0
+  claim quotient(a, b).minus(quotient(c, d)) == quotient(a * d - c * b, b * d)
+
+  multiply_quotients(-1, 1, c, d)
+  add_quotients(a, b, -c, d)
+}
+
+pub proof fn same_bottom(a: Int, c: Int, bottom: Int) {
+  require bottom > 0
+  claim quotient(a, bottom).plus(quotient(c, bottom)) == quotient(a + c, bottom)
+  claim quotient(a, bottom).minus(quotient(c, bottom)) == quotient(a - c, bottom)
+
+  add_quotients(a, bottom, c, bottom)
+  subtract_quotients(a, bottom, c, bottom)
+  equal_quotients(a * bottom + c * bottom, bottom * bottom, a + c, bottom)
+  equal_quotients(a * bottom - c * bottom, bottom * bottom, a - c, bottom)
+}
+
+pub proof fn commutative(x: Rational, y: Rational) {
+  claim x.plus(y) == y.plus(x) and x.times(y) == y.times(x)
+
+  unfold x.plus(y)
+  unfold y.plus(x)
+  unfold x.times(y)
+  unfold y.times(x)
+}
+
+pub proof fn plus_is_associative(x: Rational, y: Rational, z: Rational) {
+  claim x.plus(y).plus(z) == x.plus(y.plus(z))
+
+  is_quotient(x)
+  is_quotient(z)
+  unfold x.plus(y)
+  unfold y.plus(z)
+  add_quotients(x.top * y.bottom + y.top * x.bottom, x.bottom * y.bottom, z.top, z.bottom)
+  add_quotients(x.top, x.bottom, y.top * z.bottom + z.top * y.bottom, y.bottom * z.bottom)
+}
+
+pub proof fn times_is_associative(x: Rational, y: Rational, z: Rational) {
+  claim x.times(y).times(z) == x.times(y.times(z))
+
+  is_quotient(x)
+  is_quotient(z)
+  unfold x.times(y)
+  unfold y.times(z)
+  multiply_quotients(x.top * y.top, x.bottom * y.bottom, z.top, z.bottom)
+  multiply_quotients(x.top, x.bottom, y.top * z.top, y.bottom * z.bottom)
+}
+
+pub proof fn distributive(x: Rational, y: Rational, z: Rational) {
+  claim x.times(y.plus(z)) == x.times(y).plus(x.times(z))
+
+  (a, c, bottom) = (y.top * z.bottom, z.top * y.bottom, y.bottom * z.bottom)
+  is_quotient(x)
+  is_quotient(y)
+  is_quotient(z)
+  equal_quotients(y.top, y.bottom, a, bottom)
+  equal_quotients(z.top, z.bottom, c, bottom)
+  same_bottom(a, c, bottom)
+  multiply_quotients(x.top, x.bottom, a, bottom)
+  multiply_quotients(x.top, x.bottom, c, bottom)
+  multiply_quotients(x.top, x.bottom, a + c, bottom)
+  same_bottom(x.top * a, x.top * c, x.bottom * bottom)
+}
