@@ -68,6 +68,21 @@ pub spec fn Rational.times(self, other: Rational) -> Rational {
 
 pub spec fn Rational.minus(self, other: Rational) -> Rational { @plus(whole(-1).times(other)) }
 
+pub spec fn Rational.inverse(self) -> Rational {
+  opaque
+  if @top == 0 { whole(0) } else { quotient(@top * @bottom, @top * @top) }
+}
+
+pub spec fn sum_of(terms: [Rational]) -> Rational {
+  last = terms.last() else return whole(0)
+  sum_of(terms[..terms.size - 1]).plus(last)
+}
+
+pub spec fn product_of(factors: [Rational]) -> Rational {
+  last = factors.last() else return whole(1)
+  product_of(factors[..factors.size - 1]).times(last)
+}
+
 // Equality means what it should: two quotients are equal exactly when they cross-multiply.
 pub proof fn equal_quotients(a: Int, b: Int, c: Int, d: Int) {
   require b > 0, d > 0
@@ -190,4 +205,15 @@ pub proof fn distributive(x: Rational, y: Rational, z: Rational) {
   multiply_quotients(x.top, x.bottom, c, bottom)
   multiply_quotients(x.top, x.bottom, a + c, bottom)
   same_bottom(x.top * a, x.top * c, x.bottom * bottom)
+}
+
+pub proof fn only_inverse(inverse: Rational, x: Rational) {
+  require inverse.times(x) == whole(1)
+  claim inverse == x.inverse()
+
+  unfold inverse.times(x)
+  unfold x.inverse()
+  is_quotient(inverse)
+  equal_quotients(inverse.top * x.top, inverse.bottom * x.bottom, 1, 1)
+  equal_quotients(inverse.top, inverse.bottom, x.top * x.bottom, x.top * x.top)
 }

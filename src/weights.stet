@@ -4,21 +4,34 @@
 // could have changed (its Shapley value). That's always the operand's own change times some number,
 // its *weight*. Working with weights means never dividing by a change, which may be zero.
 
+part proofs/weights
+
 import big { Integer }
 import ./fraction { Fraction }
 import ./orders { Factor }
+import ./rational { Rational, product_of, quotient, sum_of, whole }
 
 // The two values of an input, or of any other part of a formula.
 pub data Movement { before: Fraction, after: Fraction }
 
-pub fn Movement.change(self) -> Fraction { @after.sub(@before) }
+pub fn Movement.change(self) -> Fraction {
+  claim result.value() == @exact_change()
+
+  @after.sub(@before)
+}
 
 // How an operation's result moved, and the weight of each of its operands.
 pub data Split { movement: Movement, weights: List<Fraction> }
 
 pub fn of_sum(terms: [Movement]) -> Split {
+  claim result.movement.goes(sum_of(befores(terms)), sum_of(afters(terms)))
+  claim adds_up(result.movement, result.weights, terms) by { sum_adds_up(result.weights, terms) }
+
   var before = Fraction.from_int(0), after = Fraction.from_int(0)
-  for term in terms {
+  for at, term in terms {
+    invariant before.value() == sum_of(befores(terms)[..at])
+    invariant after.value() == sum_of(afters(terms)[..at])
+
     before = before.add(term.before)
     after = after.add(term.after)
   }
@@ -30,6 +43,21 @@ pub fn of_sum(terms: [Movement]) -> Split {
 }
 
 pub fn of_difference(left: Movement, right: Movement) -> Split {
+  claim result.movement.goes(
+    left.before.value().minus(right.before.value()),
+    left.after.value().minus(right.after.value()),
+  )
+  claim adds_up(result.movement, result.weights, [left, right]) by {
+    unfold total_share(result.weights, [left, right]) 3
+    change_in_difference(
+      left.before.value(),
+      left.after.value(),
+      right.before.value(),
+      right.after.value(),
+    )
+    rational.zero_and_one(left.exact_change())
+  }
+
   Split {
     movement: Movement {
       before: left.before.sub(right.before),
@@ -40,29 +68,61 @@ pub fn of_difference(left: Movement, right: Movement) -> Split {
 }
 
 pub fn of_product(factors: [Movement]) -> Split {
-  // The orders are added up in whole numbers, since reducing a fraction at each step is far slower.
-  // Each factor is multiplied by its scale to make it whole, and the scales are divided out below.
-  wholes = factors.map(as_whole)
-  var before = Fraction.from_int(1), after = Fraction.from_int(1), scales = Integer.from_int(1)
-  for factor in factors {
+  claim result.movement.goes(product_of(befores(factors)), product_of(afters(factors)))
+  claim adds_up(result.movement, result.weights, factors)
+
+  var before = Fraction.from_int(1), after = Fraction.from_int(1)
+  for at, factor in factors {
+    invariant before.value() == product_of(befores(factors)[..at])
+    invariant after.value() == product_of(afters(factors)[..at])
+
     before = before.mul(factor.before)
     after = after.mul(factor.after)
+  }
+
+  Split { movement: Movement { before, after }, weights: factor_weights(factors) }
+}
+
+// The orders are added up in whole numbers, since reducing a fraction at each step is far slower.
+// Each factor is multiplied by its scale to make it whole, and the scales are divided out at the
+// end.
+fn factor_weights(factors: [Movement]) -> List<Fraction> {
+  claim result.size == factors.size
+  claim total_share(result, factors)
+    == product_of(afters(factors)).minus(product_of(befores(factors)))
+
+  var wholes = List<Factor>(), scales = Integer.from_int(1)
+  for at, factor in factors {
+    invariant are_wholes_of(wholes, factors[..at]) and scales.value() == all_scales(factors[..at])
+
+    wholes.push(as_whole(factor))
     scales = scales.mul(scale_of(factor))
   }
 
-  totals = orders.total_weights(wholes)
   divisor = orders.count(factors.size).mul(scales)
-  weights = List.filled_by(factors.size, i => {
-    Fraction.from_ratio(totals[i].mul(scale_of(factors[i])), divisor)
-      else panic("scales are positive")
-  })
+  var weights = List<Fraction>()
+  for at, total in orders.total_weights(wholes) {
+    invariant weights.size == at
+    invariant every i, weight in weights { weight.value() == average_weight(wholes, factors, i) }
 
-  Split { movement: Movement { before, after }, weights }
+    weights.push(
+      Fraction.from_ratio(total.mul(scale_of(factors[at])), divisor)
+        else panic("scales are positive")
+    )
+  }
+
+  proof product_adds_up(weights, wholes, factors)
+  weights
 }
 
 fn scale_of(factor: Movement) -> Integer { factor.before.denominator.mul(factor.after.denominator) }
 
 fn as_whole(factor: Movement) -> Factor {
+  claim is_whole_of(result, factor) by {
+    widen(factor.before, factor.after.denominator)
+    widen(factor.after, factor.before.denominator)
+  }
+
   Factor {
     before: factor.before.numerator.mul(factor.after.denominator),
     after: factor.after.numerator.mul(factor.before.denominator),
@@ -71,14 +131,69 @@ fn as_whole(factor: Movement) -> Factor {
 
 // Returns none if the denominator is zero, before or after. It has no other value in any order.
 pub fn of_ratio(numerator: Movement, denominator: Movement) -> Split? {
+  claim (result is none)
+    == (denominator.before.value() == whole(0) or denominator.after.value() == whole(0))
+  claim if result is some(split) {
+    split.movement.goes(
+      numerator.before.value().times(denominator.before.value().inverse()),
+      numerator.after.value().times(denominator.after.value().inverse()),
+    ) and adds_up(split.movement, split.weights, [numerator, denominator])
+  }
+
   inverse = Movement {
     before: try denominator.before.reciprocal(),
     after: try denominator.after.reciprocal(),
   }
 
-  var split = of_product([numerator, inverse])
+  product = of_product([numerator, inverse])
 
   // 1/b - 1/a is (b - a) × -1/ab, which turns the inverse's weight into the denominator's.
-  split.weights[1] = split.weights[1].mul(inverse.before.mul(inverse.after).neg())
-  split
+  slope = inverse.before.mul(inverse.after).neg()
+  weights: List<Fraction> = [product.weights[0], product.weights[1].mul(slope)]
+  proof {
+    product_is_ratio(befores([numerator, inverse]), denominator.before.value())
+    product_is_ratio(afters([numerator, inverse]), denominator.after.value())
+    change_in_inverse(
+      denominator.before.value(),
+      denominator.after.value(),
+      inverse.before.value(),
+      inverse.after.value(),
+    )
+    rational.times_is_associative(
+      product.weights[1].value(),
+      slope.value(),
+      denominator.exact_change(),
+    )
+    unfold total_share(product.weights, [numerator, inverse]) 3
+    unfold total_share(weights, [numerator, denominator]) 3
+  }
+
+  Split { movement: product.movement, weights }
+}
+
+// Whether the operands' shares add up to exactly the change in their operation's result.
+pub spec fn adds_up(outcome: Movement, weights: [Fraction], operands: [Movement]) -> Bool {
+  weights.size == operands.size and total_share(weights, operands) == outcome.exact_change()
+}
+
+pub spec fn total_share(weights: [Fraction], operands: [Movement]) -> Rational {
+  require operands.size <= weights.size
+
+  last = operands.last() else return whole(0)
+  at = operands.size - 1
+  total_share(weights, operands[..at]).plus(weights[at].value().times(last.exact_change()))
+}
+
+pub spec fn Movement.exact_change(self) -> Rational { @after.value().minus(@before.value()) }
+
+pub spec fn Movement.goes(self, start: Rational, end: Rational) -> Bool {
+  @before.value() == start and @after.value() == end
+}
+
+pub spec fn befores(operands: [Movement]) -> [Rational] {
+  operands.map(operand => operand.before.value())
+}
+
+pub spec fn afters(operands: [Movement]) -> [Rational] {
+  operands.map(operand => operand.after.value())
 }

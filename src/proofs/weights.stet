@@ -1,0 +1,208 @@
+part of weights
+
+proof fn sum_adds_up(weights: [Fraction], terms: [Movement]) {
+  require terms.size <= weights.size, every weight in weights { weight.value() == whole(1) }
+  decreases terms.size
+  claim total_share(weights, terms) == sum_of(afters(terms)).minus(sum_of(befores(terms)))
+
+  rational.zero_and_one(whole(0))
+  if terms.last() is some(last) {
+    rest = terms[..terms.size - 1]
+    prove befores(terms)[..rest.size] == befores(rest)
+      and afters(terms)[..rest.size] == afters(rest)
+    sum_adds_up(weights, rest)
+    rational.zero_and_one(last.exact_change())
+    change_in_sum(
+      sum_of(befores(rest)),
+      sum_of(afters(rest)),
+      last.before.value(),
+      last.after.value(),
+    )
+  }
+}
+
+// In these three, x goes from x0 to x1, and y goes from y0 to y1.
+proof fn change_in_sum(x0: Rational, x1: Rational, y0: Rational, y1: Rational) {
+  claim x1.plus(y1).minus(x0.plus(y0)) == x1.minus(x0).plus(y1.minus(y0))
+
+  (less_x0, less_y0) = (whole(-1).times(x0), whole(-1).times(y0))
+  rational.distributive(whole(-1), x0, y0)
+  rational.plus_is_associative(x1, y1, less_x0.plus(less_y0))
+  rational.plus_is_associative(y1, less_x0, less_y0)
+  rational.commutative(y1, less_x0)
+  rational.plus_is_associative(less_x0, y1, less_y0)
+  rational.plus_is_associative(x1, less_x0, y1.plus(less_y0))
+}
+
+proof fn change_in_difference(x0: Rational, x1: Rational, y0: Rational, y1: Rational) {
+  claim x1.minus(y1).minus(x0.minus(y0)) == x1.minus(x0).minus(y1.minus(y0))
+
+  change_in_sum(x0, x1, whole(-1).times(y0), whole(-1).times(y1))
+  rational.distributive(whole(-1), y1, whole(-1).times(y0))
+}
+
+proof fn change_in_inverse(x0: Rational, x1: Rational, y0: Rational, y1: Rational) {
+  require y0.times(x0) == whole(1), y1.times(x1) == whole(1)
+  claim whole(-1).times(y0.times(y1)).times(x1.minus(x0)) == y1.minus(y0)
+
+  both = y0.times(y1)
+  prove both.times(x1) == y0 and both.times(x0) == y1 by {
+    rational.times_is_associative(y0, y1, x1)
+    rational.commutative(y0, y1)
+    rational.times_is_associative(y1, y0, x0)
+    rational.zero_and_one(y0)
+    rational.zero_and_one(y1)
+  }
+
+  prove both.times(x1.minus(x0)) == y0.minus(y1) by {
+    rational.distributive(both, x1, whole(-1).times(x0))
+    rational.times_is_associative(both, whole(-1), x0)
+    rational.commutative(both, whole(-1))
+    rational.times_is_associative(whole(-1), both, x0)
+  }
+
+  prove whole(-1).times(y0.minus(y1)) == y1.minus(y0) by {
+    rational.distributive(whole(-1), y0, whole(-1).times(y1))
+    rational.times_is_associative(whole(-1), whole(-1), y1)
+    rational.multiply_quotients(-1, 1, -1, 1)
+    rational.zero_and_one(y1)
+    rational.commutative(y1, whole(-1).times(y0))
+  }
+
+  rational.times_is_associative(whole(-1), both, x1.minus(x0))
+}
+
+proof fn product_is_ratio(factors: [Rational], denominator: Rational) {
+  require factors.size == 2 and factors[1].times(denominator) == whole(1)
+  claim product_of(factors) == factors[0].times(denominator.inverse())
+
+  unfold product_of(factors) 3
+  rational.zero_and_one(factors[0])
+  rational.only_inverse(factors[1], denominator)
+}
+
+spec fn scale(factor: Movement) -> Int {
+  claim result > 0
+
+  factor.before.denominator.value() * factor.after.denominator.value()
+}
+
+spec fn all_scales(factors: [Movement]) -> Int {
+  claim result > 0
+
+  last = factors.last() else return 1
+  all_scales(factors[..factors.size - 1]) * scale(last)
+}
+
+spec fn is_whole_of(scaled: Factor, factor: Movement) -> Bool {
+  factor.goes(
+    quotient(scaled.before.value(), scale(factor)),
+    quotient(scaled.after.value(), scale(factor)),
+  )
+}
+
+spec fn are_wholes_of(wholes: [Factor], factors: [Movement]) -> Bool {
+  wholes.size == factors.size and every at, factor in factors { is_whole_of(wholes[at], factor) }
+}
+
+spec fn common_divisor(factors: [Movement]) -> Int {
+  claim result > 0
+
+  orders.factorial(factors.size) * all_scales(factors)
+}
+
+spec fn average_weight(wholes: [Factor], factors: [Movement], at: Int) -> Rational {
+  require 0 <= at < factors.size, wholes.size == factors.size
+
+  quotient(
+    orders.over_orders(wholes.without(at), 0, 0) * scale(factors[at]),
+    common_divisor(factors),
+  )
+}
+
+proof fn product_adds_up(weights: [Fraction], wholes: [Factor], factors: [Movement]) {
+  require are_wholes_of(wholes, factors), weights.size == factors.size
+  require every at, weight in weights { weight.value() == average_weight(wholes, factors, at) }
+  claim total_share(weights, factors)
+    == product_of(afters(factors)).minus(product_of(befores(factors)))
+
+  (start, end) = (orders.product_before(wholes), orders.product_after(wholes))
+  shares_are_scaled_effects(weights, wholes, factors, factors.size)
+  products_are_scaled(wholes, factors)
+  orders.effects_add_up(wholes)
+  rational.same_bottom(end, start, all_scales(factors))
+  rational.equal_quotients(
+    orders.effects(wholes, factors.size, 0, 0),
+    common_divisor(factors),
+    end - start,
+    all_scales(factors),
+  )
+}
+
+proof fn shares_are_scaled_effects(
+  weights: [Fraction],
+  wholes: [Factor],
+  factors: [Movement],
+  size: Int,
+) {
+  require are_wholes_of(wholes, factors), weights.size == factors.size, 0 <= size <= factors.size
+  require every at, weight in weights { weight.value() == average_weight(wholes, factors, at) }
+  decreases size
+  claim total_share(weights, factors[..size])
+    == quotient(orders.effects(wholes, size, 0, 0), common_divisor(factors))
+
+  divisor = common_divisor(factors)
+  if size == 0 {
+    rational.equal_quotients(0, 1, 0, divisor)
+  } else {
+    at = size - 1
+    (start, end, own) = (wholes[at].before.value(), wholes[at].after.value(), scale(factors[at]))
+    total = orders.over_orders(wholes.without(at), 0, 0)
+    shares_are_scaled_effects(weights, wholes, factors, at)
+    rational.same_bottom(end, start, own)
+    rational.multiply_quotients(total * own, divisor, end - start, own)
+    rational.equal_quotients(
+      total * own * (end - start),
+      divisor * own,
+      (end - start) * total,
+      divisor,
+    )
+    rational.same_bottom(orders.effects(wholes, at, 0, 0), (end - start) * total, divisor)
+  }
+}
+
+proof fn products_are_scaled(wholes: [Factor], factors: [Movement]) {
+  require are_wholes_of(wholes, factors)
+  decreases factors.size
+  claim product_of(befores(factors)) == quotient(orders.product_before(wholes), all_scales(factors))
+  claim product_of(afters(factors)) == quotient(orders.product_after(wholes), all_scales(factors))
+
+  if factors.size > 0 {
+    at = factors.size - 1
+    (rest, own) = (factors[..at], scale(factors[at]))
+    prove befores(factors)[..at] == befores(rest) and afters(factors)[..at] == afters(rest)
+    products_are_scaled(wholes[..at], rest)
+    rational.multiply_quotients(
+      orders.product_before(wholes[..at]),
+      all_scales(rest),
+      wholes[at].before.value(),
+      own,
+    )
+    rational.multiply_quotients(
+      orders.product_after(wholes[..at]),
+      all_scales(rest),
+      wholes[at].after.value(),
+      own,
+    )
+  }
+}
+
+proof fn widen(fraction: Fraction, by_factor: Integer) {
+  require by_factor.value() > 0
+
+  spec top = fraction.numerator.value()
+  spec bottom = fraction.denominator.value()
+  claim fraction.value() == quotient(top * by_factor.value(), bottom * by_factor.value())
+
+  rational.equal_quotients(top, bottom, top * by_factor.value(), bottom * by_factor.value())
+}
