@@ -25,6 +25,15 @@ pub type Rational = rational.Rational
 // Divides the change in the formula's result among its nodes. At each one, a child's share is its
 // average effect over all the orders in which the children could have changed.
 pub fn explain(formula: Formula, before: Values, after: Values) -> Contribution fails Problem {
+  // It fails only for a missing value or a zero denominator, and always does for those.
+  claim succeeds == (formulas.has_result(formula, before) and formulas.has_result(formula, after))
+
+  // The whole change is explained. Contribution's own claims carry that down the tree.
+  claim if succeeds {
+    result.amount.value()
+      == formulas.result_of(formula, after).minus(formulas.result_of(formula, before))
+  }
+
   contribution.of_root(formulas.evaluate(formula, before, after))
 }
 

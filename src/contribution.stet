@@ -2,7 +2,9 @@
 
 import ./formula { Node }
 import ./fraction { Fraction }
+import ./rational { Rational, sum_of, whole }
 import ./rounded { Rounded }
+import ./weights
 
 // What one node of a formula added to the change in the whole formula's result. The tree has the
 // formula's shape and order.
@@ -15,15 +17,44 @@ pub type Contribution {
   pub readonly amount: Fraction,
   pub readonly children: List<Contribution>,
 }
+  // Children add up exactly to their parent.
+  claim @children.is_empty() or sum_of(amounts_of(@children)) == @amount.value()
+  // What didn't change gets zero.
+  claim if @before.value() == @after.value() { @amount.value() == whole(0) }
 
 pub Contribution is Equal
 
-pub fn of_root(root: Node) -> Contribution { pass_down(root, Fraction.from_int(1)) }
+pub fn of_root(root: Node) -> Contribution {
+  claim root.movement.goes(result.before.value(), result.after.value())
+  claim result.amount.value() == root.movement.exact_change()
+
+  proof rational.zero_and_one(root.movement.exact_change())
+  pass_down(root, Fraction.from_int(1))
+}
 
 // `worth` is what each unit of this node's change adds to the whole formula's result.
 fn pass_down(node: Node, worth: Fraction) -> Contribution {
+  claim node.movement.goes(result.before.value(), result.after.value())
+  claim result.amount.value() == worth.value().times(node.movement.exact_change())
+
+  proof rational.zero_and_one(worth.value())
+  proof rational.zero_and_one(node.movement.after.value())
+  spec operands = node.children.map(child => child.movement)
   var children = List<Contribution>()
-  for at, child in node.children { children.push(pass_down(child, worth.mul(node.weights[at]))) }
+  for at, child in node.children {
+    spec done = weights.total_share(node.weights, operands[..at])
+
+    invariant children.size == at and sum_of(amounts_of(children)) == worth.value().times(done)
+
+    spec earlier = children
+    children.push(pass_down(child, worth.mul(node.weights[at])))
+    proof {
+      (weight, change) = (node.weights[at].value(), child.movement.exact_change())
+      prove amounts_of(children)[..at] == amounts_of(earlier)
+      rational.times_is_associative(worth.value(), weight, change)
+      rational.distributive(worth.value(), done, weight.times(change))
+    }
+  }
 
   Contribution {
     name: node.name,
@@ -49,3 +80,7 @@ pub fn Contribution.total_for(self, name: Str) -> Fraction? {
 // Rounds the tree to a number of decimal places. This node goes to the nearest figure, with a half
 // going away from zero. Each one below is rounded down or up, so that children still add up.
 pub fn Contribution.round(self, places: Size) -> Rounded { rounded.of_root(self, places) }
+
+pub spec fn amounts_of(nodes: [Contribution]) -> [Rational] {
+  nodes.map(node => node.amount.value())
+}

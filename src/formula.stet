@@ -1,6 +1,7 @@
 // Formulas, and working one out for two sets of values.
 
 import ./fraction { Fraction }
+import ./rational { Rational, product_of, sum_of, whole }
 import ./weights { Movement, Split }
 
 // Every node starts with a name, which labels its contribution. An input's name is also its key in
@@ -49,8 +50,13 @@ pub type Node {
   pub readonly weights: List<Fraction>,
   pub readonly children: List<Node>,
 }
+  claim @children.is_empty()
+    or weights.adds_up(@movement, @weights, @children.map(child => child.movement))
 
 pub fn evaluate(formula: Formula, before: Values, after: Values) -> Node fails Problem {
+  claim succeeds == (has_result(formula, before) and has_result(formula, after))
+  claim if succeeds { result.is_for(formula, before, after) }
+
   match formula {
     :input(name) => leaf(name, look_up(name, before, :before), look_up(name, after, :after))
     :constant(name, value) => leaf(name, value, value)
@@ -82,6 +88,15 @@ pub fn evaluate(formula: Formula, before: Values, after: Values) -> Node fails P
 
 fn evaluate_all(parent: Str, operands: [Formula], before: Values, after: Values) -> List<Node>
     fails Problem {
+  claim succeeds
+    == operands.all(operand => has_result(operand, before) and has_result(operand, after))
+  claim if succeeds {
+    weights.befores(result.map(child => child.movement))
+        == operands.map(operand => result_of(operand, before))
+      and weights.afters(result.map(child => child.movement))
+        == operands.map(operand => result_of(operand, after))
+  }
+
   var children = List<Node>()
   for at, operand in operands {
     children.push(evaluate_child(parent, at, operand, before, after))
@@ -92,6 +107,9 @@ fn evaluate_all(parent: Str, operands: [Formula], before: Values, after: Values)
 
 fn evaluate_child(parent: Str, at: Size, child: Formula, before: Values, after: Values) -> Node
     fails Problem {
+  claim succeeds == (has_result(child, before) and has_result(child, after))
+  claim if succeeds { result.is_for(child, before, after) }
+
   evaluate(child, before, after) catch problem {
     var placed = problem
     placed.names.insert(0, parent)
@@ -109,7 +127,43 @@ fn leaf(name: Str, take before: Fraction, take after: Fraction) -> Node {
 }
 
 fn branch(name: Str, take split: Split, take children: List<Node>) -> Node {
+  proved require weights.adds_up(
+    split.movement,
+    split.weights,
+    children.map(child => child.movement),
+  )
+
   Node { name, movement: split.movement, weights: split.weights, children }
 }
 
 fn movements(nodes: [Node]) -> List<Movement> { nodes.map(node => node.movement) }
+
+spec fn Node.is_for(self, formula: Formula, before: Values, after: Values) -> Bool {
+  @movement.goes(result_of(formula, before), result_of(formula, after))
+}
+
+// Whether every input has a value, and no denominator is zero.
+pub spec fn has_result(formula: Formula, values: Values) -> Bool {
+  match formula {
+    :input(name) => values.has(name)
+    :constant(_, _) => true
+    :sum(_, terms) => terms.all(term => has_result(term, values))
+    :product(_, factors) => factors.all(factor => has_result(factor, values))
+    :difference(_, first, second) => has_result(first, values) and has_result(second, values)
+    :ratio(_, top, bottom) => has_result(top, values)
+      and has_result(bottom, values)
+      and result_of(bottom, values) != whole(0)
+  }
+}
+
+// What a formula comes to, if it has a result.
+pub spec fn result_of(formula: Formula, values: Values) -> Rational {
+  match formula {
+    :input(name) => if values.get(name) is some(found) { found.value() } else { whole(0) }
+    :constant(_, number) => number.value()
+    :sum(_, terms) => sum_of(terms.map(term => result_of(term, values)))
+    :product(_, factors) => product_of(factors.map(factor => result_of(factor, values)))
+    :difference(_, first, second) => result_of(first, values).minus(result_of(second, values))
+    :ratio(_, top, bottom) => result_of(top, values).times(result_of(bottom, values).inverse())
+  }
+}
