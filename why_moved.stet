@@ -28,6 +28,11 @@ pub fn explain(formula: Formula, before: Values, after: Values) -> Contribution 
   // It fails only for a missing value or a zero denominator, and always does for those.
   claim succeeds == (formulas.has_result(formula, before) and formulas.has_result(formula, after))
 
+  // A problem points to a node that really has it.
+  claim if fails Problem { reason, side, path, .. } {
+    formulas.is_at_fault(formula, path, reason, side.pick(before, after))
+  }
+
   // The whole change is explained. Contribution's own claims carry that down the tree.
   claim if succeeds {
     result.amount.value()

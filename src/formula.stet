@@ -56,6 +56,9 @@ pub type Node {
 pub fn evaluate(formula: Formula, before: Values, after: Values) -> Node fails Problem {
   claim succeeds == (has_result(formula, before) and has_result(formula, after))
   claim if succeeds { result.is_for(formula, before, after) }
+  claim if fails Problem { reason, side, path, .. } {
+    is_at_fault(formula, path, reason, side.pick(before, after))
+  }
 
   match formula {
     :input(name) => leaf(name, look_up(name, before, :before), look_up(name, after, :after))
@@ -97,6 +100,12 @@ fn evaluate_all(parent: Str, operands: [Formula], before: Values, after: Values)
         == operands.map(operand => result_of(operand, after))
   }
 
+  claim if fails Problem { reason, side, path, .. } {
+    path.first() is some(step)
+      and step < operands.size
+      and is_at_fault(operands[step], path[1..], reason, side.pick(before, after))
+  }
+
   var children = List<Node>()
   for at, operand in operands {
     children.push(evaluate_child(parent, at, operand, before, after))
@@ -109,6 +118,9 @@ fn evaluate_child(parent: Str, at: Size, child: Formula, before: Values, after: 
     fails Problem {
   claim succeeds == (has_result(child, before) and has_result(child, after))
   claim if succeeds { result.is_for(child, before, after) }
+  claim if fails Problem { reason, side, path, .. } {
+    path.first() == at and is_at_fault(child, path[1..], reason, side.pick(before, after))
+  }
 
   evaluate(child, before, after) catch problem {
     var placed = problem
@@ -166,4 +178,33 @@ pub spec fn result_of(formula: Formula, values: Values) -> Rational {
     :difference(_, first, second) => result_of(first, values).minus(result_of(second, values))
     :ratio(_, top, bottom) => result_of(top, values).times(result_of(bottom, values).inverse())
   }
+}
+
+// Whether `path` leads to an input with no value or a ratio over zero, as `reason` says.
+pub spec fn is_at_fault(formula: Formula, path: [Size], reason: Reason, values: Values) -> Bool {
+  decreases path.size
+
+  if path.first() is some(step) {
+    return operands_of(formula).get(step) is some(operand)
+      and is_at_fault(operand, path[1..], reason, values)
+  }
+
+  match reason {
+    :missing_value => formula is :input(name) and not values.has(name)
+    :division_by_zero => formula is :ratio(_, _, bottom)
+      and has_result(bottom, values)
+      and result_of(bottom, values) == whole(0)
+  }
+}
+
+spec fn operands_of(formula: Formula) -> [Formula] {
+  match formula {
+    :input(_) | :constant(_, _) => []
+    :sum(_, operands) | :product(_, operands) => operands
+    :difference(_, left, right) | :ratio(_, left, right) => [left, right]
+  }
+}
+
+pub spec fn Side.pick(self, before: Values, after: Values) -> Values {
+  if self is :before { before } else { after }
 }
