@@ -2,6 +2,7 @@
 
 import big { Integer }
 import ./fraction { Fraction }
+import ./rational { sum_of }
 
 // Rounds every part down, and then rounds up instead those that lost most, until they reach
 // `total`. This is the largest remainder method. A tie goes to the earlier part.
@@ -9,14 +10,37 @@ import ./fraction { Fraction }
 // `total` has to be the parts' exact sum, rounded down or up. Then enough of them have a remainder,
 // so a part that's already whole, such as a zero, never moves.
 pub fn apportion(total: Integer, parts: [Fraction]) -> List<Integer> {
-  var wholes = parts.map(part => part.round(:floor)), missing = copy total
-  for whole in wholes { missing = missing.sub(whole) }
+  spec exact = parts.map(part => part.value())
+  proved require sum_of(exact).is_near(total.value())
+  claim result.sum(whole => whole.value()) == total.value()
+  claim are_near(parts, result)
 
-  for at in by_largest_remainder(parts) {
+  proof rational.round_sum(exact)
+  var wholes = parts.map(part => part.round(:floor)), missing = copy total
+  prove wholes.sum(whole => whole.value()) == exact.sum(part => part.floor())
+  for at, floor in wholes {
+    invariant wholes[..at].sum(whole => whole.value()) + missing.value() == total.value()
+
+    missing = missing.sub(floor)
+  }
+
+  order = by_largest_remainder(parts)
+  for turn, at in order {
+    invariant are_near(parts, wholes) and missing.value() >= 0
+    invariant wholes.sum(whole => whole.value()) + missing.value() == total.value()
+    invariant every i, part in parts {
+      if order[..turn].has(i) { wholes[i].value() == part.value().ceiling() }
+    }
+
     if missing.is_zero() { break }
     raised = parts[at].round(:ceiling)
     missing = missing.sub(raised.sub(wholes[at]))
     wholes[at] = raised
+  }
+
+  // If any were still missing, every part would be rounded up, and that's never too little.
+  prove if missing.value() != 0 {
+    wholes.sum(whole => whole.value()) == exact.sum(part => part.ceiling())
   }
 
   wholes
@@ -24,8 +48,14 @@ pub fn apportion(total: Integer, parts: [Fraction]) -> List<Integer> {
 
 // Returns the parts' positions, in the order in which they should be rounded up.
 fn by_largest_remainder(parts: [Fraction]) -> List<Int> {
+  claim every at in 0..parts.size { result.has(at) }
+
   remainders = parts.map(part => part.sub(Fraction.from_integer(part.round(:floor))))
   var positions = List.filled_by(parts.size, at => at)
   positions.sort_with((a, b) => remainders[a].compare(remainders[b]) > 0)
   positions
+}
+
+pub spec fn are_near(parts: [Fraction], wholes: [Integer]) -> Bool {
+  wholes.size == parts.size and every at, part in parts { part.value().is_near(wholes[at].value()) }
 }

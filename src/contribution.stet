@@ -79,7 +79,11 @@ pub fn Contribution.total_for(self, name: Str) -> Fraction? {
 
 // Rounds the tree to a number of decimal places. This node goes to the nearest figure, with a half
 // going away from zero. Each one below is rounded down or up, so that children still add up.
-pub fn Contribution.round(self, places: Size) -> Rounded { rounded.of_root(self, places) }
+pub fn Contribution.round(self, places: Size) -> Rounded {
+  claim result.is_rounding_of(self, places)
+
+  rounded.of_root(self, places)
+}
 
 pub spec fn amounts_of(nodes: [Contribution]) -> [Rational] {
   nodes.map(node => node.amount.value())

@@ -139,6 +139,11 @@ pub fn Fraction.div(self, divisor: Fraction) -> Fraction? { @mul(try divisor.rec
 
 // Rounds to a whole number.
 pub fn Fraction.round(self, rounding: Round) -> Integer {
+  claim @value().is_near(result.value())
+  claim if rounding is :floor { result.value() == @value().floor() }
+  claim if rounding is :ceiling { result.value() == @value().ceiling() }
+
+  proof rational.round_quotient(@top(), @bottom())
   @numerator.div_rounded(@denominator, rounding) else panic("a denominator is positive")
 }
 

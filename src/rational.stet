@@ -73,6 +73,26 @@ pub spec fn Rational.inverse(self) -> Rational {
   if @top == 0 { whole(0) } else { quotient(@top * @bottom, @top * @top) }
 }
 
+pub spec fn Rational.floor(self) -> Int {
+  opaque
+
+  claim result * @bottom <= @top < (result + 1) * @bottom
+
+  @top.floor_div(@bottom)
+}
+
+pub spec fn Rational.ceiling(self) -> Int {
+  opaque
+
+  claim (result - 1) * @bottom < @top <= result * @bottom
+  claim @floor() <= result <= @floor() + 1
+
+  if @floor() * @bottom == @top { @floor() } else { @floor() + 1 }
+}
+
+// Whether `number` is less than 1 away. So a whole number is near only to itself.
+pub spec fn Rational.is_near(self, number: Int) -> Bool { @floor() <= number <= @ceiling() }
+
 pub spec fn sum_of(terms: [Rational]) -> Rational {
   last = terms.last() else return whole(0)
   sum_of(terms[..terms.size - 1]).plus(last)
@@ -216,4 +236,69 @@ pub proof fn only_inverse(inverse: Rational, x: Rational) {
   is_quotient(inverse)
   equal_quotients(inverse.top * x.top, inverse.bottom * x.bottom, 1, 1)
   equal_quotients(inverse.top, inverse.bottom, x.top * x.bottom, x.top * x.top)
+}
+
+pub proof fn round_quotient(top: Int, bottom: Int) {
+  require bottom > 0
+
+  spec x = quotient(top, bottom)
+  claim x.floor() * bottom <= top < (x.floor() + 1) * bottom
+  claim (x.ceiling() - 1) * bottom < top <= x.ceiling() * bottom
+
+  compare_quotient(top, bottom, x.floor())
+  compare_quotient(top, bottom, x.floor() + 1)
+  compare_quotient(top, bottom, x.ceiling() - 1)
+  compare_quotient(top, bottom, x.ceiling())
+}
+
+proof fn compare_quotient(top: Int, bottom: Int, number: Int) {
+  require bottom > 0
+
+  spec x = quotient(top, bottom)
+  claim (top - number * bottom).sign() == (x.top - number * x.bottom).sign()
+
+  prove (top - number * bottom) * x.bottom == (x.top - number * x.bottom) * bottom
+}
+
+proof fn round_plus(x: Rational, y: Rational) {
+  claim x.floor() + y.floor() <= x.plus(y).floor()
+  claim x.plus(y).ceiling() <= x.ceiling() + y.ceiling()
+
+  (top, bottom) = (x.top * y.bottom + y.top * x.bottom, x.bottom * y.bottom)
+  unfold x.plus(y)
+  round_quotient(top, bottom)
+  mul_monotonic(x.floor() * x.bottom, x.top, y.bottom)
+  mul_monotonic(y.floor() * y.bottom, y.top, x.bottom)
+  mul_monotonic(x.top, x.ceiling() * x.bottom, y.bottom)
+  mul_monotonic(y.top, y.ceiling() * y.bottom, x.bottom)
+  prove (x.floor() + y.floor()) * bottom <= top <= (x.ceiling() + y.ceiling()) * bottom
+}
+
+// A sum, rounded either way, can be reached by rounding each of its terms down or up.
+pub proof fn round_sum(terms: [Rational]) {
+  decreases terms.size
+  claim terms.sum(term => term.floor()) <= sum_of(terms).floor()
+  claim sum_of(terms).ceiling() <= terms.sum(term => term.ceiling())
+
+  round_quotient(0, 1)
+  if terms.last() is some(last) {
+    round_sum(terms[..terms.size - 1])
+    round_plus(sum_of(terms[..terms.size - 1]), last)
+  }
+}
+
+pub proof fn scale_sum(terms: [Rational], scaled: [Rational], scale: Rational) {
+  require scaled.size == terms.size, every at, term in terms { scaled[at] == term.times(scale) }
+  decreases terms.size
+  claim sum_of(scaled) == sum_of(terms).times(scale)
+
+  zero_and_one(scale)
+  commutative(scale, sum_of(terms))
+  if terms.last() is some(last) {
+    rest = terms[..terms.size - 1]
+    scale_sum(rest, scaled[..rest.size], scale)
+    distributive(scale, sum_of(rest), last)
+    commutative(scale, sum_of(rest))
+    commutative(scale, last)
+  }
 }

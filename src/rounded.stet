@@ -5,6 +5,7 @@ import unicode
 import ./apportion { apportion }
 import ./contribution { Contribution }
 import ./fraction { Fraction }
+import ./rational { Rational, sum_of, whole }
 
 // A contribution with a fixed number of decimal places. The tree has the exact one's shape.
 pub type Rounded {
@@ -14,19 +15,47 @@ pub type Rounded {
   pub readonly places: Size,
   pub readonly children: List<Rounded>,
 }
+  // Children add up exactly to their parent.
+  claim @children.is_empty() or @children.sum(child => child.units.value()) == @units.value()
 
 pub Rounded is Equal
 
 pub fn of_root(root: Contribution, places: Size) -> Rounded {
+  claim result.is_rounding_of(root, places)
+
   scale = Fraction.from_integer(Integer.from_int(10).pow(places))
   pass_down(root, root.amount.mul(scale).round(:half_up), places, scale)
 }
 
 // Each level is rounded from its own exact amounts, so errors don't grow on the way down.
 fn pass_down(exact: Contribution, take units: Integer, places: Size, scale: Fraction) -> Rounded {
-  shares = apportion(units, exact.children.map(child => child.amount.mul(scale)))
+  proved require scale.value() == units_in_one(places)
+  proved require exact.amount.value().times(scale.value()).is_near(units.value())
+  claim result.units == old units and result.is_rounding_of(exact, places)
+
+  proof rational.commutative(whole(0), scale.value())
+  proof rational.zero_and_one(scale.value())
+  proof rational.round_quotient(0, 1)
+  if exact.children.is_empty() {
+    return Rounded { name: exact.name, units, places, children: [] }
+  }
+
+  parts = exact.children.map(child => child.amount.mul(scale))
+  proof rational.scale_sum(
+    contribution.amounts_of(exact.children),
+    parts.map(part => part.value()),
+    scale.value(),
+  )
+  shares = apportion(units, parts)
   var children = List<Rounded>()
-  for at, child in exact.children { children.push(pass_down(child, shares[at], places, scale)) }
+  for at, child in exact.children {
+    invariant children.size == at
+    invariant children.sum(done => done.units.value()) == shares[..at].sum(share => share.value())
+    invariant every i, done in children { done.is_rounding_of(exact.children[i], places) }
+
+    children.push(pass_down(child, shares[at], places, scale))
+  }
+
   Rounded { name: exact.name, units, places, children }
 }
 
@@ -51,3 +80,16 @@ fn Rounded.add_rows(self, edit rows: List<List<Text>>, indent: Str) {
   rows.push(["{indent}{@name}", @amount_text()])
   for child in @children { child.add_rows(edit rows, "{indent}  ") }
 }
+
+// Whether the trees have the same shape, each figure is less than one unit from its exact amount,
+// and what didn't change shows zero.
+pub spec fn Rounded.is_rounding_of(self, exact: Contribution, places: Size) -> Bool {
+  @name == exact.name
+    and @places == places
+    and exact.amount.value().times(units_in_one(places)).is_near(@units.value())
+    and (exact.before.value() != exact.after.value() or @units.value() == 0)
+    and @children.size == exact.children.size
+    and every at, child in @children { child.is_rounding_of(exact.children[at], places) }
+}
+
+spec fn units_in_one(places: Size) -> Rational { whole(big.power(10, places)) }
