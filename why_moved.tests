@@ -36,6 +36,19 @@ test "changes that cancel are still shown" {
   expect amounts(found.children[0]) == ["15", "-15"]
 }
 
+// One more person would cost 90/30² each, since the average budget is 90 and there are 30 people.
+test "changes that cancel in a denominator are shown too" {
+  people: Formula = :sum("people", [:input("north"), :input("south")])
+  found = explain(
+    :ratio("budget each", :input("budget"), people),
+    parse_values([("north", "10"), ("south", "20"), ("budget", "60")]),
+    parse_values([("north", "15"), ("south", "15"), ("budget", "120")]),
+  )
+
+  expect amounts(found) == ["2", "0"]
+  expect amounts(found.children[1]) == ["-1/2", "1/2"]
+}
+
 test "a product that starts from zero is divided too" {
   expect amounts(explain(revenue(), shop("0", "0", "5"), shop("10", "1", "5"))) == ["25", "25", "0"]
 }
