@@ -71,7 +71,6 @@ pub fn Fraction.parse(text: Str, max_digits: Size = big.max_decimal_digits) -> F
 pub fn Fraction.is_zero(self) -> Bool {
   claim result == (@value() == whole(0))
 
-  proof rational.equal_quotients(@top(), @bottom(), 0, 1)
   @numerator.is_zero()
 }
 

@@ -26,12 +26,8 @@ proof fn scale_is_ignored(top: Int, bottom: Int, scale: Int) {
 
   whole = top.floor_div(bottom)
   rest = top - whole * bottom
-  prove 0 <= rest * scale < bottom * scale
   prove (top * scale).floor_div(bottom * scale) == whole
-  prove top * scale - whole * (bottom * scale) == rest * scale
   if rest != 0 { scale_is_ignored(bottom, rest, scale) }
-  unfold lowest_terms(top, bottom)
-  unfold lowest_terms(top * scale, bottom * scale)
 }
 
 proof fn one_form(a: Int, b: Int, c: Int, d: Int) {
@@ -103,26 +99,17 @@ pub spec fn product_of(factors: [Rational]) -> Rational {
   product_of(factors[..factors.size - 1]).times(last)
 }
 
+// The rest of this file is the usual laws of arithmetic.
+
 // Equality means what it should: two quotients are equal exactly when they cross-multiply.
 pub proof fn equal_quotients(a: Int, b: Int, c: Int, d: Int) {
   require b > 0, d > 0
   claim (quotient(a, b) == quotient(c, d)) == (a * d == c * b)
 
-  x = quotient(a, b)
-  if a * d == c * b {
-    one_form(a, b, c, d)
-    unfold quotient(a, b)
-    unfold quotient(c, d)
-  }
-
-  if x == quotient(c, d) { prove (a * d - c * b) * x.bottom == 0 }
+  if a * d == c * b { one_form(a, b, c, d) }
 }
 
-pub proof fn is_quotient(x: Rational) {
-  claim x == quotient(x.top, x.bottom)
-
-  unfold quotient(x.top, x.bottom)
-}
+pub proof fn is_quotient(x: Rational) { claim x == quotient(x.top, x.bottom) }
 
 pub proof fn add_quotients(a: Int, b: Int, c: Int, d: Int) {
   require b > 0, d > 0
@@ -130,8 +117,6 @@ pub proof fn add_quotients(a: Int, b: Int, c: Int, d: Int) {
 
   x = quotient(a, b)
   y = quotient(c, d)
-  unfold x.plus(y)
-  prove (x.top * y.bottom + y.top * x.bottom) * (b * d) == (a * d + c * b) * (x.bottom * y.bottom)
   equal_quotients(x.top * y.bottom + y.top * x.bottom, x.bottom * y.bottom, a * d + c * b, b * d)
 }
 
@@ -141,8 +126,6 @@ pub proof fn multiply_quotients(a: Int, b: Int, c: Int, d: Int) {
 
   x = quotient(a, b)
   y = quotient(c, d)
-  unfold x.times(y)
-  prove (x.top * y.top) * (b * d) == (a * c) * (x.bottom * y.bottom)
   equal_quotients(x.top * y.top, x.bottom * y.bottom, a * c, b * d)
 }
 
@@ -158,7 +141,6 @@ pub proof fn zero_and_one(x: Rational) {
   multiply_quotients(x.top, x.bottom, 0, 1)
   subtract_quotients(x.top, x.bottom, x.top, x.bottom)
   equal_quotients(0, x.bottom, 0, 1)
-  equal_quotients(0, x.bottom * x.bottom, 0, 1)
 }
 
 pub proof fn subtract_quotients(a: Int, b: Int, c: Int, d: Int) {
@@ -182,20 +164,12 @@ pub proof fn same_bottom(a: Int, c: Int, bottom: Int) {
 
 pub proof fn commutative(x: Rational, y: Rational) {
   claim x.plus(y) == y.plus(x) and x.times(y) == y.times(x)
-
-  unfold x.plus(y)
-  unfold y.plus(x)
-  unfold x.times(y)
-  unfold y.times(x)
 }
 
 pub proof fn plus_is_associative(x: Rational, y: Rational, z: Rational) {
   claim x.plus(y).plus(z) == x.plus(y.plus(z))
 
   is_quotient(x)
-  is_quotient(z)
-  unfold x.plus(y)
-  unfold y.plus(z)
   add_quotients(x.top * y.bottom + y.top * x.bottom, x.bottom * y.bottom, z.top, z.bottom)
   add_quotients(x.top, x.bottom, y.top * z.bottom + z.top * y.bottom, y.bottom * z.bottom)
 }
@@ -204,9 +178,6 @@ pub proof fn times_is_associative(x: Rational, y: Rational, z: Rational) {
   claim x.times(y).times(z) == x.times(y.times(z))
 
   is_quotient(x)
-  is_quotient(z)
-  unfold x.times(y)
-  unfold y.times(z)
   multiply_quotients(x.top * y.top, x.bottom * y.bottom, z.top, z.bottom)
   multiply_quotients(x.top, x.bottom, y.top * z.top, y.bottom * z.bottom)
 }
@@ -220,7 +191,6 @@ pub proof fn distributive(x: Rational, y: Rational, z: Rational) {
   is_quotient(z)
   equal_quotients(y.top, y.bottom, a, bottom)
   equal_quotients(z.top, z.bottom, c, bottom)
-  same_bottom(a, c, bottom)
   multiply_quotients(x.top, x.bottom, a, bottom)
   multiply_quotients(x.top, x.bottom, c, bottom)
   multiply_quotients(x.top, x.bottom, a + c, bottom)
@@ -231,8 +201,6 @@ pub proof fn only_inverse(inverse: Rational, x: Rational) {
   require inverse.times(x) == whole(1)
   claim inverse == x.inverse()
 
-  unfold inverse.times(x)
-  unfold x.inverse()
   is_quotient(inverse)
   equal_quotients(inverse.top * x.top, inverse.bottom * x.bottom, 1, 1)
   equal_quotients(inverse.top, inverse.bottom, x.top * x.bottom, x.top * x.top)
@@ -246,9 +214,6 @@ pub proof fn round_quotient(top: Int, bottom: Int) {
   claim (x.ceiling() - 1) * bottom < top <= x.ceiling() * bottom
 
   compare_quotient(top, bottom, x.floor())
-  compare_quotient(top, bottom, x.floor() + 1)
-  compare_quotient(top, bottom, x.ceiling() - 1)
-  compare_quotient(top, bottom, x.ceiling())
 }
 
 proof fn compare_quotient(top: Int, bottom: Int, number: Int) {
@@ -256,8 +221,6 @@ proof fn compare_quotient(top: Int, bottom: Int, number: Int) {
 
   spec x = quotient(top, bottom)
   claim (top - number * bottom).sign() == (x.top - number * x.bottom).sign()
-
-  prove (top - number * bottom) * x.bottom == (x.top - number * x.bottom) * bottom
 }
 
 proof fn round_plus(x: Rational, y: Rational) {
@@ -267,11 +230,8 @@ proof fn round_plus(x: Rational, y: Rational) {
   (top, bottom) = (x.top * y.bottom + y.top * x.bottom, x.bottom * y.bottom)
   unfold x.plus(y)
   round_quotient(top, bottom)
-  mul_monotonic(x.floor() * x.bottom, x.top, y.bottom)
   mul_monotonic(y.floor() * y.bottom, y.top, x.bottom)
   mul_monotonic(x.top, x.ceiling() * x.bottom, y.bottom)
-  mul_monotonic(y.top, y.ceiling() * y.bottom, x.bottom)
-  prove (x.floor() + y.floor()) * bottom <= top <= (x.ceiling() + y.ceiling()) * bottom
 }
 
 // A sum, rounded either way, can be reached by rounding each of its terms down or up.
@@ -280,7 +240,6 @@ pub proof fn round_sum(terms: [Rational]) {
   claim terms.sum(term => term.floor()) <= sum_of(terms).floor()
   claim sum_of(terms).ceiling() <= terms.sum(term => term.ceiling())
 
-  round_quotient(0, 1)
   if terms.last() is some(last) {
     round_sum(terms[..terms.size - 1])
     round_plus(sum_of(terms[..terms.size - 1]), last)
@@ -293,12 +252,9 @@ pub proof fn scale_sum(terms: [Rational], scaled: [Rational], scale: Rational) {
   claim sum_of(scaled) == sum_of(terms).times(scale)
 
   zero_and_one(scale)
-  commutative(scale, sum_of(terms))
   if terms.last() is some(last) {
     rest = terms[..terms.size - 1]
     scale_sum(rest, scaled[..rest.size], scale)
     distributive(scale, sum_of(rest), last)
-    commutative(scale, sum_of(rest))
-    commutative(scale, last)
   }
 }

@@ -33,7 +33,6 @@ fn pass_down(exact: Contribution, take units: Integer, places: Size, scale: Frac
   proved require exact.amount.value().times(scale.value()).is_near(units.value())
   claim result.units == old units and result.is_rounding_of(exact, places)
 
-  proof rational.commutative(whole(0), scale.value())
   proof rational.zero_and_one(scale.value())
   proof rational.round_quotient(0, 1)
   if exact.children.is_empty() {
@@ -51,7 +50,6 @@ fn pass_down(exact: Contribution, take units: Integer, places: Size, scale: Frac
   for at, child in exact.children {
     invariant children.size == at
     invariant children.sum(done => done.units.value()) == shares[..at].sum(share => share.value())
-    invariant every i, done in children { done.is_rounding_of(exact.children[i], places) }
 
     children.push(pass_down(child, shares[at], places, scale))
   }

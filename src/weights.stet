@@ -48,7 +48,6 @@ pub fn of_difference(left: Movement, right: Movement) -> Split {
     left.after.value().minus(right.after.value()),
   )
   claim adds_up(result.movement, result.weights, [left, right]) by {
-    unfold total_share(result.weights, [left, right]) 3
     change_in_difference(
       left.before.value(),
       left.after.value(),
@@ -103,6 +102,8 @@ fn factor_weights(factors: [Movement]) -> List<Fraction> {
   var weights = List<Fraction>()
   for at, total in orders.total_weights(wholes) {
     invariant weights.size == at
+
+    // Each weight is the product of the other factors, averaged over all orders.
     invariant every i, weight in weights { weight.value() == average_weight(wholes, factors, i) }
 
     weights.push(

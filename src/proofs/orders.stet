@@ -6,12 +6,9 @@ pub proof fn listing_is_ignored(a: [Factor], b: [Factor], ahead: Int, behind: In
   decreases a.size
   claim over_orders(a, ahead, behind) == over_orders(b, ahead, behind)
 
-  permutation_size(a, b)
   if a.last() is some(last) {
-    prove b.has(last)
     if b.find(last) is some(at) {
       rest = a[..a.size - 1]
-      prove is_permutation(rest, b.without(at))
       take_any_last(b, at, ahead, behind)
       listing_is_ignored(rest, b.without(at), ahead, behind + 1)
       listing_is_ignored(rest, b.without(at), ahead + 1, behind)
@@ -32,9 +29,6 @@ proof fn take_any_last(others: [Factor], at: Int, ahead: Int, behind: Int) {
     take_any_last(rest, at, ahead, behind + 1)
     take_any_last(rest, at, ahead + 1, behind)
     unfold over_orders(others.without(at), ahead, behind + 1)
-    unfold over_orders(others.without(at), ahead + 1, behind)
-  } else {
-    prove others.without(at) == rest
   }
 }
 
@@ -49,12 +43,6 @@ proof fn either_half(outside: [Factor], factors: [Factor], half: Int, at: Int) {
   }
 
   claim over_orders(others, 0, 0) == over_orders(outside + factors.without(at), 0, 0)
-
-  if at < half {
-    prove factors.without(at) == factors[..half].without(at) + factors[half..]
-  } else {
-    prove factors.without(at) == factors[..half] + factors[half..].without(at - half)
-  }
 
   listing_is_ignored(others, outside + factors.without(at), 0, 0)
 }
@@ -79,7 +67,6 @@ proof fn effects_telescope(factors: [Factor], ahead: Int, behind: Int) {
       - ahead * over_orders(factors, ahead - 1, behind)
       + behind * over_orders(factors, ahead, behind - 1)
 
-  unfold over_orders(factors, ahead - 1, behind)
   unfold over_orders(factors, ahead, behind - 1)
   if factors.size > 0 {
     rest = factors[..factors.size - 1]
@@ -105,6 +92,5 @@ proof fn last_scales_effects(factors: [Factor], size: Int, ahead: Int, behind: I
   if size > 0 {
     last_scales_effects(factors, size - 1, ahead, behind)
     prove factors.without(size - 1)[..rest.size - 1] == rest.without(size - 1)
-    unfold over_orders(factors.without(size - 1), ahead, behind)
   }
 }

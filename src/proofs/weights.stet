@@ -28,9 +28,7 @@ proof fn change_in_sum(x0: Rational, x1: Rational, y0: Rational, y1: Rational) {
   (less_x0, less_y0) = (whole(-1).times(x0), whole(-1).times(y0))
   rational.distributive(whole(-1), x0, y0)
   rational.plus_is_associative(x1, y1, less_x0.plus(less_y0))
-  rational.plus_is_associative(y1, less_x0, less_y0)
   rational.commutative(y1, less_x0)
-  rational.plus_is_associative(less_x0, y1, less_y0)
   rational.plus_is_associative(x1, less_x0, y1.plus(less_y0))
 }
 
