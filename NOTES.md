@@ -17,3 +17,6 @@
 - An empty sum is 0, and an empty product is 1.
 - Values that the formula doesn't use are ignored. Names are compared byte for byte.
 - If a formula has several problems, the first is reported: children from left to right, then their parent, and `before` ahead of `after`.
+- A denominator may change its sign. Only its values before and after are ever divided by.
+- The rounded total is the exact change rounded once. It may differ from the rounded new result minus the rounded old one.
+- `total_for` doesn't count a node that's inside another of the same name.

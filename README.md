@@ -1,3 +1,72 @@
 # why_moved
 
-Divides the change in a formula's result among its inputs, so that the contributions add up exactly.
+Revenue fell. How much came from traffic, how much from conversion, and how much from price? This Stet package divides the change in a formula's result among its inputs, level by level. The contributions add up exactly, both as fractions and once they're rounded.
+
+Add it to your project with `stet add PATH/TO/THIS/FOLDER local/why_moved`.
+
+```stet
+import local/why_moved { Formula, explain, parse_values }
+
+fn main() {
+  revenue: Formula = :product("revenue", [:input("traffic"), :input("conversion"), :input("price")])
+  before = parse_values([("traffic", "1000"), ("conversion", "0.05"), ("price", "20")])
+  after = parse_values([("traffic", "900"), ("conversion", "0.04"), ("price", "22")])
+
+  exact = explain(revenue, before, after)
+  Console.print("{exact.round(2)}")
+  for child in exact.children { Console.print("{child.name} is exactly {child.amount}") }
+}
+```
+```text
+revenue       -208.00
+  traffic      -94.33
+  conversion  -199.33
+  price         85.66
+traffic is exactly -283/3
+conversion is exactly -598/3
+price is exactly 257/3
+```
+Price shows as 85.66, and not 85.67, so that the column adds up. [demo/main.stet](demo/main.stet) has a deeper formula, and handles a division by zero.
+
+## Using it
+A `Formula` is a tree of these. Each node's name labels its contribution.
+
+| Node | Its value |
+|-|-|
+| `:input(name)` | Looked up by name in each set of values |
+| `:constant(name, fraction)` | The same before and after |
+| `:sum(name, terms)`, `:product(name, factors)` | Of any number of children |
+| `:difference(name, a, b)`, `:ratio(name, a, b)` | a − b, and a / b |
+
+| Call | What it returns |
+|-|-|
+| `parse_values(pairs)` | `Values`, which is a `Map<Text, Fraction>`. It reads `12`, `-0.025`, `1.5e6` or `2/3`, and fails with `BadValue` for other text or a repeated name. |
+| `explain(formula, before, after)` | A tree of `Contribution`. Each has a `name`, its own values `before` and `after`, an `amount` in the units of the whole result, and `children`. |
+| `contribution.total_for(name)` | The total for a name that appears in several places, or none if it's in none. |
+| `contribution.round(places)` | A tree of `Rounded`, which prints as a table. Each has a `name`, `units` (1250 for 12.50), `places`, `amount_text()` and `children`. |
+
+`explain` fails with a `Problem` if a denominator is zero or a value is missing. It has the `reason`, the `side`, and the `names` and `path` that lead to the node. It prints as `division by zero at percent > return on ads, after the change`.
+
+A `Fraction` can be of any size. Make one with `Fraction.from_int`, `from_integer`, `from_ratio` or `parse`, which reads up to 5,000 digits unless you allow more. It has `add`, `sub`, `mul`, `div`, `compare`, `round` and `to_float`.
+
+## How the change is divided
+At each node, a child's share is what its change does to that node, averaged over all the orders in which the children could have changed (its Shapley value). That share is then divided among the child's own children in the same way. So the order of factors doesn't matter, but their grouping can: `(a × b) × c` may not divide as `a × b × c` does. Changes that cancel inside a node are still shown, with opposite signs.
+
+Rounding goes from the top down. The total goes to the nearest figure, with a half going away from zero. Children are rounded down, and then those with the largest remainders go up until they reach their parent. A tie goes to the earlier child, so reordering can move a last digit, though never an exact share.
+
+A sum of 100,000 products, or a product of 1,000 factors, takes about a second. A product's time grows with about the cube of its factors. Depth is limited only by the stack: 60,000 levels work, and 200,000 panic.
+
+## How far it's checked
+**Proved,** for every formula and all values, of any call that returns or fails:
+- The top contribution is the formula's new result minus its old one.
+- Children add up exactly to their parent, both before and after rounding.
+- A node whose `before` and `after` are equal gets zero, both before and after rounding.
+- The rounded tree has the exact tree's shape and names, and each figure's `units` is less than one unit from the exact amount.
+- `explain` fails exactly when a value is missing or a denominator is zero, and the problem's `path` leads to a node that has that fault on that side.
+
+**Only tested,** mostly on random formulas, against a model that tries every order:
+- Each share is the average over all orders, and reordering a sum or a product alters no exact share.
+- The contributions have the formula's shape and names, and each has its node's `before` and `after`.
+- Which way each figure is rounded, a problem's `names`, `total_for`, that fractions are in lowest terms, and all reading and printing of text.
+
+**Checked on every call:** the common divisor that's canceled from a fraction leaves no remainder. It comes from Stet's `big` library, which only tests it. The proofs rely on that library's proved claims for the rest of their arithmetic.
