@@ -5,43 +5,7 @@ import why_moved { Contribution, Formula, Fraction, Problem, Values, explain }
 import /src/model
 import /src/samples { number, over }
 import ./cases { Case, random_case }
-
-fn operands_of(formula: Formula) -> List<Formula> {
-  match formula {
-    :input(_) | :constant(_, _) => []
-    :sum(_, operands) | :product(_, operands) => operands
-    :difference(_, left, right) | :ratio(_, left, right) => [left, right]
-  }
-}
-
-fn operation_of(formula: Formula) -> model.Operation {
-  match formula {
-    :input(_) | :constant(_, _) => panic("a leaf has no operation")
-    :sum(_, _) => :sum
-    :product(_, _) => :product
-    :difference(_, _, _) => :difference
-    :ratio(_, _, _) => :ratio
-  }
-}
-
-fn name_of(formula: Formula) -> Text {
-  match formula {
-    :input(name) | :constant(name, _) | :sum(name, _) | :product(name, _) => name
-    :difference(name, _, _) | :ratio(name, _, _) => name
-  }
-}
-
-fn value_of(formula: Formula, values: Values) -> Fraction fails model.ZeroDivisor {
-  match formula {
-    :input(name) => values.get(name) else panic("a case has every value")
-    :constant(_, value) => value
-    else => {
-      var operands = List<Fraction>()
-      for operand in operands_of(formula) { operands.push(value_of(operand, values)) }
-      operation_of(formula).apply(operands)
-    }
-  }
-}
+import ./plain { name_of, operands_of, operation_of, value_of }
 
 fn expect_as_in_model(found: Contribution, formula: Formula, case: Case) {
   expect found.name == name_of(formula)

@@ -1,0 +1,41 @@
+// Plain ways to take a formula apart and work it out, which don't use the package's own.
+
+import why_moved { Formula, Fraction, Values }
+import /src/model
+
+pub fn operands_of(formula: Formula) -> List<Formula> {
+  match formula {
+    :input(_) | :constant(_, _) => []
+    :sum(_, operands) | :product(_, operands) => operands
+    :difference(_, left, right) | :ratio(_, left, right) => [left, right]
+  }
+}
+
+pub fn operation_of(formula: Formula) -> model.Operation {
+  match formula {
+    :input(_) | :constant(_, _) => panic("a leaf has no operation")
+    :sum(_, _) => :sum
+    :product(_, _) => :product
+    :difference(_, _, _) => :difference
+    :ratio(_, _, _) => :ratio
+  }
+}
+
+pub fn name_of(formula: Formula) -> Text {
+  match formula {
+    :input(name) | :constant(name, _) | :sum(name, _) | :product(name, _) => name
+    :difference(name, _, _) | :ratio(name, _, _) => name
+  }
+}
+
+pub fn value_of(formula: Formula, values: Values) -> Fraction fails model.ZeroDivisor {
+  match formula {
+    :input(name) => values.get(name) else panic("a case has every value")
+    :constant(_, value) => value
+    else => {
+      var operands = List<Fraction>()
+      for operand in operands_of(formula) { operands.push(value_of(operand, values)) }
+      operation_of(formula).apply(operands)
+    }
+  }
+}
