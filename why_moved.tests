@@ -75,3 +75,21 @@ test "a bad or repeated value is refused by name" {
   expect parse_values([("price", "$5")]) fails :unreadable("price")
   expect parse_values([("price", "5"), ("price", "6")]) fails :repeated("price")
 }
+
+test "a value may have 5,000 digits, and a refusal says why" {
+  most = "3".repeat(5000)
+  expect parse_values([("rate", "1/{most}")]).map((_, value) => "{value}") == ["1/{most}"]
+  expect parse_values([("rate", "1/3{most}")]) fails :unreadable("rate")
+  expect "{BadValue.unreadable("rate")}"
+    == "the value of rate isn't a number of at most 5000 digits"
+  expect "{BadValue.repeated("rate")}" == "rate has more than one value"
+}
+
+test "names are compared byte for byte, and unused values are ignored" {
+  other = each("Caf\u{e9}", "caf\u{e9} ", "cafe\u{301}")
+  before = parse_values([(other, "10"), ("caf\u{e9}", "1")])
+  after = parse_values([("caf\u{e9}", "3"), (other, "50"), ("unused", "7")])
+  expect explain(:input("caf\u{e9}"), before, after).amount == number("2")
+  expect explain(:input(other), before, after).amount == number("40")
+  expect explain(:input(other), before, after).total_for("caf\u{e9}") is none
+}
