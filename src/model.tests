@@ -47,6 +47,25 @@ pub fn average_effects(
   effects.map(effect => effect.mul(over(1, orders.size)))
 }
 
+// What each unit of one operand's change adds to the result, even if it didn't change.
+pub fn weight(operation: Operation, before: [Fraction], after: [Fraction], at: Int) -> Fraction {
+  change = after[at].sub(before[at])
+  if average_effects(operation, before, after)[at].div(change) is some(each_unit) {
+    return each_unit
+  }
+
+  // The slope of x / y is -x / y², and x has changed already in one of the two orders.
+  if operation is :ratio and at == 1 {
+    top = before[0].add(after[0]).mul(over(-1, 2))
+    return top.div(before[1].mul(before[1])) else fail ZeroDivisor {}
+  }
+
+  // Any other operand's effect is in proportion to its change, so this tries a change of 1.
+  var raised = copy after
+  raised[at] = before[at].add(over(1, 1))
+  average_effects(operation, before, raised)[at]
+}
+
 fn all_orders(size: Int) -> List<List<Int>> {
   if size == 0 { return [[]] }
   all_orders(size - 1)

@@ -1,13 +1,14 @@
 // The rules about exact shares, tried on whole formulas as a user would call them.
 
 import random
-import why_moved { Contribution, Formula, Fraction, Problem, Values, explain }
+import why_moved { Contribution, Formula, Fraction, Problem, Values, explain, parse_values }
 import /src/model
 import /src/samples { number, over }
 import ./cases { Case, random_case }
-import ./plain { name_of, operands_of, operation_of, value_of }
+import ./plain { joined, name_of, operands_of, operation_of, value_of }
 
-fn expect_as_in_model(found: Contribution, formula: Formula, case: Case) {
+// `worth` is what each unit of this node's change adds to the whole result.
+fn expect_as_in_model(found: Contribution, formula: Formula, case: Case, worth: Fraction) {
   expect found.name == name_of(formula)
   expect found.before == value_of(formula, case.before)
   expect found.after == value_of(formula, case.after)
@@ -18,19 +19,20 @@ fn expect_as_in_model(found: Contribution, formula: Formula, case: Case) {
   if operands.is_empty() { return }
   expect model.total(found.children.map(child => child.amount)) == found.amount
 
-  effects = model.average_effects(
-    operation_of(formula),
-    found.children.map(child => child.before),
-    found.children.map(child => child.after),
-  )
-
+  operation = operation_of(formula)
+  before = found.children.map(child => child.before)
+  after = found.children.map(child => child.after)
+  effects = model.average_effects(operation, before, after)
   for at, child in found.children {
+    expect child.amount == worth.mul(effects[at])
+
     // Siblings' amounts are in the same proportions as their average effects.
     for other, sibling in found.children {
       expect child.amount.mul(effects[other]) == sibling.amount.mul(effects[at])
     }
 
-    expect_as_in_model(child, operands[at], case)
+    weight = model.weight(operation, before, after, at)
+    expect_as_in_model(child, operands[at], case, worth.mul(weight))
   }
 }
 
@@ -53,7 +55,36 @@ test "a formula is divided as in the model, or its zero denominator is found" (s
   }
 
   expect found.amount == found.after.sub(found.before)
-  expect_as_in_model(found, case.formula, case)
+  expect_as_in_model(found, case.formula, case, over(1, 1))
+}
+
+// Each operation, with `node` on the left and on the right.
+fn parents_of(node: Formula, sibling: Formula) -> List<Formula> {
+  joined("parent", node, sibling) + joined("parent", sibling, node)
+}
+
+test "changes that cancel have the model's size, in each operation and under any two more" {
+  before = parse_values([("a", "2"), ("b", "3"), ("c", "13"), ("d", "-1/2")])
+  after = parse_values([("a", "3"), ("b", "2"), ("c", "7"), ("d", "11")])
+  steady: Formula = each(
+    Formula.sum("steady", [:input("a"), :input("b")]),
+    Formula.product("steady", [:input("a"), :input("b")]),
+    Formula.difference(
+      "steady",
+      :sum("more", [:input("a"), :constant("k", over(4, 1))]),
+      :input("a"),
+    ),
+    Formula.ratio("steady", :sum("twice", [:input("a"), :input("a")]), :input("a")),
+  )
+
+  alone = explain(steady, before, after)
+  expect alone.before == alone.after and alone.children.all(child => not child.amount.is_zero())
+  for parent in parents_of(steady, :input("c")) + parents_of(steady, :constant("k", over(9, 1))) {
+    for formula in parents_of(parent, :input("d")) {
+      case = Case { formula, before, after }
+      expect_as_in_model(explain(formula, before, after), formula, case, over(1, 1))
+    }
+  }
 }
 
 fn shuffled(formula: Formula, edit rng: random.Rng) -> Formula {

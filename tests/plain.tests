@@ -1,4 +1,4 @@
-// Plain ways to take a formula apart and work it out, which don't use the package's own.
+// Plain ways to build a formula, take it apart and work it out, without the package's help.
 
 import why_moved { Formula, Fraction, Values }
 import /src/model
@@ -38,4 +38,14 @@ pub fn value_of(formula: Formula, values: Values) -> Fraction fails model.ZeroDi
       operation_of(formula).apply(operands)
     }
   }
+}
+
+// Two formulas, joined by each of the operations.
+pub fn joined(name: Str, left: Formula, right: Formula) -> List<Formula> {
+  [
+    :sum(name, [left, right]),
+    :product(name, [left, right]),
+    :difference(name, left, right),
+    :ratio(name, left, right),
+  ]
 }

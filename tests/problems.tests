@@ -1,7 +1,7 @@
 // Which of a formula's several problems is reported.
 
 import why_moved { Formula, Problem, Side, Values, explain, parse_values }
-import ./plain { name_of, operands_of, value_of }
+import ./plain { joined, name_of, operands_of, value_of }
 
 // "new" has no value before, "gone" has none after, and "unknown" has neither.
 fn values_of(side: Side) -> Values {
@@ -53,15 +53,6 @@ test "every small formula reports the first of its problems" {
       }
     }
   }
-}
-
-fn joined(name: Str, left: Formula, right: Formula) -> List<Formula> {
-  [
-    :sum(name, [left, right]),
-    :product(name, [left, right]),
-    :difference(name, left, right),
-    :ratio(name, left, right),
-  ]
 }
 
 // The order in NOTES.md: children from left to right, then their parent, and before ahead of after.
