@@ -71,3 +71,33 @@ fn all_orders(size: Int) -> List<List<Int>> {
   all_orders(size - 1)
     .flat_map(order => List.filled_by(size, at => order[..at] + [size - 1] + order[at..]))
 }
+
+// A product's average effects, for when there are too many orders to try. It's a different method
+// from the package's. If each factor changes at a random time from 0 to 1, every order is equally
+// likely, and a factor's expected value at time t is before + t × change. So a factor's weight is
+// the integral of the product of those lines for the others (Owen, 1972).
+pub fn integrated_effects(before: [Fraction], after: [Fraction]) -> List<Fraction> {
+  changes = List.filled_by(before.size, at => after[at].sub(before[at]))
+  List.filled_by(before.size, at => {
+    var coefficients: List<Fraction> = [over(1, 1)]
+    for other, change in changes {
+      if other != at {
+        coefficients = times_line(coefficients, before[other], change)
+      }
+    }
+
+    terms = List.filled_by(coefficients.size, power => coefficients[power].mul(over(1, power + 1)))
+    total(terms).mul(changes[at])
+  })
+}
+
+// Multiplies a polynomial in t, with its lowest power first, by start + t × slope.
+fn times_line(coefficients: [Fraction], start: Fraction, slope: Fraction) -> List<Fraction> {
+  var product = List.filled(coefficients.size + 1, over(0, 1))
+  for power, coefficient in coefficients {
+    product[power] = product[power].add(coefficient.mul(start))
+    product[power + 1] = coefficient.mul(slope)
+  }
+
+  product
+}

@@ -1,5 +1,6 @@
+import random
 import ./model
-import ./samples { Small, number }
+import ./samples { Small, number, over }
 
 fn moved(before: Str, after: Str) -> Movement {
   Movement { before: number(before), after: number(after) }
@@ -56,4 +57,39 @@ test "a hundred factors that double each get a hundredth of the change" {
   factors = List.filled(100, moved("1", "2"))
   expect shares(of_product(factors), factors)
     == List.filled(100, number("1267650600228229401496703205375/100"))
+}
+
+// No two are alike, and none is zero, since a zero would hide what happens in some of the orders.
+fn unlike_factors(size: Size) -> List<Movement> {
+  List.filled_by(size, i => Movement {
+    before: over(i + 2, i % 3 + 1),
+    after: over(7 - 2 * i, i % 4 + 1),
+  })
+}
+
+test "six and seven unlike factors get the averages over all orders" {
+  factors = unlike_factors(each(6, 7))
+  expect_as_in_model(of_product(factors), :product, factors)
+}
+
+fn expect_as_integrated(factors: [Movement]) {
+  before = factors.map(factor => factor.before)
+  after = factors.map(factor => factor.after)
+  expect shares(of_product(factors), factors) == model.integrated_effects(before, after)
+}
+
+test "up to 33 unlike factors get the shares that an integral gives" {
+  expect_as_integrated(unlike_factors(each(0..=33)))
+}
+
+type ManyFactors = Int where 6 <= it <= 12
+
+test "a wide product may have zeros, twins and unchanged factors anywhere" (
+  size: ManyFactors,
+  pairs: List<(Small, Small)>,
+  seed: u64,
+) {
+  var factors = unlike_factors(size) + pairs.first_items(3).map(movement_of), rng = random.new(seed)
+  rng.shuffle(edit factors)
+  expect_as_integrated(factors)
 }
