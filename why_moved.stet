@@ -39,7 +39,13 @@ pub fn explain(formula: Formula, before: Values, after: Values) -> Contribution 
       == formulas.result_of(formula, after).minus(formulas.result_of(formula, before))
   }
 
-  contribution.of_root(formulas.evaluate(formula, before, after))
+  // Each node of the formula has its contribution, with its name and its own two results.
+  claim if succeeds { result.describes(formula, before, after) }
+
+  root = formulas.evaluate(formula, before, after)
+  found = contribution.of_root(root)
+  proof contribution.follows_formula(found, root, formula, before, after)
+  found
 }
 
 // Each case holds the name of the input.

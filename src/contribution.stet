@@ -1,6 +1,6 @@
 // Passes the change in a formula's result down its tree.
 
-import ./formula { Node }
+import ./formula as formulas { Formula, Node, Values, name_of, operands_of, result_of }
 import ./fraction { Fraction }
 import ./rational { Rational, sum_of, whole }
 import ./rounded { Rounded }
@@ -25,7 +25,7 @@ pub type Contribution {
 pub Contribution is Equal
 
 pub fn of_root(root: Node) -> Contribution {
-  claim root.movement.goes(result.before.value(), result.after.value())
+  claim follows(result, root)
   claim result.amount.value() == root.movement.exact_change()
 
   proof rational.zero_and_one(root.movement.exact_change())
@@ -34,7 +34,7 @@ pub fn of_root(root: Node) -> Contribution {
 
 // `worth` is what each unit of this node's change adds to the whole formula's result.
 fn pass_down(node: Node, worth: Fraction) -> Contribution {
-  claim node.movement.goes(result.before.value(), result.after.value())
+  claim follows(result, node)
   claim result.amount.value() == worth.value().times(node.movement.exact_change())
 
   proof rational.zero_and_one(worth.value())
@@ -87,4 +87,38 @@ pub fn Contribution.round(self, places: Size) -> Rounded {
 
 pub spec fn amounts_of(nodes: [Contribution]) -> [Rational] {
   nodes.map(node => node.amount.value())
+}
+
+// Whether the tree has the formula's shape and names, and each node's `before` and `after` are what
+// its part of the formula comes to.
+pub spec fn Contribution.describes(self, formula: Formula, before: Values, after: Values) -> Bool {
+  operands = operands_of(formula)
+  @name == name_of(formula)
+    and @before.value() == result_of(formula, before)
+    and @after.value() == result_of(formula, after)
+    and @children.size == operands.size
+    and every at, child in @children { child.describes(operands[at], before, after) }
+}
+
+pub spec fn follows(found: Contribution, node: Node) -> Bool {
+  found.name == node.name
+    and node.movement.goes(found.before.value(), found.after.value())
+    and found.children.size == node.children.size
+    and every at, child in found.children { follows(child, node.children[at]) }
+}
+
+pub proof fn follows_formula(
+  found: Contribution,
+  node: Node,
+  formula: Formula,
+  before: Values,
+  after: Values,
+) {
+  require follows(found, node), node.is_for(formula, before, after)
+  claim found.describes(formula, before, after)
+
+  operands = operands_of(formula)
+  prove every at, child in found.children { child.describes(operands[at], before, after) } by {
+    follows_formula(child, node.children[at], operands[at], before, after)
+  }
 }

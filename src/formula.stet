@@ -94,6 +94,11 @@ fn evaluate_all(parent: Str, operands: [Formula], before: Values, after: Values)
   claim succeeds
     == operands.all(operand => has_result(operand, before) and has_result(operand, after))
   claim if succeeds {
+    result.size == operands.size
+      and every at, child in result { child.is_for(operands[at], before, after) }
+  }
+
+  claim if succeeds {
     weights.befores(result.map(child => child.movement))
         == operands.map(operand => result_of(operand, before))
       and weights.afters(result.map(child => child.movement))
@@ -150,8 +155,13 @@ fn branch(name: Str, take split: Split, take children: List<Node>) -> Node {
 
 fn movements(nodes: [Node]) -> List<Movement> { nodes.map(node => node.movement) }
 
-spec fn Node.is_for(self, formula: Formula, before: Values, after: Values) -> Bool {
-  @movement.goes(result_of(formula, before), result_of(formula, after))
+// Whether the tree has the formula's shape and names, and each node has its own two results.
+pub spec fn Node.is_for(self, formula: Formula, before: Values, after: Values) -> Bool {
+  operands = operands_of(formula)
+  @name == name_of(formula)
+    and @movement.goes(result_of(formula, before), result_of(formula, after))
+    and @children.size == operands.size
+    and every at, child in @children { child.is_for(operands[at], before, after) }
 }
 
 // Whether every input has a value, and no denominator is zero.
@@ -197,7 +207,14 @@ pub spec fn is_at_fault(formula: Formula, path: [Size], reason: Reason, values: 
   }
 }
 
-spec fn operands_of(formula: Formula) -> [Formula] {
+pub spec fn name_of(formula: Formula) -> Text {
+  match formula {
+    :input(name) | :constant(name, _) | :sum(name, _) | :product(name, _) => name
+    :difference(name, _, _) | :ratio(name, _, _) => name
+  }
+}
+
+pub spec fn operands_of(formula: Formula) -> [Formula] {
   match formula {
     :input(_) | :constant(_, _) => []
     :sum(_, operands) | :product(_, operands) => operands

@@ -1,0 +1,64 @@
+// The promises of SPEC.md in a caller's own terms, proved of the real `explain` and `round`.
+
+import ./why_moved { Contribution, Formula, Rounded, Values, explain }
+import ./src/formula as formulas { operands_of }
+import ./src/rational { whole }
+
+// An input that the caller gave equal values gets zero wherever the formula uses it, both before
+// and after rounding.
+pub proof fn unchanged_inputs_get_zero(
+  formula: Formula,
+  before: Values,
+  after: Values,
+  name: Text,
+  places: Size,
+) {
+  require before.get(name) is some(was)
+    and after.get(name) is some(now)
+    and was.value() == now.value()
+  claim if explain(formula, before, after) returns exact and exact.round(places) returns shown {
+    gets_zero(name, formula, exact, shown)
+  }
+
+  if explain(formula, before, after) returns exact and exact.round(places) returns shown {
+    zero_at_each_use(formula, before, after, name, places, exact, shown)
+  }
+}
+
+// Whether each use of the input has a node of that name in both trees, whose amount is zero.
+spec fn gets_zero(name: Text, formula: Formula, exact: Contribution, shown: Rounded) -> Bool {
+  if formula is :input(own) and own == name {
+    return exact.name == name
+      and exact.amount.value() == whole(0)
+      and shown.name == name
+      and shown.units.value() == 0
+  }
+
+  operands = operands_of(formula)
+  exact.children.size == operands.size
+    and shown.children.size == operands.size
+    and every at, child in exact.children {
+      gets_zero(name, operands[at], child, shown.children[at])
+    }
+}
+
+proof fn zero_at_each_use(
+  formula: Formula,
+  before: Values,
+  after: Values,
+  name: Text,
+  places: Size,
+  exact: Contribution,
+  shown: Rounded,
+) {
+  require formulas.result_of(:input(name), before) == formulas.result_of(:input(name), after)
+  require exact.describes(formula, before, after), shown.is_rounding_of(exact, places)
+  claim gets_zero(name, formula, exact, shown)
+
+  operands = operands_of(formula)
+  prove every at, child in exact.children {
+    gets_zero(name, operands[at], child, shown.children[at])
+  } by {
+    zero_at_each_use(operands[at], before, after, name, places, child, shown.children[at])
+  }
+}
