@@ -33,6 +33,12 @@ pub fn explain(formula: Formula, before: Values, after: Values) -> Contribution 
     formulas.is_at_fault(formula, path, reason, side.pick(before, after))
   }
 
+  // It's the first of the formula's problems, and it has the names that lead to its node.
+  claim if fails Problem { side, names, path, .. } {
+    formulas.comes_first(formula, path, side, before, after)
+      and names == formulas.names_along(formula, path)
+  }
+
   // The whole change is explained. Contribution's own claims carry that down the tree.
   claim if succeeds {
     result.amount.value()

@@ -60,6 +60,10 @@ pub fn evaluate(formula: Formula, before: Values, after: Values) -> Node fails P
     is_at_fault(formula, path, reason, side.pick(before, after))
   }
 
+  claim if fails Problem { side, names, path, .. } {
+    comes_first(formula, path, side, before, after) and names == names_along(formula, path)
+  }
+
   match formula {
     :input(name) => leaf(name, look_up(name, before, :before), look_up(name, after, :after))
     :constant(name, value) => leaf(name, value, value)
@@ -111,6 +115,15 @@ fn evaluate_all(parent: Str, operands: [Formula], before: Values, after: Values)
       and is_at_fault(operands[step], path[1..], reason, side.pick(before, after))
   }
 
+  claim if fails Problem { side, names, path, .. } {
+    path.first() is some(step)
+      and step < operands.size
+      and have_results(operands[..step], before, after)
+      and comes_first(operands[step], path[1..], side, before, after)
+      and names.first() == parent
+      and names[1..] == names_along(operands[step], path[1..])
+  }
+
   var children = List<Node>()
   for at, operand in operands {
     children.push(evaluate_child(parent, at, operand, before, after))
@@ -125,6 +138,13 @@ fn evaluate_child(parent: Str, at: Size, child: Formula, before: Values, after: 
   claim if succeeds { result.is_for(child, before, after) }
   claim if fails Problem { reason, side, path, .. } {
     path.first() == at and is_at_fault(child, path[1..], reason, side.pick(before, after))
+  }
+
+  claim if fails Problem { side, names, path, .. } {
+    path.first() == at
+      and comes_first(child, path[1..], side, before, after)
+      and names.first() == parent
+      and names[1..] == names_along(child, path[1..])
   }
 
   evaluate(child, before, after) catch problem {
@@ -205,6 +225,42 @@ pub spec fn is_at_fault(formula: Formula, path: [Size], reason: Reason, values: 
       and has_result(bottom, values)
       and result_of(bottom, values) == whole(0)
   }
+}
+
+// Whether no problem comes ahead of one at `path` on `side`: none to its left at any level, none
+// below it, and none in the same node before the change.
+pub spec fn comes_first(
+  formula: Formula,
+  path: [Size],
+  side: Side,
+  before: Values,
+  after: Values,
+) -> Bool {
+  decreases path.size
+
+  operands = operands_of(formula)
+  if path.first() is some(step) {
+    return step < operands.size
+      and have_results(operands[..step], before, after)
+      and comes_first(operands[step], path[1..], side, before, after)
+  }
+
+  have_results(operands, before, after) and (side is :before or has_result(formula, before))
+}
+
+spec fn have_results(operands: [Formula], before: Values, after: Values) -> Bool {
+  operands.all(operand => has_result(operand, before) and has_result(operand, after))
+}
+
+// The names from the root down to the end of `path`.
+pub spec fn names_along(formula: Formula, path: [Size]) -> [Text] {
+  decreases path.size
+
+  if path.first() is some(step) and operands_of(formula).get(step) is some(operand) {
+    return [name_of(formula)] + names_along(operand, path[1..])
+  }
+
+  [name_of(formula)]
 }
 
 pub spec fn name_of(formula: Formula) -> Text {
