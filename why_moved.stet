@@ -48,9 +48,15 @@ pub fn explain(formula: Formula, before: Values, after: Values) -> Contribution 
   // Each node of the formula has its contribution, with its name and its own two results.
   claim if succeeds { result.describes(formula, before, after) }
 
+  // Each amount is its node's change times the weights above it, even under a node that didn't
+  // move.
+  claim if succeeds {
+    result.is_weighted(formula, before, after, rational.whole(1))
+  }
+
   root = formulas.evaluate(formula, before, after)
   found = contribution.of_root(root)
-  proof contribution.follows_formula(found, root, formula, before, after)
+  proof contribution.follows_formula(found, root, formula, before, after, rational.whole(1))
   found
 }
 

@@ -1,9 +1,12 @@
 // Passes the change in a formula's result down its tree.
 
-import ./formula as formulas { Formula, Node, Values, name_of, operands_of, result_of }
+import ./formula as formulas {
+  Formula, Node, Values, changes_of, name_of, operands_of, operation_of, result_of,
+}
 import ./fraction { Fraction }
 import ./rational { Rational, sum_of, whole }
 import ./rounded { Rounded }
+import ./shares
 import ./weights
 
 // What one node of a formula added to the change in the whole formula's result. The tree has the
@@ -25,7 +28,7 @@ pub type Contribution {
 pub Contribution is Equal
 
 pub fn of_root(root: Node) -> Contribution {
-  claim follows(result, root)
+  claim follows(result, root, whole(1))
   claim result.amount.value() == root.movement.exact_change()
 
   proof rational.zero_and_one(root.movement.exact_change())
@@ -34,7 +37,7 @@ pub fn of_root(root: Node) -> Contribution {
 
 // `worth` is what each unit of this node's change adds to the whole formula's result.
 fn pass_down(node: Node, worth: Fraction) -> Contribution {
-  claim follows(result, node)
+  claim follows(result, node, worth.value())
   claim result.amount.value() == worth.value().times(node.movement.exact_change())
 
   proof rational.zero_and_one(worth.value())
@@ -100,11 +103,38 @@ pub spec fn Contribution.describes(self, formula: Formula, before: Values, after
     and every at, child in @children { child.describes(operands[at], before, after) }
 }
 
-pub spec fn follows(found: Contribution, node: Node) -> Bool {
+// Whether each amount is its node's change, times the weights on the way down to it. `worth` is the
+// product of the weights above this node.
+pub spec fn Contribution.is_weighted(
+  self,
+  formula: Formula,
+  before: Values,
+  after: Values,
+  worth: Rational,
+) -> Bool {
+  operands = operands_of(formula)
+  changes = changes_of(operands, before, after)
+  @amount.value() == worth.times(result_of(formula, after).minus(result_of(formula, before)))
+    and @children.size == operands.size
+    and every at, child in @children {
+      child.is_weighted(
+        operands[at],
+        before,
+        after,
+        worth.times(shares.weight(operation_of(formula), changes, at)),
+      )
+    }
+}
+
+// Whether `found` is `node`'s tree, with each change multiplied by the weights above it.
+pub spec fn follows(found: Contribution, node: Node, worth: Rational) -> Bool {
   found.name == node.name
     and node.movement.goes(found.before.value(), found.after.value())
+    and found.amount.value() == worth.times(node.movement.exact_change())
     and found.children.size == node.children.size
-    and every at, child in found.children { follows(child, node.children[at]) }
+    and every at, child in found.children {
+      follows(child, node.children[at], worth.times(node.weights[at].value()))
+    }
 }
 
 pub proof fn follows_formula(
@@ -113,12 +143,24 @@ pub proof fn follows_formula(
   formula: Formula,
   before: Values,
   after: Values,
+  worth: Rational,
 ) {
-  require follows(found, node), node.is_for(formula, before, after)
+  require follows(found, node, worth), node.is_for(formula, before, after)
   claim found.describes(formula, before, after)
+  claim found.is_weighted(formula, before, after, worth)
 
   operands = operands_of(formula)
-  prove every at, child in found.children { child.describes(operands[at], before, after) } by {
-    follows_formula(child, node.children[at], operands[at], before, after)
+  prove every at, child in found.children {
+    child.describes(operands[at], before, after)
+      and child.is_weighted(operands[at], before, after, worth.times(node.weights[at].value()))
+  } by {
+    follows_formula(
+      child,
+      node.children[at],
+      operands[at],
+      before,
+      after,
+      worth.times(node.weights[at].value()),
+    )
   }
 }

@@ -2,6 +2,7 @@
 
 import ./fraction { Fraction }
 import ./rational { Rational, product_of, sum_of, whole }
+import ./shares { Change, Operation }
 import ./weights { Movement, Split }
 
 // Every node starts with a name, which labels its contribution. An input's name is also its key in
@@ -78,6 +79,8 @@ pub fn evaluate(formula: Formula, before: Values, after: Values) -> Node fails P
     :difference(name, first, second) => {
       left = evaluate_child(name, 0, first, before, after)
       right = evaluate_child(name, 1, second, before, after)
+      prove weights.changes([left.movement, right.movement])
+        == changes_of(operands_of(formula), before, after)
       branch(name, weights.of_difference(left.movement, right.movement), [left, right])
     }
     :ratio(name, numerator, denominator) => {
@@ -88,6 +91,8 @@ pub fn evaluate(formula: Formula, before: Values, after: Values) -> Node fails P
         fail Problem { reason: :division_by_zero, side, names: [name] }
       }
 
+      prove weights.changes([top.movement, bottom.movement])
+        == changes_of(operands_of(formula), before, after)
       branch(name, split, [top, bottom])
     }
   }
@@ -100,6 +105,10 @@ fn evaluate_all(parent: Str, operands: [Formula], before: Values, after: Values)
   claim if succeeds {
     result.size == operands.size
       and every at, child in result { child.is_for(operands[at], before, after) }
+  }
+
+  claim if succeeds {
+    weights.changes(result.map(child => child.movement)) == changes_of(operands, before, after)
   }
 
   claim if succeeds {
@@ -175,11 +184,13 @@ fn branch(name: Str, take split: Split, take children: List<Node>) -> Node {
 
 fn movements(nodes: [Node]) -> List<Movement> { nodes.map(node => node.movement) }
 
-// Whether the tree has the formula's shape and names, and each node has its own two results.
+// Whether the tree has the formula's shape and names, and each node has its own two results and
+// its operands' weights.
 pub spec fn Node.is_for(self, formula: Formula, before: Values, after: Values) -> Bool {
   operands = operands_of(formula)
   @name == name_of(formula)
     and @movement.goes(result_of(formula, before), result_of(formula, after))
+    and weights.are_weights_of(@weights, operation_of(formula), changes_of(operands, before, after))
     and @children.size == operands.size
     and every at, child in @children { child.is_for(operands[at], before, after) }
 }
@@ -276,6 +287,23 @@ pub spec fn operands_of(formula: Formula) -> [Formula] {
     :sum(_, operands) | :product(_, operands) => operands
     :difference(_, left, right) | :ratio(_, left, right) => [left, right]
   }
+}
+
+// An input or a constant has no operands, so any operation will do for those.
+pub spec fn operation_of(formula: Formula) -> Operation {
+  match formula {
+    :input(_) | :constant(_, _) | :sum(_, _) => :sum
+    :product(_, _) => :product
+    :difference(_, _, _) => :difference
+    :ratio(_, _, _) => :ratio
+  }
+}
+
+pub spec fn changes_of(operands: [Formula], before: Values, after: Values) -> [Change] {
+  operands.map(operand => Change {
+    before: result_of(operand, before),
+    after: result_of(operand, after),
+  })
 }
 
 pub spec fn Side.pick(self, before: Values, after: Values) -> Values {

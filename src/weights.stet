@@ -10,6 +10,7 @@ import big { Integer }
 import ./fraction { Fraction }
 import ./orders { Factor }
 import ./rational { Rational, product_of, quotient, sum_of, whole }
+import ./shares { Change, Operation }
 
 // The two values of an input, or of any other part of a formula.
 pub data Movement { before: Fraction, after: Fraction }
@@ -26,6 +27,7 @@ pub data Split { movement: Movement, weights: List<Fraction> }
 pub fn of_sum(terms: [Movement]) -> Split {
   claim result.movement.goes(sum_of(befores(terms)), sum_of(afters(terms)))
   claim adds_up(result.movement, result.weights, terms) by { sum_adds_up(result.weights, terms) }
+  claim are_weights_of(result.weights, :sum, changes(terms))
 
   var before = Fraction.from_int(0), after = Fraction.from_int(0)
   for at, term in terms {
@@ -47,6 +49,7 @@ pub fn of_difference(left: Movement, right: Movement) -> Split {
     left.before.value().minus(right.before.value()),
     left.after.value().minus(right.after.value()),
   )
+  claim are_weights_of(result.weights, :difference, changes([left, right]))
   claim adds_up(result.movement, result.weights, [left, right]) by {
     change_in_difference(
       left.before.value(),
@@ -69,6 +72,7 @@ pub fn of_difference(left: Movement, right: Movement) -> Split {
 pub fn of_product(factors: [Movement]) -> Split {
   claim result.movement.goes(product_of(befores(factors)), product_of(afters(factors)))
   claim adds_up(result.movement, result.weights, factors)
+  claim are_weights_of(result.weights, :product, changes(factors))
 
   var before = Fraction.from_int(1), after = Fraction.from_int(1)
   for at, factor in factors {
@@ -87,6 +91,7 @@ pub fn of_product(factors: [Movement]) -> Split {
 // end.
 fn factor_weights(factors: [Movement]) -> List<Fraction> {
   claim result.size == factors.size
+  claim are_weights_of(result, :product, changes(factors))
   claim total_share(result, factors)
     == product_of(afters(factors)).minus(product_of(befores(factors)))
 
@@ -113,6 +118,7 @@ fn factor_weights(factors: [Movement]) -> List<Fraction> {
   }
 
   proof product_adds_up(weights, wholes, factors)
+  proof scales_cancel(weights, wholes, factors)
   weights
 }
 
@@ -141,6 +147,10 @@ pub fn of_ratio(numerator: Movement, denominator: Movement) -> Split? {
     ) and adds_up(split.movement, split.weights, [numerator, denominator])
   }
 
+  claim if result is some(split) {
+    are_weights_of(split.weights, :ratio, changes([numerator, denominator]))
+  }
+
   inverse = Movement {
     before: try denominator.before.reciprocal(),
     after: try denominator.after.reciprocal(),
@@ -167,6 +177,9 @@ pub fn of_ratio(numerator: Movement, denominator: Movement) -> Split? {
     )
     unfold total_share(product.weights, [numerator, inverse]) 3
     unfold total_share(weights, [numerator, denominator]) 3
+    rational.only_inverse(inverse.before.value(), denominator.before.value())
+    rational.only_inverse(inverse.after.value(), denominator.after.value())
+    ratio_weights(weights, product.weights, numerator, denominator, inverse)
   }
 
   Split { movement: product.movement, weights }
@@ -175,6 +188,11 @@ pub fn of_ratio(numerator: Movement, denominator: Movement) -> Split? {
 // Whether the operands' shares add up to exactly the change in their operation's result.
 pub spec fn adds_up(outcome: Movement, weights: [Fraction], operands: [Movement]) -> Bool {
   weights.size == operands.size and total_share(weights, operands) == outcome.exact_change()
+}
+
+pub spec fn are_weights_of(weights: [Fraction], operation: Operation, operands: [Change]) -> Bool {
+  weights.size == operands.size
+    and every at, weight in weights { weight.value() == shares.weight(operation, operands, at) }
 }
 
 pub spec fn total_share(weights: [Fraction], operands: [Movement]) -> Rational {
@@ -198,3 +216,7 @@ pub spec fn befores(operands: [Movement]) -> [Rational] {
 pub spec fn afters(operands: [Movement]) -> [Rational] {
   operands.map(operand => operand.after.value())
 }
+
+pub spec fn changes(operands: [Movement]) -> [Change] { operands.map(operand => operand.exact()) }
+
+spec fn Movement.exact(self) -> Change { Change { before: @before.value(), after: @after.value() } }

@@ -204,3 +204,85 @@ proof fn widen(fraction: Fraction, by_factor: Integer) {
 
   rational.equal_quotients(top, bottom, top * by_factor.value(), bottom * by_factor.value())
 }
+
+// Working in whole numbers gives the same weights, however each fraction happens to be written.
+proof fn scales_cancel(weights: [Fraction], wholes: [Factor], factors: [Movement]) {
+  require are_wholes_of(wholes, factors), weights.size == factors.size
+  require every at, weight in weights { weight.value() == average_weight(wholes, factors, at) }
+  claim are_weights_of(weights, :product, changes(factors))
+
+  prove every at, weight in weights {
+    weight.value() == shares.average_product(changes(factors).without(at))
+  } by {
+    scales_cancel_at(wholes, factors, at)
+  }
+}
+
+proof fn scales_cancel_at(wholes: [Factor], factors: [Movement], at: Int) {
+  require are_wholes_of(wholes, factors), 0 <= at < factors.size
+  claim average_weight(wholes, factors, at) == shares.average_product(changes(factors).without(at))
+
+  (total, count) = (orders.over_orders(wholes.without(at), 0, 0), orders.factorial(factors.size))
+  others = all_scales(factors.without(at))
+  prove changes(factors).without(at) == changes(factors.without(at))
+  total_is_scaled(wholes.without(at), factors.without(at), 0, 0)
+  scales_without(factors, at)
+  rational.multiply_quotients(total, others, 1, count)
+  rational.equal_quotients(
+    total * scale(factors[at]),
+    common_divisor(factors),
+    total,
+    others * count,
+  )
+}
+
+proof fn scales_without(factors: [Movement], at: Int) {
+  require 0 <= at < factors.size
+  decreases factors.size
+  claim all_scales(factors) == all_scales(factors.without(at)) * scale(factors[at])
+
+  rest = factors[..factors.size - 1]
+  if at < rest.size {
+    prove factors.without(at)[..rest.size - 1] == rest.without(at)
+    scales_without(rest, at)
+  }
+}
+
+proof fn total_is_scaled(wholes: [Factor], factors: [Movement], ahead: Int, behind: Int) {
+  require are_wholes_of(wholes, factors)
+  decreases factors.size
+  claim shares.total_product(changes(factors), ahead, behind)
+    == quotient(orders.over_orders(wholes, ahead, behind), all_scales(factors))
+
+  if factors.size > 0 {
+    at = factors.size - 1
+    (own, others) = (scale(factors[at]), all_scales(factors[..at]))
+    (start, end) = (wholes[at].before.value(), wholes[at].after.value())
+    late = orders.over_orders(wholes[..at], ahead, behind + 1)
+    early = orders.over_orders(wholes[..at], ahead + 1, behind)
+    prove changes(factors)[..at] == changes(factors[..at])
+    total_is_scaled(wholes[..at], factors[..at], ahead, behind + 1)
+    total_is_scaled(wholes[..at], factors[..at], ahead + 1, behind)
+    rational.multiply_quotients(start, own, late, others)
+    rational.multiply_quotients(end, own, early, others)
+    rational.same_bottom(start * late, end * early, own * others)
+  }
+}
+
+proof fn ratio_weights(
+  weights: [Fraction],
+  as_product: [Fraction],
+  top: Movement,
+  bottom: Movement,
+  inverse: Movement,
+) {
+  require inverse.exact() == bottom.exact().inverse()
+  require are_weights_of(as_product, :product, changes([top, inverse]))
+  require weights.size == 2, weights[0].value() == as_product[0].value()
+  require weights[1].value() == as_product[1].value().times(bottom.exact().slope_of_inverse())
+  claim are_weights_of(weights, :ratio, changes([top, bottom]))
+
+  prove changes([top, inverse]).without(0)
+    == changes([top, bottom]).without(0).map(other => other.inverse())
+  prove changes([top, inverse]).without(1) == changes([top, bottom]).without(1)
+}
