@@ -3,6 +3,7 @@
 import ./why_moved { Contribution, Formula, Rounded, Values, explain }
 import ./src/formula as formulas { operands_of }
 import ./src/rational { whole }
+import ./src/reordering { Moves }
 
 // An input that the caller gave equal values gets zero wherever the formula uses it, both before
 // and after rounding.
@@ -61,4 +62,47 @@ proof fn zero_at_each_use(
   } by {
     zero_at_each_use(operands[at], before, after, name, places, child, shown.children[at])
   }
+}
+
+// Reordering any of a formula's sums and products, at any depth, alters no exact share.
+pub proof fn reordering_alters_no_share(
+  moves: Moves,
+  formula: Formula,
+  reordered: Formula,
+  before: Values,
+  after: Values,
+) {
+  require moves.reorder(formula, reordered)
+  claim if explain(formula, before, after) returns found
+      and explain(reordered, before, after) returns other {
+    moves.keep_shares(found, other)
+  }
+
+  // Nor does it make a problem or mend one, since these decide whether `explain` succeeds.
+  claim formulas.has_result(reordered, before) == formulas.has_result(formula, before)
+  claim formulas.has_result(reordered, after) == formulas.has_result(formula, after)
+
+  reordering.same_result(moves, formula, reordered, before)
+  reordering.same_result(moves, formula, reordered, after)
+  if explain(formula, before, after) returns found
+      and explain(reordered, before, after) returns other {
+    reordering.same_shares(moves, formula, reordered, before, after, found, other, whole(1))
+  }
+}
+
+// That promise would be empty if no moves met its condition. These turn a × (b + c) into (c + b) ×
+// a.
+pub proof fn moves_reach_every_level(name: Text, a: Text, b: Text, c: Text) {
+  spec stay = Moves { sources: [], inner: [] }
+  spec swap_terms = Moves { sources: [1, 0], inner: [stay, stay] }
+  claim Moves { sources: [1, 0], inner: [swap_terms, stay] }.reorder(
+    :product(name, [:input(a), :sum(name, [:input(b), :input(c)])]),
+    :product(name, [:sum(name, [:input(c), :input(b)]), :input(a)]),
+  )
+
+  prove range_list(0, 2) == [0, 1]
+  prove is_permutation([1, 0], range_list(0, 2))
+  prove stay.reorder(:input(a), :input(a))
+  prove stay.reorder(:input(b), :input(b)) and stay.reorder(:input(c), :input(c))
+  prove swap_terms.reorder(:sum(name, [:input(b), :input(c)]), :sum(name, [:input(c), :input(b)]))
 }

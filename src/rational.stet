@@ -197,6 +197,58 @@ pub proof fn distributive(x: Rational, y: Rational, z: Rational) {
   same_bottom(x.top * a, x.top * c, x.bottom * bottom)
 }
 
+pub proof fn swap_factors(x: Rational, y: Rational, z: Rational) {
+  claim x.times(y.times(z)) == y.times(x.times(z))
+
+  times_is_associative(x, y, z)
+  commutative(x, y)
+  times_is_associative(y, x, z)
+}
+
+pub proof fn swap_terms(a: Rational, b: Rational, c: Rational, d: Rational) {
+  claim a.plus(b).plus(c.plus(d)) == a.plus(c).plus(b.plus(d))
+
+  plus_is_associative(a.plus(b), c, d)
+  swap_last_two(a, b, c)
+  plus_is_associative(a.plus(c), b, d)
+}
+
+pub proof fn swap_last_two(x: Rational, y: Rational, z: Rational) {
+  claim x.plus(y).plus(z) == x.plus(z).plus(y) and x.times(y).times(z) == x.times(z).times(y)
+
+  commutative(y, z)
+  plus_is_associative(x, y, z)
+  plus_is_associative(x, z, y)
+  times_is_associative(x, y, z)
+  times_is_associative(x, z, y)
+}
+
+pub proof fn take_any_last(numbers: [Rational], at: Int) {
+  require 0 <= at < numbers.size
+  decreases numbers.size
+  claim sum_of(numbers) == sum_of(numbers.without(at)).plus(numbers[at])
+  claim product_of(numbers) == product_of(numbers.without(at)).times(numbers[at])
+
+  rest = numbers[..numbers.size - 1]
+  if at < rest.size {
+    prove numbers.without(at)[..rest.size - 1] == rest.without(at)
+    take_any_last(rest, at)
+    swap_last_two(sum_of(rest.without(at)), numbers[at], numbers[rest.size])
+    swap_last_two(product_of(rest.without(at)), numbers[at], numbers[rest.size])
+  }
+}
+
+pub proof fn order_is_ignored(a: [Rational], b: [Rational]) {
+  require is_permutation(a, b)
+  decreases a.size
+  claim sum_of(a) == sum_of(b) and product_of(a) == product_of(b)
+
+  if a.last() is some(last) and b.find(last) is some(at) {
+    take_any_last(b, at)
+    order_is_ignored(a[..a.size - 1], b.without(at))
+  }
+}
+
 pub proof fn only_inverse(inverse: Rational, x: Rational) {
   require inverse.times(x) == whole(1)
   claim inverse == x.inverse()

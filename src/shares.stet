@@ -1,5 +1,7 @@
 // What each operand's share should be, in terms of the numbers alone. Only claims use this.
 
+part proofs/shares
+
 import ./orders { factorial }
 import ./rational { Rational, quotient, whole }
 
