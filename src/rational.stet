@@ -310,3 +310,39 @@ pub proof fn scale_sum(terms: [Rational], scaled: [Rational], scale: Rational) {
     distributive(scale, sum_of(rest), last)
   }
 }
+
+pub proof fn sum_both(a: [Rational], b: [Rational]) {
+  decreases b.size
+  claim sum_of(a + b) == sum_of(a).plus(sum_of(b))
+
+  zero_and_one(sum_of(a))
+  if b.last() is some(last) {
+    rest = b[..b.size - 1]
+    prove (a + b)[..a.size + rest.size] == a + rest
+    sum_both(a, rest)
+    plus_is_associative(sum_of(a), sum_of(rest), last)
+  }
+}
+
+pub proof fn once_more(count: Int, x: Rational) {
+  claim whole(count + 1).times(x) == whole(count).times(x).plus(x)
+
+  same_bottom(count, 1, 1)
+  distributive(x, whole(count), whole(1))
+  commutative(x, whole(count))
+  commutative(x, whole(count + 1))
+  zero_and_one(x)
+}
+
+pub proof fn sum_equal_terms(terms: [Rational], x: Rational) {
+  require every term in terms { term == x }
+  decreases terms.size
+  claim sum_of(terms) == whole(terms.size).times(x)
+
+  zero_and_one(x)
+  commutative(x, whole(0))
+  if terms.size > 0 {
+    sum_equal_terms(terms[..terms.size - 1], x)
+    once_more(terms.size - 1, x)
+  }
+}

@@ -1,9 +1,10 @@
 // What each operand's share should be, in terms of the numbers alone. Only claims use this.
 
-part proofs/shares
+part proofs/shares, proofs/each_order
 
+import ./all_orders { orders_of, starting_within }
 import ./orders { factorial }
-import ./rational { Rational, quotient, whole }
+import ./rational { Rational, product_of, quotient, sum_of, whole }
 
 pub type Operation = sum | product | difference | ratio
 
