@@ -2,8 +2,9 @@
 
 import ./why_moved { Contribution, Formula, Rounded, Values, explain }
 import ./src/formula as formulas { operands_of }
-import ./src/rational { whole }
+import ./src/rational { Rational, whole }
 import ./src/reordering { Moves }
+import ./src/shares
 
 // An input that the caller gave equal values gets zero wherever the formula uses it, both before
 // and after rounding.
@@ -61,6 +62,72 @@ proof fn zero_at_each_use(
     gets_zero(name, operands[at], child, shown.children[at])
   } by {
     zero_at_each_use(operands[at], before, after, name, places, child, shown.children[at])
+  }
+}
+
+// Each child's share is its average effect over all the orders in which it and its siblings could
+// have changed.
+pub proof fn shares_are_averages(formula: Formula, before: Values, after: Values) {
+  claim if explain(formula, before, after) returns found {
+    has_average_shares(found, formula, before, after, whole(1))
+  }
+
+  if explain(formula, before, after) returns found {
+    averages_at_each_level(found, formula, before, after, whole(1))
+  }
+}
+
+// `worth` turns this node's units into the whole result's, for the node and its children alike.
+spec fn has_average_shares(
+  found: Contribution,
+  formula: Formula,
+  before: Values,
+  after: Values,
+  worth: Rational,
+) -> Bool {
+  (operation, operands) = (formulas.operation_of(formula), operands_of(formula))
+  changes = formulas.changes_of(operands, before, after)
+  found.amount.value() == worth.times(found.after.value().minus(found.before.value()))
+    and found.children.size == operands.size
+    and every at, child in found.children {
+      child.amount.value() == worth.times(shares.average_effect(operation, changes, at))
+        and has_average_shares(
+          child,
+          operands[at],
+          before,
+          after,
+          worth.times(shares.weight(operation, changes, at)),
+        )
+    }
+}
+
+proof fn averages_at_each_level(
+  found: Contribution,
+  formula: Formula,
+  before: Values,
+  after: Values,
+  worth: Rational,
+) {
+  require formulas.has_result(formula, before), formulas.has_result(formula, after)
+  require found.describes(formula, before, after), found.is_weighted(formula, before, after, worth)
+  claim has_average_shares(found, formula, before, after, worth)
+
+  (operation, operands) = (formulas.operation_of(formula), operands_of(formula))
+  changes = formulas.changes_of(operands, before, after)
+  prove every at, child in found.children {
+    child.amount.value() == worth.times(shares.average_effect(operation, changes, at))
+      and has_average_shares(
+        child,
+        operands[at],
+        before,
+        after,
+        worth.times(shares.weight(operation, changes, at)),
+      )
+  } by {
+    weight = shares.weight(operation, changes, at)
+    shares.weight_gives_average(operation, changes, at)
+    rational.times_is_associative(worth, weight, changes[at].amount())
+    averages_at_each_level(child, operands[at], before, after, worth.times(weight))
   }
 }
 

@@ -65,3 +65,30 @@ proof fn misses_no_order(items: [Int], choices: Int, order: List<Int>) {
     }
   }
 }
+
+pub proof fn has_each_position_once(order: [Int], size: Int) {
+  require size >= 0, is_permutation(order, range_list(0, size))
+  claim order.size == size and every position in order { 0 <= position < size }
+  claim every at in 0..size { order.has(at) } by { prove range_list(0, size)[at] == at }
+  claim every j in 0..order.size {
+    every i in 0..j { order[i] != order[j] }
+  }
+
+  permutation_distinct(order, range_list(0, size), position => position)
+}
+
+pub proof fn moving_permutes<T: Exact>(items: [T], moved: [T], sources: [Int]) {
+  require is_permutation(sources, range_list(0, items.size)), moved.size == sources.size
+  require every at, source in sources {
+    0 <= source < items.size and identical(moved[at], items[source])
+  }
+
+  claim is_permutation(moved, items)
+
+  if items.first() is some(first) {
+    positions = range_list(0, items.size)
+    permutation_map(sources, positions, at => items.get(at) else first)
+    prove identical(sources.map(at => items.get(at) else first), moved)
+    prove identical(positions.map(at => items.get(at) else first), items)
+  }
+}

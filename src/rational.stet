@@ -346,3 +346,74 @@ pub proof fn sum_equal_terms(terms: [Rational], x: Rational) {
     once_more(terms.size - 1, x)
   }
 }
+
+pub proof fn inverse_cancels(x: Rational) {
+  require x != whole(0)
+  claim x.inverse().times(x) == whole(1)
+
+  is_quotient(x)
+  equal_quotients(x.top, x.bottom, 0, 1)
+  unfold x.inverse()
+  multiply_quotients(x.top * x.bottom, x.top * x.top, x.top, x.bottom)
+  equal_quotients(x.top * x.bottom * x.top, x.top * x.top * x.bottom, 1, 1)
+}
+
+pub proof fn invert_whole(count: Int) {
+  require count > 0
+  claim whole(count).inverse() == quotient(1, count)
+  claim whole(count).times(quotient(1, count)) == whole(1)
+
+  multiply_quotients(1, count, count, 1)
+  equal_quotients(count, count, 1, 1)
+  commutative(whole(count), quotient(1, count))
+  only_inverse(quotient(1, count), whole(count))
+}
+
+// In these three, x goes from x0 to x1, and y goes from y0 to y1.
+pub proof fn change_in_sum(x0: Rational, x1: Rational, y0: Rational, y1: Rational) {
+  claim x1.plus(y1).minus(x0.plus(y0)) == x1.minus(x0).plus(y1.minus(y0))
+
+  (less_x0, less_y0) = (whole(-1).times(x0), whole(-1).times(y0))
+  distributive(whole(-1), x0, y0)
+  plus_is_associative(x1, y1, less_x0.plus(less_y0))
+  commutative(y1, less_x0)
+  plus_is_associative(x1, less_x0, y1.plus(less_y0))
+}
+
+pub proof fn change_in_difference(x0: Rational, x1: Rational, y0: Rational, y1: Rational) {
+  claim x1.minus(y1).minus(x0.minus(y0)) == x1.minus(x0).minus(y1.minus(y0))
+
+  change_in_sum(x0, x1, whole(-1).times(y0), whole(-1).times(y1))
+  distributive(whole(-1), y1, whole(-1).times(y0))
+}
+
+pub proof fn change_in_inverse(x0: Rational, x1: Rational, y0: Rational, y1: Rational) {
+  require y0.times(x0) == whole(1), y1.times(x1) == whole(1)
+  claim whole(-1).times(y0.times(y1)).times(x1.minus(x0)) == y1.minus(y0)
+
+  both = y0.times(y1)
+  prove both.times(x1) == y0 and both.times(x0) == y1 by {
+    times_is_associative(y0, y1, x1)
+    commutative(y0, y1)
+    times_is_associative(y1, y0, x0)
+    zero_and_one(y0)
+    zero_and_one(y1)
+  }
+
+  prove both.times(x1.minus(x0)) == y0.minus(y1) by {
+    distributive(both, x1, whole(-1).times(x0))
+    times_is_associative(both, whole(-1), x0)
+    commutative(both, whole(-1))
+    times_is_associative(whole(-1), both, x0)
+  }
+
+  prove whole(-1).times(y0.minus(y1)) == y1.minus(y0) by {
+    distributive(whole(-1), y0, whole(-1).times(y1))
+    times_is_associative(whole(-1), whole(-1), y1)
+    multiply_quotients(-1, 1, -1, 1)
+    zero_and_one(y1)
+    commutative(y1, whole(-1).times(y0))
+  }
+
+  times_is_associative(whole(-1), both, x1.minus(x0))
+}

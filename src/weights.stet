@@ -51,7 +51,7 @@ pub fn of_difference(left: Movement, right: Movement) -> Split {
   )
   claim are_weights_of(result.weights, :difference, changes([left, right]))
   claim adds_up(result.movement, result.weights, [left, right]) by {
-    change_in_difference(
+    rational.change_in_difference(
       left.before.value(),
       left.after.value(),
       right.before.value(),
@@ -164,7 +164,7 @@ pub fn of_ratio(numerator: Movement, denominator: Movement) -> Split? {
   proof {
     product_is_ratio(befores([numerator, inverse]), denominator.before.value())
     product_is_ratio(afters([numerator, inverse]), denominator.after.value())
-    change_in_inverse(
+    rational.change_in_inverse(
       denominator.before.value(),
       denominator.after.value(),
       inverse.before.value(),

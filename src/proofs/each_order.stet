@@ -31,10 +31,6 @@ spec fn pick(operands: [Change], positions: [Int]) -> [Change] {
   positions.map(at => operand_at(operands, at))
 }
 
-spec fn operand_at(operands: [Change], at: Int) -> Change {
-  operands.get(at) else Change { before: whole(1), after: whole(1) }
-}
-
 // The part of `total_product` from the orders that start with one of the first `choices` others.
 spec fn led_by_others(others: [Change], choices: Int, ahead: Int, behind: Int) -> Rational {
   decreases max(choices, 0)

@@ -6,7 +6,7 @@ pub proof fn same_result(moves: Moves, formula: Formula, reordered: Formula, val
   claim has_result(reordered, values) == has_result(formula, values)
 
   (operands, moved) = (operands_of(formula), operands_of(reordered))
-  sources_are_in_range(moves.sources, operands.size)
+  all_orders.has_each_position_once(moves.sources, operands.size)
   prove every at in 0..moved.size {
     result_of(moved[at], values) == result_of(operands[moves.sources[at]], values)
       and has_result(moved[at], values) == has_result(operands[moves.sources[at]], values)
@@ -16,12 +16,12 @@ pub proof fn same_result(moves: Moves, formula: Formula, reordered: Formula, val
 
   results = operands.map(operand => result_of(operand, values))
   moved_results = moved.map(operand => result_of(operand, values))
-  moving_permutes(results, moved_results, moves.sources)
+  all_orders.moving_permutes(results, moved_results, moves.sources)
   rational.order_is_ignored(moved_results, results)
   prove every at, operand in operands {
     if moved.all(each => has_result(each, values)) { has_result(operand, values) }
   } by {
-    every_item_moves(moves.sources, operands.size, at)
+    prove moves.sources.has(at)
   }
 }
 
@@ -43,7 +43,7 @@ pub proof fn same_shares(
   (operands, moved) = (operands_of(formula), operands_of(reordered))
   same_result(moves, formula, reordered, before)
   same_result(moves, formula, reordered, after)
-  sources_are_in_range(moves.sources, operands.size)
+  all_orders.has_each_position_once(moves.sources, operands.size)
   prove every at, inner in moves.inner {
     inner.keep_shares(found.children[moves.sources[at]], other.children[at])
   } by {
@@ -81,41 +81,13 @@ proof fn same_weight(
     == shares.weight(operation_of(formula), changes, moves.sources[at])
 
   (operands, moved) = (operands_of(formula), operands_of(reordered))
-  sources_are_in_range(moves.sources, operands.size)
+  all_orders.has_each_position_once(moves.sources, operands.size)
   prove every i, source in moves.sources { moved_changes[i] == changes[source] } by {
     same_result(moves.inner[i], operands[source], moved[i], before)
     same_result(moves.inner[i], operands[source], moved[i], after)
   }
 
-  moving_permutes(changes, moved_changes, moves.sources)
+  all_orders.moving_permutes(changes, moved_changes, moves.sources)
   shares.listing_is_ignored(moved_changes.without(at), changes.without(moves.sources[at]), 0, 0)
   prove if moves.sources == [0, 1] { moved_changes == changes }
-}
-
-proof fn moving_permutes<T: Exact>(items: [T], moved: [T], sources: [Int]) {
-  require is_permutation(sources, range_list(0, items.size)), moved.size == sources.size
-  require every at, source in sources {
-    0 <= source < items.size and identical(moved[at], items[source])
-  }
-
-  claim is_permutation(moved, items)
-
-  if items.first() is some(first) {
-    positions = range_list(0, items.size)
-    permutation_map(sources, positions, at => items.get(at) else first)
-    prove identical(sources.map(at => items.get(at) else first), moved)
-    prove identical(positions.map(at => items.get(at) else first), items)
-  }
-}
-
-proof fn sources_are_in_range(sources: [Int], size: Int) {
-  require size >= 0, is_permutation(sources, range_list(0, size))
-  claim sources.size == size and every source in sources { 0 <= source < size }
-}
-
-proof fn every_item_moves(sources: [Int], size: Int, at: Int) {
-  require is_permutation(sources, range_list(0, size)), 0 <= at < size
-  claim sources.has(at)
-
-  prove range_list(0, size)[at] == at
 }

@@ -12,62 +12,13 @@ proof fn sum_adds_up(weights: [Fraction], terms: [Movement]) {
       and afters(terms)[..rest.size] == afters(rest)
     sum_adds_up(weights, rest)
     rational.zero_and_one(last.exact_change())
-    change_in_sum(
+    rational.change_in_sum(
       sum_of(befores(rest)),
       sum_of(afters(rest)),
       last.before.value(),
       last.after.value(),
     )
   }
-}
-
-// In these three, x goes from x0 to x1, and y goes from y0 to y1.
-proof fn change_in_sum(x0: Rational, x1: Rational, y0: Rational, y1: Rational) {
-  claim x1.plus(y1).minus(x0.plus(y0)) == x1.minus(x0).plus(y1.minus(y0))
-
-  (less_x0, less_y0) = (whole(-1).times(x0), whole(-1).times(y0))
-  rational.distributive(whole(-1), x0, y0)
-  rational.plus_is_associative(x1, y1, less_x0.plus(less_y0))
-  rational.commutative(y1, less_x0)
-  rational.plus_is_associative(x1, less_x0, y1.plus(less_y0))
-}
-
-proof fn change_in_difference(x0: Rational, x1: Rational, y0: Rational, y1: Rational) {
-  claim x1.minus(y1).minus(x0.minus(y0)) == x1.minus(x0).minus(y1.minus(y0))
-
-  change_in_sum(x0, x1, whole(-1).times(y0), whole(-1).times(y1))
-  rational.distributive(whole(-1), y1, whole(-1).times(y0))
-}
-
-proof fn change_in_inverse(x0: Rational, x1: Rational, y0: Rational, y1: Rational) {
-  require y0.times(x0) == whole(1), y1.times(x1) == whole(1)
-  claim whole(-1).times(y0.times(y1)).times(x1.minus(x0)) == y1.minus(y0)
-
-  both = y0.times(y1)
-  prove both.times(x1) == y0 and both.times(x0) == y1 by {
-    rational.times_is_associative(y0, y1, x1)
-    rational.commutative(y0, y1)
-    rational.times_is_associative(y1, y0, x0)
-    rational.zero_and_one(y0)
-    rational.zero_and_one(y1)
-  }
-
-  prove both.times(x1.minus(x0)) == y0.minus(y1) by {
-    rational.distributive(both, x1, whole(-1).times(x0))
-    rational.times_is_associative(both, whole(-1), x0)
-    rational.commutative(both, whole(-1))
-    rational.times_is_associative(whole(-1), both, x0)
-  }
-
-  prove whole(-1).times(y0.minus(y1)) == y1.minus(y0) by {
-    rational.distributive(whole(-1), y0, whole(-1).times(y1))
-    rational.times_is_associative(whole(-1), whole(-1), y1)
-    rational.multiply_quotients(-1, 1, -1, 1)
-    rational.zero_and_one(y1)
-    rational.commutative(y1, whole(-1).times(y0))
-  }
-
-  rational.times_is_associative(whole(-1), both, x1.minus(x0))
 }
 
 proof fn product_is_ratio(factors: [Rational], denominator: Rational) {
