@@ -87,6 +87,20 @@ test "changes that cancel have the model's size, in each operation and under any
   }
 }
 
+fn leaves(found: Contribution) -> List<Contribution> {
+  if found.children.is_empty() { [found] } else { found.children.flat_map(leaves) }
+}
+
+test "an input's total has each of its uses, and is none only if it has none" (seed: u64) {
+  case = random_case(seed)
+  found = explain(case.formula, case.before, case.after) catch _ { return }
+  for name, _ in case.before {
+    amounts = leaves(found).filter(leaf => leaf.name == name).map(leaf => leaf.amount)
+    expect found.total_for(name)
+      == if amounts.is_empty() { none } else { some(model.total(amounts)) }
+  }
+}
+
 fn shuffled(formula: Formula, edit rng: random.Rng) -> Formula {
   var operands = List<Formula>()
   for operand in operands_of(formula) { operands.push(shuffled(operand, edit rng)) }

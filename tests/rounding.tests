@@ -1,6 +1,6 @@
 // The rules about rounded figures, tried on whole formulas as a user would call them.
 
-import why_moved { Contribution, Formula, Rounded, explain, parse_values }
+import why_moved { Contribution, Formula, Fraction, Rounded, explain, parse_values }
 import /src/model
 import /src/samples { number }
 import ./cases { random_case }
@@ -27,6 +27,39 @@ test "the figures shown add up, and stay close to the exact ones" (seed: u64, pl
   case = random_case(seed)
   exact = explain(case.formula, case.before, case.after) catch _ { return }
   expect_close_and_adding_up(exact.round(places), exact, places)
+}
+
+// No child is rounded up ahead of one with a larger remainder, or an earlier one with the same.
+fn expect_largest_remainders_up(shown: Rounded, exact: Contribution, scale: Fraction) {
+  parts = exact.children.map(child => child.amount.mul(scale))
+  remainders = parts.map(part => part.sub(Fraction.from_integer(part.round(:floor))))
+  went_up = List.filled_by(parts.size, at => shown.children[at].units != parts[at].round(:floor))
+  for at, child in shown.children {
+    for other, remainder in remainders {
+      if went_up[at] and not went_up[other] {
+        expect remainders[at].compare(remainder) > 0 or (remainders[at] == remainder and at < other)
+      }
+    }
+
+    expect_largest_remainders_up(child, exact.children[at], scale)
+  }
+}
+
+test "the total is the nearest figure, and the largest remainders go up" (
+  seed: u64,
+  places: FewPlaces,
+) {
+  case = random_case(seed)
+  exact = explain(case.formula, case.before, case.after) catch _ { return }
+  (figures, scale) = (exact.round(places), number("1e{places}"))
+  error = Fraction.from_integer(figures.units).sub(exact.amount.mul(scale))
+  expect error.compare(number("1/2")) <= 0 and error.compare(number("-1/2")) >= 0
+  expect_largest_remainders_up(figures, exact, scale)
+}
+
+test "the total is the change rounded once, and not the change in the rounded results" {
+  exact = explain(:input("x"), parse_values([("x", "0.4")]), parse_values([("x", "0.6")]))
+  expect exact.round(0).amount_text() == "0"
 }
 
 fn shown(change: Str, places: Size) -> Text {
