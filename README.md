@@ -54,7 +54,7 @@ At each node, a child's share is what its change does to that node, averaged ove
 
 Rounding goes from the top down. The total goes to the nearest figure, with a half going away from zero. Children are rounded down, and then those with the largest remainders go up until they reach their parent. A tie goes to the earlier child, so reordering can move a last digit, though never an exact share.
 
-A sum of 100,000 products, or a product of 1,000 factors, takes about a second. A product's time grows with about the cube of its factors. Depth is limited only by the stack: 60,000 levels work, and 200,000 panic.
+A sum of 100,000 products, or a product of 1,000 factors, takes about a second. A product's time grows with about the cube of its factors. Depth is limited only by the stack: 60,000 levels work in an optimized build, and 100,000 panic. A `--dev` build gets about half as deep.
 
 ## How far it's checked
 **Proved,** for every formula and all values, of any call that returns or fails:

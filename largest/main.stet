@@ -1,0 +1,56 @@
+// Checks the largest formulas that README.md names. test/largest.sh builds and runs it.
+
+import why_moved { Contribution, Formula, Fraction, Values, explain, parse_values }
+
+fn main() {
+  check_wide_sum()
+  check_wide_product()
+  check_deep_formula()
+}
+
+// Each product goes from 1/9 to 4/9.
+fn check_wide_sum() {
+  square: Formula = :product("square", [:input("x"), :input("x")])
+  shown = explain_doubling(:sum("total", List.filled(100_000, square))).round(0)
+  check(shown.amount_text() == "33333", "the total of a wide sum")
+  check(shown.children.count(child => child.amount_text() == "1") == 33_333, "a wide sum's terms")
+}
+
+// Factor n goes from n to n + 1, so the product grows 1,001 times, and a smaller factor grows by
+// more of itself and gets a larger share.
+fn check_wide_product() {
+  var factors = List<Formula>(), before = Values(), after = Values()
+  for n in 1..=1000 {
+    factors.push(:input("{n}"))
+    before["{n}"] = Fraction.from_int(n)
+    after["{n}"] = Fraction.from_int(n + 1)
+  }
+
+  exact = explain(:product("all", factors), before, after)
+  check(exact.amount == exact.before.mul(Fraction.from_int(1000)), "a wide product's change")
+  shares = exact.round(2).children.map(child => child.units)
+  for at in 1..1000 {
+    check(shares[at - 1].compare(shares[at]) > 0, "a wide product's shares")
+  }
+}
+
+fn check_deep_formula() {
+  var formula: Formula = :input("x")
+  for _ in 0..60_000 {
+    formula = :difference("flipped", :constant("one", Fraction.from_int(1)), formula)
+  }
+
+  exact = explain_doubling(formula)
+  check(exact.total_for("x") == Fraction.parse("1/3"), "the input of a deep formula")
+  check(exact.round(2).amount_text() == "0.33", "the total of a deep formula")
+}
+
+fn explain_doubling(formula: Formula) -> Contribution {
+  explain(formula, parse_values([("x", "1/3")]), parse_values([("x", "2/3")]))
+}
+
+data WrongAnswer { about: Text }
+
+fn check(is_right: Bool, about: Str) {
+  if not is_right { fail WrongAnswer { about } }
+}
