@@ -166,10 +166,4 @@ pub proof fn moves_reach_every_level(name: Text, a: Text, b: Text, c: Text) {
     :product(name, [:input(a), :sum(name, [:input(b), :input(c)])]),
     :product(name, [:sum(name, [:input(c), :input(b)]), :input(a)]),
   )
-
-  prove range_list(0, 2) == [0, 1]
-  prove is_permutation([1, 0], range_list(0, 2))
-  prove stay.reorder(:input(a), :input(a))
-  prove stay.reorder(:input(b), :input(b)) and stay.reorder(:input(c), :input(c))
-  prove swap_terms.reorder(:sum(name, [:input(b), :input(c)]), :sum(name, [:input(c), :input(b)]))
 }

@@ -59,7 +59,6 @@ proof fn misses_no_order(items: [Int], choices: Int, order: List<Int>) {
   if order.first() is some(first) {
     if items[choices - 1] == first {
       misses_no_order(items.without(choices - 1), items.size - 1, order[1..])
-      prove [first] + order[1..] == order
     } else {
       misses_no_order(items, choices - 1, order)
     }
@@ -69,12 +68,10 @@ proof fn misses_no_order(items: [Int], choices: Int, order: List<Int>) {
 pub proof fn has_each_position_once(order: [Int], size: Int) {
   require size >= 0, is_permutation(order, range_list(0, size))
   claim order.size == size and every position in order { 0 <= position < size }
-  claim every at in 0..size { order.has(at) } by { prove range_list(0, size)[at] == at }
+  claim every at in 0..size { order.has(at) }
   claim every j in 0..order.size {
     every i in 0..j { order[i] != order[j] }
   }
-
-  permutation_distinct(order, range_list(0, size), position => position)
 }
 
 pub proof fn moving_permutes<T: Exact>(items: [T], moved: [T], sources: [Int]) {
@@ -87,6 +84,8 @@ pub proof fn moving_permutes<T: Exact>(items: [T], moved: [T], sources: [Int]) {
 
   if items.first() is some(first) {
     positions = range_list(0, items.size)
+
+    // Looking up each position turns one pair of lists into the other.
     permutation_map(sources, positions, at => items.get(at) else first)
     prove identical(sources.map(at => items.get(at) else first), moved)
     prove identical(positions.map(at => items.get(at) else first), items)

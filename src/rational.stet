@@ -202,7 +202,6 @@ pub proof fn swap_factors(x: Rational, y: Rational, z: Rational) {
 
   times_is_associative(x, y, z)
   commutative(x, y)
-  times_is_associative(y, x, z)
 }
 
 pub proof fn swap_terms(a: Rational, b: Rational, c: Rational, d: Rational) {
@@ -210,7 +209,6 @@ pub proof fn swap_terms(a: Rational, b: Rational, c: Rational, d: Rational) {
 
   plus_is_associative(a.plus(b), c, d)
   swap_last_two(a, b, c)
-  plus_is_associative(a.plus(c), b, d)
 }
 
 pub proof fn swap_last_two(x: Rational, y: Rational, z: Rational) {
@@ -218,9 +216,7 @@ pub proof fn swap_last_two(x: Rational, y: Rational, z: Rational) {
 
   commutative(y, z)
   plus_is_associative(x, y, z)
-  plus_is_associative(x, z, y)
   times_is_associative(x, y, z)
-  times_is_associative(x, z, y)
 }
 
 pub proof fn take_any_last(numbers: [Rational], at: Int) {
@@ -231,7 +227,6 @@ pub proof fn take_any_last(numbers: [Rational], at: Int) {
 
   rest = numbers[..numbers.size - 1]
   if at < rest.size {
-    prove numbers.without(at)[..rest.size - 1] == rest.without(at)
     take_any_last(rest, at)
     swap_last_two(sum_of(rest.without(at)), numbers[at], numbers[rest.size])
     swap_last_two(product_of(rest.without(at)), numbers[at], numbers[rest.size])
@@ -318,7 +313,6 @@ pub proof fn sum_both(a: [Rational], b: [Rational]) {
   zero_and_one(sum_of(a))
   if b.last() is some(last) {
     rest = b[..b.size - 1]
-    prove (a + b)[..a.size + rest.size] == a + rest
     sum_both(a, rest)
     plus_is_associative(sum_of(a), sum_of(rest), last)
   }
@@ -329,8 +323,6 @@ pub proof fn once_more(count: Int, x: Rational) {
 
   same_bottom(count, 1, 1)
   distributive(x, whole(count), whole(1))
-  commutative(x, whole(count))
-  commutative(x, whole(count + 1))
   zero_and_one(x)
 }
 
@@ -340,7 +332,6 @@ pub proof fn sum_equal_terms(terms: [Rational], x: Rational) {
   claim sum_of(terms) == whole(terms.size).times(x)
 
   zero_and_one(x)
-  commutative(x, whole(0))
   if terms.size > 0 {
     sum_equal_terms(terms[..terms.size - 1], x)
     once_more(terms.size - 1, x)
@@ -352,8 +343,6 @@ pub proof fn inverse_cancels(x: Rational) {
   claim x.inverse().times(x) == whole(1)
 
   is_quotient(x)
-  equal_quotients(x.top, x.bottom, 0, 1)
-  unfold x.inverse()
   multiply_quotients(x.top * x.bottom, x.top * x.top, x.top, x.bottom)
   equal_quotients(x.top * x.bottom * x.top, x.top * x.top * x.bottom, 1, 1)
 }
@@ -365,7 +354,6 @@ pub proof fn invert_whole(count: Int) {
 
   multiply_quotients(1, count, count, 1)
   equal_quotients(count, count, 1, 1)
-  commutative(whole(count), quotient(1, count))
   only_inverse(quotient(1, count), whole(count))
 }
 

@@ -117,7 +117,6 @@ proof fn multiply_in_order(factors: [Change], order: [Int], turn: Int, values: [
     prove values.without(turn).without(0) == rest
     multiply_in_order(factors, order[1..], turn - 1, values[1..])
     rational.take_any_last(values.without(turn), 0)
-    rational.commutative(values[0], product_of(rest))
   }
 }
 
@@ -185,6 +184,7 @@ proof fn effect_in_pair(operation: Operation, pair: [Change], order: [Int], at: 
   claim effect(operation, pair, order, at) == result_of_pair(operation, pair, earlier + [at])
     .minus(result_of_pair(operation, pair, earlier))
 
+  // Once for the result just before this operand's turn, and once for just after it.
   apply_to_pair(operation, pair, earlier)
   apply_to_pair(operation, pair, earlier + [at])
 }

@@ -60,7 +60,6 @@ proof fn split_by_first(others: [Change], ahead: Int, behind: Int) {
     late = led_by_others(rest, rest.size, ahead, behind + 1)
     early = led_by_others(rest, rest.size, ahead + 1, behind)
     led_by_last = last.after.times(total_product(rest, ahead, behind))
-    prove others.without(rest.size) == rest
     split_by_first(rest, ahead, behind + 1)
     split_by_first(rest, ahead + 1, behind)
     mix_adds(
@@ -104,7 +103,6 @@ proof fn mix_led_by_others(others: [Change], choices: Int, ahead: Int, behind: I
     late = total_product(rest.without(at), ahead, behind + 1)
     early = total_product(rest.without(at), ahead + 1, behind)
     prove others.without(at)[..rest.size - 1] == rest.without(at)
-    prove total_product(others.without(at), ahead, behind) == last.mix(late, early)
     mix_led_by_others(others, at, ahead, behind)
     mix_scales(last, rest[at].after, late, early)
     mix_adds(
@@ -131,7 +129,6 @@ proof fn mix_led_by_rest(others: [Change], ahead: Int, behind: Int) {
     prove others.map(other => other.before)[..rest.size] == rest.map(other => other.before)
     rational.commutative(last.before, product_before(rest))
     rational.swap_factors(last.before, whole(factorial(others.size + behind)), product_before(rest))
-    rational.commutative(whole(0), total)
     rational.zero_and_one(total)
     rational.zero_and_one(last.after)
     rational.zero_and_one(last.before.times(late))
@@ -208,7 +205,6 @@ proof fn one_more_choice(factors: [Change], waiting: [Int], first: Int, at: Int)
   prove starting_within(waiting, first + 1).map(order => product_at_turn(factors, order, at))
     == earlier + products
   rational.sum_both(earlier, products)
-  prove every i, order in orders_of(rest) { led[i][1..] == order }
   if waiting[first] == at {
     all_orders.count_orders(rest, rest.size)
     all_orders.lists_only_orders(rest, rest.size)
@@ -225,7 +221,6 @@ proof fn one_more_choice(factors: [Change], waiting: [Int], first: Int, at: Int)
     }
 
     rational.scale_sum(inner, products, changed)
-    rational.commutative(sum_of(inner), changed)
   }
 }
 
@@ -233,8 +228,6 @@ proof fn same_product_before(factors: [Change], a: [Int], b: [Int]) {
   require is_permutation(a, b)
   claim product_before(pick(factors, a)) == product_before(pick(factors, b))
 
-  permutation_map(a, b, at => operand_at(factors, at))
-  permutation_map(pick(factors, a), pick(factors, b), factor => factor.before)
   rational.order_is_ignored(
     pick(factors, a).map(factor => factor.before),
     pick(factors, b).map(factor => factor.before),

@@ -43,7 +43,6 @@ pub proof fn same_shares(
   (operands, moved) = (operands_of(formula), operands_of(reordered))
   same_result(moves, formula, reordered, before)
   same_result(moves, formula, reordered, after)
-  all_orders.has_each_position_once(moves.sources, operands.size)
   prove every at, inner in moves.inner {
     inner.keep_shares(found.children[moves.sources[at]], other.children[at])
   } by {
@@ -81,7 +80,6 @@ proof fn same_weight(
     == shares.weight(operation_of(formula), changes, moves.sources[at])
 
   (operands, moved) = (operands_of(formula), operands_of(reordered))
-  all_orders.has_each_position_once(moves.sources, operands.size)
   prove every i, source in moves.sources { moved_changes[i] == changes[source] } by {
     same_result(moves.inner[i], operands[source], moved[i], before)
     same_result(moves.inner[i], operands[source], moved[i], after)
@@ -89,5 +87,4 @@ proof fn same_weight(
 
   all_orders.moving_permutes(changes, moved_changes, moves.sources)
   shares.listing_is_ignored(moved_changes.without(at), changes.without(moves.sources[at]), 0, 0)
-  prove if moves.sources == [0, 1] { moved_changes == changes }
 }

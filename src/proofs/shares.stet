@@ -25,11 +25,8 @@ proof fn take_any_last(others: [Change], at: Int, ahead: Int, behind: Int) {
   rest = others[..others.size - 1]
   if at < rest.size {
     neither = rest.without(at)
-    prove others.without(at)[..rest.size - 1] == neither
     take_any_last(rest, at, ahead, behind + 1)
     take_any_last(rest, at, ahead + 1, behind)
-    unfold total_product(others.without(at), ahead, behind + 1)
-    unfold total_product(others.without(at), ahead + 1, behind)
     mix_either_first(
       others[at],
       others[rest.size],
@@ -60,7 +57,6 @@ proof fn mix_scales(x: Change, scale: Rational, late: Rational, early: Rational)
 
   rational.distributive(scale, x.before.times(late), x.after.times(early))
   rational.swap_factors(scale, x.before, late)
-  rational.swap_factors(scale, x.after, early)
 }
 
 proof fn mix_adds(x: Change, a: Rational, b: Rational, c: Rational, d: Rational) {

@@ -193,10 +193,7 @@ proof fn scales_without(factors: [Movement], at: Int) {
   claim all_scales(factors) == all_scales(factors.without(at)) * scale(factors[at])
 
   rest = factors[..factors.size - 1]
-  if at < rest.size {
-    prove factors.without(at)[..rest.size - 1] == rest.without(at)
-    scales_without(rest, at)
-  }
+  if at < rest.size { scales_without(rest, at) }
 }
 
 proof fn total_is_scaled(wholes: [Factor], factors: [Movement], ahead: Int, behind: Int) {
