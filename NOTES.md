@@ -1,7 +1,7 @@
 # Notes
 
 ## Open questions
-- **How does a share pass down a level?** SPEC.md divides a node's own change, but its children have to add up to its contribution, which is in the result's units. We multiply their shares by what one unit of the node's change is worth in the result. That equals scaling them in proportion, and still has an answer when the node didn't move: if one region gains what another loses, they get equal and opposite contributions, and not zeros.
+- **How does a share pass down a level?** SPEC.md divides a node's own change, but its children have to add up to its contribution, which is in the result's units. We multiply their shares by what one unit of the node's change is worth in the result. That equals scaling them in proportion, and still has an answer when the node didn't move: if one region gains what another loses, they get equal and opposite contributions, and not zeros. A unit of a denominator that didn't move is worth its slope, which is minus the average numerator over the denominator squared.
 - **Should regrouping matter?** "Level by level" means that it does. `a × b × c` and `(a × b) × c` can give different shares, since the second never changes `c` between `a` and `b`.
 - **Is subtraction allowed?** SPEC.md names sums, products and ratios. We added differences and constants, without which a profit or a percentage needs made-up inputs.
 
@@ -20,3 +20,4 @@
 - A denominator may change its sign. Only its values before and after are ever divided by.
 - The rounded total is the exact change rounded once. It may differ from the rounded new result minus the rounded old one.
 - `total_for` doesn't count a node that's inside another of the same name.
+- The limit on digits applies to a numerator and a denominator separately, and counts leading and trailing zeros. It also limits the power of ten that a decimal's last digit stands for, so `1e5000` is read and `1e5001` isn't.

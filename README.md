@@ -57,16 +57,27 @@ Rounding goes from the top down. The total goes to the nearest figure, with a ha
 A sum of 100,000 products, or a product of 1,000 factors, takes about a second. A product's time grows with about the cube of its factors. Depth is limited only by the stack: 60,000 levels work in an optimized build, and 100,000 panic. A `--dev` build gets about half as deep.
 
 ## How far it's checked
-**Proved,** for every formula and all values, of any call that returns or fails:
+**Proved,** for every formula and all values, of any call that returns or fails. The claims are on `explain` and `round`, on the two trees' types, and in [proved.stet](proved.stet).
+- The contributions have the formula's shape and names, and each one's `before` and `after` are what its part of the formula comes to with your values.
 - The top contribution is the formula's new result minus its old one.
 - Children add up exactly to their parent, both before and after rounding.
-- A node whose `before` and `after` are equal gets zero, both before and after rounding.
+- An input that you gave equal values gets zero wherever it's used, and so does any other node that didn't move, both before and after rounding.
+- Each child's share is its effect on its parent, averaged over all orders, times what one unit of the parent's change is worth in the result.
+- Reordering sums and products, at any depth, alters no exact share, nor whether there's a problem.
 - The rounded tree has the exact tree's shape and names, and each figure's `units` is less than one unit from the exact amount.
-- `explain` fails exactly when a value is missing or a denominator is zero, and the problem's `path` leads to a node that has that fault on that side.
+- `explain` fails exactly when a value is missing or a denominator is zero. The problem's `path` and `names` lead to a node that has that fault on that side, and it's the first problem in the order that NOTES.md gives.
 
-**Only tested,** mostly on random formulas, against a model that tries every order:
-- Each share is the average over all orders, and reordering a sum or a product alters no exact share.
-- The contributions have the formula's shape and names, and each has its node's `before` and `after`.
-- Which way each figure is rounded, a problem's `names`, `total_for`, that fractions are in lowest terms, and all reading and printing of text.
+**Where the proofs stop:**
+- They're about the numbers that Fractions stand for, so they begin after text is read and end before it's printed. That equal numbers are also `==` depends on lowest terms, which is only tested.
+- If a node didn't move, averaging can't say what a unit of its change is worth. The code is proved to follow `weight` in [src/shares.stet](src/shares.stet), which uses the same expression as for a node that did. That's a choice, and the first question in NOTES.md.
+- They don't say that a call ends, or that it has enough stack and memory.
+
+**Only tested:**
+- Which way each figure is rounded, and `total_for`, on random formulas.
+- That fractions are in lowest terms, and their `div`, `compare` and `to_float`, and `from_ratio` with a negative denominator.
+- All reading and printing of text, including the limit on digits.
+- That a sum of 100,000 products, a product of 1,000 factors and 60,000 levels can be explained and rounded. Their times were measured by hand.
+
+The tests also compare the exact shares with a separate model that tries every order, on whole formulas and on products of up to seven factors, and with an integral on up to 33.
 
 **Checked on every call:** the common divisor that's canceled from a fraction leaves no remainder. It comes from Stet's `big` library, which only tests it. The proofs rely on that library's proved claims for the rest of their arithmetic.
