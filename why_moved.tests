@@ -71,6 +71,17 @@ test "a node inside another of the same name isn't counted twice" {
   expect found.total_for("price") == number("2")
 }
 
+test "an input's total leaves out a group of the same name" {
+  found = explain(
+    :difference("revenue", :input("revenue"), :input("refunds")),
+    parse_values([("revenue", "100"), ("refunds", "5")]),
+    parse_values([("revenue", "100"), ("refunds", "20")]),
+  )
+
+  expect found.total_for("revenue") == number("0")
+  expect found.total_for("refunds") == number("-15")
+}
+
 test "a bad or repeated value is refused by name" {
   expect parse_values([("price", "$5")]) fails :unreadable("price")
   expect parse_values([("price", "5"), ("price", "6")]) fails :repeated("price")
