@@ -65,6 +65,27 @@ proof fn zero_at_each_use(
   }
 }
 
+// Nor does such an input have any other total than zero, whatever the other nodes are called.
+pub proof fn unchanged_inputs_total_zero(
+  formula: Formula,
+  before: Values,
+  after: Values,
+  name: Text,
+) {
+  require uses_input(formula, name)
+  require before.get(name) is some(was)
+    and after.get(name) is some(now)
+    and was.value() == now.value()
+  claim if explain(formula, before, after) returns exact and exact.total_for(name) returns total {
+    total is some(amount) and amount.value() == whole(0)
+  }
+}
+
+spec fn uses_input(formula: Formula, name: Text) -> Bool {
+  (formula is :input(own) and own == name)
+    or operands_of(formula).any(operand => uses_input(operand, name))
+}
+
 // Each child's share is its average effect over all the orders in which it and its siblings could
 // have changed.
 pub proof fn shares_are_averages(formula: Formula, before: Values, after: Values) {

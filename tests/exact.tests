@@ -4,7 +4,7 @@ import random
 import why_moved { Contribution, Formula, Fraction, Problem, Values, explain, parse_values }
 import /src/model
 import /src/samples { number, over }
-import ./cases { Case, random_case }
+import ./cases { Case, labels, random_case }
 import ./plain { joined, name_of, operands_of, operation_of, value_of }
 
 // `worth` is what each unit of this node's change adds to the whole result.
@@ -87,18 +87,33 @@ test "changes that cancel have the model's size, in each operation and under any
   }
 }
 
-fn leaves(found: Contribution) -> List<Contribution> {
-  if found.children.is_empty() { [found] } else { found.children.flat_map(leaves) }
+fn uses_of(name: Str, found: Contribution, formula: Formula) -> List<Fraction> {
+  if formula is :input(own) and own == name { return [found.amount] }
+  operands = operands_of(formula)
+  List.filled_by(operands.size, at => uses_of(name, found.children[at], operands[at])).join([])
 }
 
-test "an input's total has each of its uses, and is none only if it has none" (seed: u64) {
+fn outermost(name: Str, found: Contribution) -> List<Fraction> {
+  if found.name == name { return [found.amount] }
+  found.children.flat_map(child => outermost(name, child))
+}
+
+test "a name's total is of its input's uses, or else of its outermost nodes, or none" (seed: u64) {
   case = random_case(seed)
   found = explain(case.formula, case.before, case.after) catch _ { return }
-  for name, _ in case.before {
-    amounts = leaves(found).filter(leaf => leaf.name == name).map(leaf => leaf.amount)
+  for name in labels {
+    uses = uses_of(name, found, case.formula)
+    amounts = if uses.is_empty() { outermost(name, found) } else { uses }
     expect found.total_for(name)
       == if amounts.is_empty() { none } else { some(model.total(amounts)) }
   }
+}
+
+test "the inputs' totals add up to the whole change" (seed: u64) {
+  case = random_case(seed)
+  found = explain(case.formula, case.before, case.after) catch _ { return }
+  used = case.before.keys().filter(name => not uses_of(name, found, case.formula).is_empty())
+  expect model.total(used.filter_map(name => found.total_for(name))) == found.amount
 }
 
 fn shuffled(formula: Formula, edit rng: random.Rng) -> Formula {
