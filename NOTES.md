@@ -8,7 +8,7 @@
 ## Rules that always hold
 1. The contributions explain the whole change: the top one is the new result minus the old, and children add up exactly to their parent.
 2. The rounded figures add up in the same way, and none is a whole last digit or more from its exact figure.
-3. An input that didn't change gets zero, both before and after rounding.
+3. An input that didn't change gets zero, both before and after rounding, and in its total.
 4. Each child's share is its average effect over all the orders in which it and its siblings could have changed.
 5. Reordering a sum or a product never alters anyone's exact share.
 6. A division by zero is reported with its node. It never crashes or gives a made-up number.
@@ -19,5 +19,5 @@
 - If a formula has several problems, the first is reported: children from left to right, then their parent, and `before` ahead of `after`.
 - A denominator may change its sign. Only its values before and after are ever divided by.
 - The rounded total is the exact change rounded once. It may differ from the rounded new result minus the rounded old one.
-- `total_for` doesn't count a node that's inside another of the same name.
+- If a group has the name of an input in it or beside it, `total_for` gives the input's total, and the group's amount is only in the tree. Among groups, it doesn't count one that's inside another of the same name.
 - The limit on digits applies to a numerator and a denominator separately, and counts leading and trailing zeros. It also limits the power of ten that a decimal's last digit stands for, so `1e5000` is read and `1e5001` isn't.

@@ -41,8 +41,8 @@ A `Formula` is a tree of these. Each node's name labels its contribution.
 | Call | What it returns |
 |-|-|
 | `parse_values(pairs)` | `Values`, which is a `Map<Text, Fraction>`. It reads `12`, `-0.025`, `1.5e6` or `2/3`, and fails with `BadValue` for other text or a repeated name. |
-| `explain(formula, before, after)` | A tree of `Contribution`. Each has a `name`, its own values `before` and `after`, an `amount` in the units of the whole result, and `children`. |
-| `contribution.total_for(name)` | The total for a name that appears in several places, or none if it's in none. |
+| `explain(formula, before, after)` | A tree of `Contribution`. Each has a `name`, `is_input`, its own values `before` and `after`, an `amount` in the units of the whole result, and `children`. |
+| `contribution.total_for(name)` | An input's total over all the places that use it. If no input has that name, it's the total for the other nodes that do, or none if there aren't any. |
 | `contribution.round(places)` | A tree of `Rounded`, which prints as a table. Each has a `name`, `units` (1250 for 12.50), `places`, `amount_text()` and `children`. |
 
 `explain` fails with a `Problem` if a denominator is zero or a value is missing. It has the `reason`, the `side`, and the `names` and `path` that lead to the node. It prints as `division by zero at percent > return on ads, after the change`.
@@ -57,11 +57,12 @@ Rounding goes from the top down. The total goes to the nearest figure, with a ha
 A sum of 100,000 products, or a product of 1,000 factors, takes about a second. A product's time grows with about the cube of its factors. Depth is limited only by the stack: 60,000 levels work in an optimized build, and 100,000 panic. A `--dev` build gets about half as deep.
 
 ## How far it's checked
-**Proved,** for every formula and all values, of any call that returns or fails. The claims are on `explain` and `round`, on the two trees' types, and in [proved.stet](proved.stet).
+**Proved,** for every formula and all values, of any call that returns or fails. The claims are on `explain`, `total_for` and `round`, on the two trees' types, and in [proved.stet](proved.stet).
 - The contributions have the formula's shape and names, and each one's `before` and `after` are what its part of the formula comes to with your values.
 - The top contribution is the formula's new result minus its old one.
 - Children add up exactly to their parent, both before and after rounding.
 - An input that you gave equal values gets zero wherever it's used, and so does any other node that didn't move, both before and after rounding.
+- `total_for` of an input that the formula uses is the sum of its amounts at each use, whatever the other nodes are called. So it's zero if the input didn't change.
 - Each child's share is its effect on its parent, averaged over all orders, times what one unit of the parent's change is worth in the result.
 - Reordering sums and products, at any depth, alters no exact share, nor whether there's a problem.
 - The rounded tree has the exact tree's shape and names, and each figure's `units` is less than one unit from the exact amount.
@@ -73,7 +74,7 @@ A sum of 100,000 products, or a product of 1,000 factors, takes about a second. 
 - They don't say that a call ends, or that it has enough stack and memory.
 
 **Only tested:**
-- Which way each figure is rounded, and `total_for`, on random formulas.
+- On random formulas: which way each figure is rounded, that the inputs' totals add up to the whole change, and `total_for` of a name that isn't an input's.
 - That fractions are in lowest terms, and their `div`, `compare` and `to_float`, and `from_ratio` with a negative denominator.
 - All reading and printing of text, including the limit on digits.
 - That a sum of 100,000 products, a product of 1,000 factors and 60,000 levels can be explained and rounded. Their times were measured by hand.

@@ -79,11 +79,38 @@ pub proof fn unchanged_inputs_total_zero(
   claim if explain(formula, before, after) returns exact and exact.total_for(name) returns total {
     total is some(amount) and amount.value() == whole(0)
   }
+
+  if explain(formula, before, after) returns exact {
+    zero_in_total(formula, before, after, name, exact)
+  }
 }
 
 spec fn uses_input(formula: Formula, name: Text) -> Bool {
   (formula is :input(own) and own == name)
     or operands_of(formula).any(operand => uses_input(operand, name))
+}
+
+proof fn zero_in_total(
+  formula: Formula,
+  before: Values,
+  after: Values,
+  name: Text,
+  exact: Contribution,
+) {
+  require formulas.result_of(:input(name), before) == formulas.result_of(:input(name), after)
+  require exact.describes(formula, before, after)
+  claim exact.has_input(name) == uses_input(formula, name)
+  claim exact.input_total(name) == whole(0)
+
+  operands = operands_of(formula)
+  prove every at, child in exact.children {
+    child.has_input(name) == uses_input(operands[at], name) and child.input_total(name) == whole(0)
+  } by {
+    zero_in_total(operands[at], before, after, name, child)
+  }
+
+  rational.sum_equal_terms(exact.children.map(child => child.input_total(name)), whole(0))
+  rational.zero_and_one(whole(exact.children.size))
 }
 
 // Each child's share is its average effect over all the orders in which it and its siblings could

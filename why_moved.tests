@@ -69,6 +69,9 @@ test "an input that's used twice has a total" {
 test "a node inside another of the same name isn't counted twice" {
   found = explain(:sum("price", [:input("price")]), shop("1", "1", "1"), shop("1", "1", "3"))
   expect found.total_for("price") == number("2")
+
+  nested: Formula = :sum("all", [:sum("all", [:input("price")]), :input("traffic")])
+  expect explain(nested, shop("1", "1", "1"), shop("2", "1", "3")).total_for("all") == number("3")
 }
 
 test "an input's total leaves out a group of the same name" {

@@ -13,6 +13,8 @@ import ./weights
 // formula's shape and order.
 pub type Contribution {
   pub readonly name: Text,
+  // A group or a constant may have an input's name, so this tells them apart.
+  pub readonly is_input: Bool,
   // The node's own two values, in its own units.
   pub readonly before: Fraction,
   pub readonly after: Fraction,
@@ -61,6 +63,7 @@ fn pass_down(node: Node, worth: Fraction) -> Contribution {
 
   Contribution {
     name: node.name,
+    is_input: node.is_input,
     before: node.movement.before,
     after: node.movement.after,
     amount: worth.mul(node.movement.change()),
@@ -68,15 +71,36 @@ fn pass_down(node: Node, worth: Fraction) -> Contribution {
   }
 }
 
-// Adds up the amounts of the nodes with this name, as for an input that the formula uses in several
-// places. Returns none if there's no such node. One that's inside another isn't counted again.
+// Adds up an input's amounts, wherever the formula uses it. If no input has this name, it adds up
+// the other nodes that do, and doesn't count one that's inside another. Returns none if none does.
 pub fn Contribution.total_for(self, name: Str) -> Fraction? {
-  if @name == name { return @amount }
-  amounts = @children.filter_map(child => child.total_for(name))
-  if amounts.is_empty() { return none }
+  claim if @has_input(name) {
+    result is some(total) and total.value() == @input_total(name)
+  }
 
-  var total = Fraction.from_int(0)
-  for amount in amounts { total = total.add(amount) }
+  @add_up(name, only_inputs: true) else @add_up(name, only_inputs: false)
+}
+
+fn Contribution.add_up(self, name: Str, only_inputs: Bool) -> Fraction? {
+  claim if only_inputs {
+    (result is not none) == @has_input(name) and value_or_zero(result) == @input_total(name)
+  }
+
+  if @name == name and (@is_input or not only_inputs) { return @amount }
+  spec totals = @children.map(child => child.input_total(name))
+  var total: Fraction? = none
+  for at, child in @children {
+    invariant if only_inputs {
+      (total is not none) == @children[..at].any(done => done.has_input(name))
+        and value_or_zero(total) == sum_of(totals[..at])
+    }
+
+    proof rational.zero_and_one(value_or_zero(total))
+    amount = child.add_up(name, only_inputs) else continue
+    proof rational.zero_and_one(amount.value())
+    total = if total is some(so_far) { so_far.add(amount) } else { amount }
+  }
+
   total
 }
 
@@ -92,11 +116,26 @@ pub spec fn amounts_of(nodes: [Contribution]) -> [Rational] {
   nodes.map(node => node.amount.value())
 }
 
+pub spec fn Contribution.has_input(self, name: Str) -> Bool {
+  (@is_input and @name == name) or @children.any(child => child.has_input(name))
+}
+
+// The sum of an input's amounts at all of its uses.
+pub spec fn Contribution.input_total(self, name: Str) -> Rational {
+  if @is_input and @name == name { return @amount.value() }
+  sum_of(@children.map(child => child.input_total(name)))
+}
+
+spec fn value_or_zero(number: Fraction?) -> Rational {
+  if number is some(found) { found.value() } else { whole(0) }
+}
+
 // Whether the tree has the formula's shape and names, and each node's `before` and `after` are what
 // its part of the formula comes to.
 pub spec fn Contribution.describes(self, formula: Formula, before: Values, after: Values) -> Bool {
   operands = operands_of(formula)
   @name == name_of(formula)
+    and @is_input == (formula is :input(_))
     and @before.value() == result_of(formula, before)
     and @after.value() == result_of(formula, after)
     and @children.size == operands.size
@@ -129,6 +168,7 @@ pub spec fn Contribution.is_weighted(
 // Whether `found` is `node`'s tree, with each change multiplied by the weights above it.
 pub spec fn follows(found: Contribution, node: Node, worth: Rational) -> Bool {
   found.name == node.name
+    and found.is_input == node.is_input
     and node.movement.goes(found.before.value(), found.after.value())
     and found.amount.value() == worth.times(node.movement.exact_change())
     and found.children.size == node.children.size

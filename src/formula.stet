@@ -47,6 +47,7 @@ pub Problem is Shown {
 // A formula that has been worked out. An input or a constant has no children and no weights.
 pub type Node {
   pub readonly name: Text,
+  pub readonly is_input: Bool,
   pub readonly movement: Movement,
   pub readonly weights: List<Fraction>,
   pub readonly children: List<Node>,
@@ -66,8 +67,9 @@ pub fn evaluate(formula: Formula, before: Values, after: Values) -> Node fails P
   }
 
   match formula {
-    :input(name) => leaf(name, look_up(name, before, :before), look_up(name, after, :after))
-    :constant(name, value) => leaf(name, value, value)
+    :input(name) =>
+      leaf(name, look_up(name, before, :before), look_up(name, after, :after), is_input: true)
+    :constant(name, value) => leaf(name, value, value, is_input: false)
     :sum(name, terms) => {
       children = evaluate_all(name, terms, before, after)
       branch(name, weights.of_sum(movements(children)), children)
@@ -168,8 +170,8 @@ fn look_up(name: Str, values: Values, side: Side) -> Fraction fails Problem {
   values.get(name) else fail Problem { reason: :missing_value, side, names: [name] }
 }
 
-fn leaf(name: Str, take before: Fraction, take after: Fraction) -> Node {
-  Node { name, movement: Movement { before, after }, weights: [], children: [] }
+fn leaf(name: Str, take before: Fraction, take after: Fraction, is_input: Bool) -> Node {
+  Node { name, is_input, movement: Movement { before, after }, weights: [], children: [] }
 }
 
 fn branch(name: Str, take split: Split, take children: List<Node>) -> Node {
@@ -179,7 +181,7 @@ fn branch(name: Str, take split: Split, take children: List<Node>) -> Node {
     children.map(child => child.movement),
   )
 
-  Node { name, movement: split.movement, weights: split.weights, children }
+  Node { name, is_input: false, movement: split.movement, weights: split.weights, children }
 }
 
 fn movements(nodes: [Node]) -> List<Movement> { nodes.map(node => node.movement) }
@@ -189,6 +191,7 @@ fn movements(nodes: [Node]) -> List<Movement> { nodes.map(node => node.movement)
 pub spec fn Node.is_for(self, formula: Formula, before: Values, after: Values) -> Bool {
   operands = operands_of(formula)
   @name == name_of(formula)
+    and @is_input == (formula is :input(_))
     and @movement.goes(result_of(formula, before), result_of(formula, after))
     and weights.are_weights_of(@weights, operation_of(formula), changes_of(operands, before, after))
     and @children.size == operands.size

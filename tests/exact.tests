@@ -9,7 +9,7 @@ import ./plain { joined, name_of, operands_of, operation_of, value_of }
 
 // `worth` is what each unit of this node's change adds to the whole result.
 fn expect_as_in_model(found: Contribution, formula: Formula, case: Case, worth: Fraction) {
-  expect found.name == name_of(formula)
+  expect found.name == name_of(formula) and found.is_input == (formula is :input(_))
   expect found.before == value_of(formula, case.before)
   expect found.after == value_of(formula, case.after)
   if found.before == found.after { expect found.amount.is_zero() }
