@@ -1,11 +1,14 @@
 // Checks the largest formulas that README.md names. test/largest.sh builds and runs it.
 
+import random
+import tasks
 import why_moved { Contribution, Formula, Fraction, Values, explain, parse_values }
 
 fn main() {
   check_wide_sum()
   check_wide_product()
   check_deep_formula()
+  check_weighted_average()
 }
 
 // Each product goes from 1/9 to 4/9.
@@ -43,6 +46,36 @@ fn check_deep_formula() {
   exact = explain_doubling(formula)
   check(exact.total_for("x") == Fraction.parse("1/3"), "the input of a deep formula")
   check(exact.round(2).amount_text() == "0.33", "the total of a deep formula")
+}
+
+// The rates have unlike denominators, so each weight's share has thousands of digits.
+fn check_weighted_average() {
+  var terms = List<Formula>(), weights = List<Formula>()
+  var before = Values(), after = Values(), rng = random.new(1)
+  for row in 0..10_000 {
+    (weight, sales, visits) = ("weight {row}", "sales {row}", "visits {row}")
+    for name in [weight, sales, visits] {
+      before[name] = Fraction.from_int(1 + rng.below(100_000))
+      after[name] = Fraction.from_int(1 + rng.below(100_000))
+    }
+
+    terms.push(:product("term", [:input(weight), :ratio("rate", :input(sales), :input(visits))]))
+    weights.push(:input(weight))
+  }
+
+  average: Formula = :ratio("average", :sum("terms", terms), :sum("weights", weights))
+  check_rounding_time(average, before, after, "the time to round a weighted average")
+}
+
+// Rounding should take about as long as explaining, on a machine of any speed. Only its CPU time
+// is limited, so a busy machine doesn't fail this.
+fn check_rounding_time(formula: Formula, before: Values, after: Values, about: Str) {
+  start = Clock.monotonic()
+  exact = explain(formula, before, after)
+  limits = tasks.Limits { cpu: :total((Clock.monotonic() - start) * 8) }
+  _ = tasks.isolated(limits: limits, () => exact.round(2).amount_text()) catch tasks.StopReport(_) {
+    fail WrongAnswer { about }
+  }
 }
 
 fn explain_doubling(formula: Formula) -> Contribution {
