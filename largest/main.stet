@@ -8,7 +8,7 @@ fn main() {
   check_wide_sum()
   check_wide_product()
   check_deep_formula()
-  check_weighted_average()
+  for largest_step in [1, 10, 100_000] { check_long_fractions(largest_step) }
 }
 
 // Each product goes from 1/9 to 4/9.
@@ -48,23 +48,27 @@ fn check_deep_formula() {
   check(exact.round(2).amount_text() == "0.33", "the total of a deep formula")
 }
 
-// The rates have unlike denominators, so each weight's share has thousands of digits.
-fn check_weighted_average() {
+// Rates with unlike denominators give many shares thousands of digits, whether they're above the
+// line or below it. The smaller `largest_step` is, the more of those shares are tied.
+fn check_long_fractions(largest_step: Size) {
   var terms = List<Formula>(), weights = List<Formula>()
   var before = Values(), after = Values(), rng = random.new(1)
-  for row in 0..10_000 {
+  for row in 0..5000 {
     (weight, sales, visits) = ("weight {row}", "sales {row}", "visits {row}")
     for name in [weight, sales, visits] {
-      before[name] = Fraction.from_int(1 + rng.below(100_000))
-      after[name] = Fraction.from_int(1 + rng.below(100_000))
+      start = 1 + rng.below(100_000)
+      before[name] = Fraction.from_int(start)
+      after[name] = Fraction.from_int(start + 1 + rng.below(largest_step))
     }
 
     terms.push(:product("term", [:input(weight), :ratio("rate", :input(sales), :input(visits))]))
     weights.push(:input(weight))
   }
 
-  average: Formula = :ratio("average", :sum("terms", terms), :sum("weights", weights))
-  check_rounding_time(average, before, after, "the time to round a weighted average")
+  (rates, total) = (Formula.sum("terms", terms), Formula.sum("weights", weights))
+  check_rounding_time(:ratio("average", rates, total), before, after, "rounding an average")
+  check_rounding_time(:ratio("inverse", total, rates), before, after, "rounding its inverse")
+  check_rounding_time(:product("scaled", [rates, total]), before, after, "rounding a product")
 }
 
 // Rounding should take about as long as explaining, on a machine of any speed. Only its CPU time

@@ -16,6 +16,14 @@ test "a zero never takes up the slack" {
   expect rounded(-1, ["0", "-0.01", "0"]) == "0 -1 0"
 }
 
+test "the larger remainder goes up, however little larger it is" (zeros: u8) {
+  smaller = number(each("0", "1/3", "1/2", "-2/3"))
+  larger = smaller.add(number("1e-{Int(zeros) + 1}"))
+  (down, up) = (smaller.round(:floor), smaller.round(:floor).add_int(1))
+  expect apportion(down.add(up), [smaller, larger]) == [down, up]
+  expect apportion(down.add(up), [larger, smaller]) == [up, down]
+}
+
 test "the parts add up whichever way their total was rounded" (smalls: List<Small>, is_up: Bool) {
   parts = smalls.map(small => small.fraction())
   total = model.total(parts).round(if is_up { :ceiling } else { :floor })
