@@ -76,6 +76,8 @@ pub fn Fraction.is_zero(self) -> Bool {
 
 // Returns -1, 0 or 1, as this fraction is less than, equal to or greater than `other`.
 pub fn Fraction.compare(self, other: Fraction) -> Int {
+  claim result == if @is_above(other) { 1 } else if other.is_above(self) { -1 } else { 0 }
+
   @numerator.mul(other.denominator).compare(other.numerator.mul(@denominator))
 }
 
@@ -171,9 +173,13 @@ fn divide_exactly(multiple: Integer, divisor: Integer) -> Integer {
   division.quotient
 }
 
-spec fn Fraction.top(self) -> Int { @numerator.value() }
+pub spec fn Fraction.top(self) -> Int { @numerator.value() }
 
-spec fn Fraction.bottom(self) -> Int { @denominator.value() }
+pub spec fn Fraction.bottom(self) -> Int { @denominator.value() }
+
+pub spec fn Fraction.is_above(self, other: Fraction) -> Bool {
+  @top() * other.bottom() > other.top() * @bottom()
+}
 
 proof fn Fraction.is_worth(self, top: Int, bottom: Int) {
   require bottom > 0, @top() * bottom == top * @bottom()
