@@ -87,3 +87,12 @@ test "a fraction converts to a whole number or a float" {
   expect over(-5, 2).round(:floor).to_int() == -3 and over(-5, 2).round(:ceiling).to_int() == -2
   expect over(-5, 2).to_float() == -2.5 and number("1e400").to_float() is none
 }
+
+test "each way of rounding agrees with Int's" {
+  rounding = each(Round.all)
+  for top in -12..=12 {
+    for bottom in 1..=4 {
+      expect over(top, bottom).round(rounding).to_int() == top.mul_div(1, bottom, rounding)
+    }
+  }
+}
