@@ -54,11 +54,25 @@ At each node, a child's share is what its change does to that node, averaged ove
 
 Rounding goes from the top down. The total goes to the nearest figure, with a half going away from zero. Children are rounded down, and then those with the largest remainders go up until they reach their parent. A tie goes to the earlier child, so reordering can move a last digit, though never an exact share.
 
-A sum of 100,000 products, or a product of 1,000 factors, takes about a second. A product's time grows with about the cube of its factors. Depth is limited only by the stack: 60,000 levels work in an optimized build, and 100,000 panic. A `--dev` build gets about half as deep.
+## How large a formula can be
+Time depends on how long the exact fractions get, and they grow with each factor and each unlike denominator. Nothing limits them, so if formulas come from outside, limit their size or call this in `tasks.isolated`.
+
+| To explain and round | Takes about |
+|-|-|
+| A sum of 100,000 products | 1 s |
+| A sum of 100,000 ratios of five-digit numbers | 5 s |
+| A weighted average of 10,000 such ratios | 1 s |
+| A product of 1,000 factors with five digits | 1 s, and eight times that for twice as many |
+| The same with 17 digits, as floats have | 12 s |
+| 3,000 five-digit factors, nested two at a time | 5 s |
+
+`total_for` is slow if thousands of uses all have long amounts. An input that's in each of 10,000 ratios, whose sum is a denominator, can take half a minute.
+
+The stack limits depth: 60,000 levels work in an optimized build, and 80,000 panic. A `--dev` build gets about half as deep. A printed table indents every level, so 5,000 levels can fill 100 MB.
 
 ## How far it's checked
 **Proved,** for every formula and all values, of any call that returns or fails. The claims are on `explain`, `total_for` and `round`, on the two trees' types, and in [proved.stet](proved.stet).
-- The contributions have the formula's shape and names, and each one's `before` and `after` are what its part of the formula comes to with your values.
+- The contributions have the formula's shape and names, `is_input` marks just the inputs, and each one's `before` and `after` are what its part of the formula comes to with your values.
 - The top contribution is the formula's new result minus its old one.
 - Children add up exactly to their parent, both before and after rounding.
 - An input that you gave equal values gets zero wherever it's used, and so does any other node that didn't move, both before and after rounding.
@@ -75,9 +89,10 @@ A sum of 100,000 products, or a product of 1,000 factors, takes about a second. 
 
 **Only tested:**
 - On random formulas: which way each figure is rounded, that the inputs' totals add up to the whole change, and `total_for` of a name that isn't an input's.
-- That fractions are in lowest terms, and their `div`, `compare` and `to_float`, and `from_ratio` with a negative denominator.
+- That fractions are in lowest terms, and their `div` and `to_float`, which way `round` goes other than to the floor or the ceiling, and `from_ratio` with a negative denominator.
 - All reading and printing of text, including the limit on digits.
-- That a sum of 100,000 products, a product of 1,000 factors and 60,000 levels can be explained and rounded. Their times were measured by hand.
+- That a sum of 100,000 products, a product of 1,000 factors and 60,000 levels can be explained and rounded.
+- That wide formulas with long fractions are rounded in at most eight times as long as they're explained. The times above were measured by hand.
 
 The tests also compare the exact shares with a separate model that tries every order, on whole formulas and on products of up to seven factors, and with an integral on up to 33.
 
