@@ -70,26 +70,11 @@ fn remainder_of(part: Fraction) -> Remainder {
 }
 
 fn Remainder.exceeds(self, other: Remainder) -> Bool {
-  claim result == @exact.is_above(other.exact) by {
-    first_bits_decide(self, other)
-    first_bits_decide(other, self)
-  }
+  claim result == @exact.is_above(other.exact)
 
   order = @first_bits.compare(other.first_bits)
   if order != 0 { return order > 0 }
   @exact != other.exact and @exact.compare(other.exact) > 0
-}
-
-proof fn first_bits_decide(a: Remainder, b: Remainder) {
-  claim if a.first_bits.value() > b.first_bits.value() { a.exact.is_above(b.exact) }
-
-  (x, y, scale) = (a.exact, b.exact, big.power(2, 64))
-  if a.first_bits.value() > b.first_bits.value() {
-    between = a.first_bits.value()
-    mul_monotonic(b.first_bits.value() + 1, between, y.bottom())
-    mul_monotonic(between * x.bottom(), x.top() * scale, y.bottom())
-    mul_monotonic(y.top() * scale + 1, between * y.bottom(), x.bottom())
-  }
 }
 
 pub spec fn are_near(parts: [Fraction], wholes: [Integer]) -> Bool {

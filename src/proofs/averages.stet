@@ -113,8 +113,6 @@ proof fn multiply_in_order(factors: [Change], order: [Int], turn: Int, values: [
   if turn == 0 {
     prove pick(factors, order[1..]).map(factor => factor.before) == values.without(0)
   } else {
-    rest = values[1..].without(turn - 1)
-    prove values.without(turn).without(0) == rest
     multiply_in_order(factors, order[1..], turn - 1, values[1..])
     rational.take_any_last(values.without(turn), 0)
   }

@@ -75,8 +75,6 @@ proof fn effects_telescope(factors: [Factor], ahead: Int, behind: Int) {
     effects_telescope(rest, ahead, behind + 1)
     effects_telescope(rest, ahead + 1, behind)
   }
-
-  cases factors.size > 0, ahead == 0, behind == 0
 }
 
 proof fn last_scales_effects(factors: [Factor], size: Int, ahead: Int, behind: Int) {
