@@ -1,26 +1,29 @@
 # Notes
 
 ## Open questions
-- **How does a share pass down a level?** SPEC.md divides a node's own change, but its children have to add up to its contribution, which is in the result's units. We multiply their shares by what one unit of the node's change is worth in the result. That equals scaling them in proportion, and still has an answer when the node didn't move: if one region gains what another loses, they get equal and opposite contributions, and not zeros. A unit of a denominator that didn't move is worth its slope, which is minus the average numerator over the denominator squared.
-- **Should regrouping matter?** "Level by level" means that it does. `a × b × c` and `(a × b) × c` can give different shares, since the second never changes `c` between `a` and `b`.
-- **Is subtraction allowed?** SPEC.md names sums, products and ratios. We added differences and constants, without which a profit or a percentage needs made-up inputs.
-- **What if a group has an input's name?** `total_for` gives the input's total, so that an unchanged input gets zero and the inputs' totals add up. The alternative is to refuse such a formula.
-- **Is passing through zero "a division by zero along the way"?** We say no. `a / (b − c)` is explained if `b − c` goes from −1 to 1, or if changing `b` alone would make it zero. The alternative is to report those too.
-- **Should a huge formula be refused?** SPEC.md gives no limit, so there's none. One that's too deep for the stack panics, and one with very long fractions can take minutes. The alternative is a limit on depth or digits, with a `Problem` for each.
+- **Is a negative weight a problem inside a rate that isn't needed?** The ticket for weighted averages only excuses a missing value or a division by zero there. We excuse this too, since nothing in that rate is used on that side. The alternative is to report it.
+- **What if an input that doesn't appear has the name of a node that does?** Say that a new segment and its rate's input are both called `pro`. Totals count only what appears, so `total_for("pro")` is the segment's total, even if the input didn't change. Had the segment stayed, it would be the input's. The alternative is to give that name no total.
 
 ## Rules that always hold
 1. The contributions explain the whole change: the top one is the new result minus the old, and children add up exactly to their parent.
 2. The rounded figures add up in the same way, and none is a whole last digit or more from its exact figure.
-3. An input that didn't change gets zero, both before and after rounding, and in its total.
-4. Each child's share is its average effect over all the orders in which it and its siblings could have changed.
-5. Reordering a sum or a product never alters anyone's exact share.
-6. A division by zero is reported with its node. It never crashes or gives a made-up number.
+3. An input that didn't change gets zero wherever it appears, both before and after rounding, and in its total.
+4. In a sum, a product, a difference or a ratio, each child's share is its average effect over all the orders in which it and its siblings could have changed. A weighted average follows the table in README.md.
+5. Reordering a sum, a product or a weighted average's segments never alters anyone's exact share.
+6. A division by zero or a negative weight is reported with its node, unless it's in a rate that isn't needed on that side. It never crashes or gives a made-up number.
+7. If a weighted average's staying weights all change by one factor, `mix` is exactly zero. If its staying rates all change by one amount, `rate`'s own change is exactly that.
 
 ## Other rules
+- A share passes down a level by multiplying the children's shares by what one unit of their parent's change is worth in the result. That holds even if the parent didn't move. A unit of a denominator that didn't move is worth its slope, which is minus the average numerator over the denominator squared.
+- Regrouping may change the shares, since `(a × b) × c` never changes `c` between `a` and `b`.
+- Differences and constants are allowed, as well as SPEC.md's sums, products and ratios.
+- A group may have an input's name. If the input appears, `total_for` gives the input's total.
+- A denominator may change its sign, or pass through zero. Only its values before and after are ever divided by.
+- No formula is refused for its size. One that's too deep for the stack panics, and one with very long fractions can take minutes.
 - An empty sum is 0, and an empty product is 1.
 - Values that the formula doesn't use are ignored. Names are compared byte for byte.
-- If a formula has several problems, the first is reported: children from left to right, then their parent, and `before` ahead of `after`.
-- A denominator may change its sign. Only its values before and after are ever divided by.
+- If a formula has several problems, the first is reported: children from left to right, then their parent. A weighted average goes segment by segment, through its weight's problems, a negative weight and then its rate's problems, and the total weight comes last. At any one node, `before` comes ahead of `after`.
+- Segments may share a name, and each keeps its own rows.
 - The rounded total is the exact change rounded once. It may differ from the rounded new result minus the rounded old one.
-- `total_for` doesn't count a group that's inside another of the same name.
+- `total_for` doesn't count a group that's inside another of the same name. It treats `mix`, `rate`, `new`, `gone` and the segments' rows as groups, so a staying segment's total is that of its two rows.
 - The limit on digits applies to a numerator and a denominator separately, and counts leading and trailing zeros. It also limits the power of ten that a decimal's last digit stands for, so `1e5000` is read and `1e5001` isn't.
