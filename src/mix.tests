@@ -1,0 +1,37 @@
+import ./mix_model { Numbers }
+import ./samples { Small, over }
+
+type Halves = Int where 0 <= it <= 3
+
+// There are few weights, so that segments of every status are common.
+data Drawn { weight0: Halves, weight1: Halves, rate0: Small, rate1: Small }
+
+test "an average is broken down as in the model, unless a side has no weight" (drawn: List<Drawn>) {
+  all = drawn.map(one => Numbers {
+    weight0: over(one.weight0, 2),
+    weight1: over(one.weight1, 2),
+    rate0: one.rate0.fraction(),
+    rate1: one.rate1.fraction(),
+  })
+
+  segments = all.map(one => SegmentMovement {
+    weight: Movement { before: one.weight0, after: one.weight1 },
+    rate: Movement { before: one.rate0, after: one.rate1 },
+  })
+
+  if drawn.all(one => one.weight0 == 0) {
+    expect break_down(segments) fails NoWeight { side: :before }
+  } else if drawn.all(one => one.weight1 == 0) {
+    expect break_down(segments) fails NoWeight { side: :after }
+  } else {
+    found = break_down(segments)
+    expected = mix_model.lines_of(all).map(line => Split {
+      movement: Movement { before: line.before, after: line.after },
+      weights: line.rows.map(row => row.1),
+    })
+
+    expect expected == [found.mix, found.rate, found.new, found.gone]
+    expect found.movement.before == found.gone.movement.before
+    expect found.movement.after == found.new.movement.after
+  }
+}
