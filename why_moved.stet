@@ -16,6 +16,7 @@ pub type Fraction = fraction.Fraction
 pub type Problem = formulas.Problem
 pub type Reason = formulas.Reason
 pub type Rounded = rounded.Rounded
+pub type Segment = formulas.Segment
 pub type Side = formulas.Side
 pub type Values = formulas.Values
 
@@ -23,9 +24,11 @@ pub type Values = formulas.Values
 pub type Rational = rational.Rational
 
 // Divides the change in the formula's result among its nodes. At each one, a child's share is its
-// average effect over all the orders in which the children could have changed.
+// average effect over all the orders in which the children could have changed. A weighted average
+// is divided into mix, rate, new and gone instead, as README.md says.
 pub fn explain(formula: Formula, before: Values, after: Values) -> Contribution fails Problem {
-  // It fails only for a missing value or a zero denominator, and always does for those.
+  // It fails only for a missing value, a zero denominator or a negative weight, and always does for
+  // those, unless they're in a rate that isn't needed.
   claim succeeds == (formulas.has_result(formula, before) and formulas.has_result(formula, after))
 
   // A problem points to a node that really has it.

@@ -10,7 +10,8 @@ import ./shares
 import ./weights
 
 // What one node of a formula added to the change in the whole formula's result. The tree has the
-// formula's shape and order.
+// formula's shape and order, except that a weighted average has the children mix, rate, new and
+// gone, which list its segments.
 pub type Contribution {
   pub readonly name: Text,
   // A group or a constant may have an input's name, so this tells them apart.
@@ -71,7 +72,7 @@ fn pass_down(node: Node, worth: Fraction) -> Contribution {
   }
 }
 
-// Adds up an input's amounts, wherever the formula uses it. If no input has this name, it adds up
+// Adds up an input's amounts, wherever it appears here. If no input here has this name, it adds up
 // the other nodes that do, and doesn't count one that's inside another. Returns none if none does.
 pub fn Contribution.total_for(self, name: Str) -> Fraction? {
   claim if @has_input(name) {

@@ -1,6 +1,10 @@
 // Formulas, and working one out for two sets of values.
 
+part segments
+
+import ./effects { Pair }
 import ./fraction { Fraction }
+import ./mix { Breakdown, SegmentMovement }
 import ./rational { Rational, product_of, sum_of, whole }
 import ./shares { Change, Operation }
 import ./weights { Movement, Split }
@@ -12,8 +16,12 @@ pub type Formula =
   | constant(Text, Fraction)
   | sum(Text, List<Formula>)
   | product(Text, List<Formula>)
-  | difference(Text, Formula, Formula)  // The first minus the second.
-  | ratio(Text, Formula, Formula)       // The first divided by the second.
+  | difference(Text, Formula, Formula)     // The first minus the second.
+  | ratio(Text, Formula, Formula)          // The first divided by the second.
+  | weighted_average(Text, List<Segment>)  // The sum of weight × rate, over the total weight.
+
+// Where a segment's weight is zero, its rate needn't have a result.
+pub data Segment { name: Text, weight: Formula, rate: Formula }
 
 // The value of each input, by name.
 pub type Values = Map<Text, Fraction>
@@ -21,15 +29,16 @@ pub type Values = Map<Text, Fraction>
 // One of the two sets of values.
 pub type Side = before | after
 
-pub type Reason = division_by_zero | missing_value
+pub type Reason = division_by_zero | missing_value | negative_weight
 
 // Why a formula has no result, and where.
 pub data Problem {
   reason: Reason,
   side: Side,
-  // The names from the root down to the node at fault, which is a ratio or an input.
+  // The names from the root down to the node at fault: an input, a ratio, an average or a segment.
   names: List<Text>,
   // Which child to take at each step down, counting from 0. It tells apart nodes with one name.
+  // An average's children are its segments, and theirs are the weight and then the rate.
   path: List<Size> = [],
 }
 
@@ -38,6 +47,7 @@ pub Problem is Shown {
     what = match @reason {
       :division_by_zero => "division by zero"
       :missing_value => "missing value"
+      :negative_weight => "negative weight"
     }
 
     "{what} at {@names.join(" > ")}, {@side.name} the change"
@@ -97,6 +107,7 @@ pub fn evaluate(formula: Formula, before: Values, after: Values) -> Node fails P
         == changes_of(operands_of(formula), before, after)
       branch(name, split, [top, bottom])
     }
+    :weighted_average(name, segments) => evaluate_average(name, segments, before, after)
   }
 }
 
@@ -158,12 +169,13 @@ fn evaluate_child(parent: Str, at: Size, child: Formula, before: Values, after: 
       and names[1..] == names_along(child, path[1..])
   }
 
-  evaluate(child, before, after) catch problem {
-    var placed = problem
-    placed.names.insert(0, parent)
-    placed.path.insert(0, at)
-    fail placed
-  }
+  evaluate(child, before, after) catch problem { fail problem.under(parent, at) }
+}
+
+fn Problem.under(take self, parent: Str, at: Size) -> Problem {
+  @names.insert(0, parent)
+  @path.insert(0, at)
+  self
 }
 
 fn look_up(name: Str, values: Values, side: Side) -> Fraction fails Problem {
@@ -198,7 +210,8 @@ pub spec fn Node.is_for(self, formula: Formula, before: Values, after: Values) -
     and every at, child in @children { child.is_for(operands[at], before, after) }
 }
 
-// Whether every input has a value, and no denominator is zero.
+// Whether every input has a value, no denominator is zero and no weight is negative, except in the
+// rates of segments that have no weight.
 pub spec fn has_result(formula: Formula, values: Values) -> Bool {
   match formula {
     :input(name) => values.has(name)
@@ -209,7 +222,16 @@ pub spec fn has_result(formula: Formula, values: Values) -> Bool {
     :ratio(_, top, bottom) => has_result(top, values)
       and has_result(bottom, values)
       and result_of(bottom, values) != whole(0)
+    :weighted_average(_, segments) => segments.all(segment => has_pair(segment, values))
+      and effects.total_weight(segments.map(segment => pair_of(segment, values))) != whole(0)
   }
+}
+
+pub spec fn has_pair(segment: Segment, values: Values) -> Bool {
+  weight = result_of(segment.weight, values)
+  has_result(segment.weight, values)
+    and not weight.is_negative()
+    and (weight == whole(0) or has_result(segment.rate, values))
 }
 
 // What a formula comes to, if it has a result.
@@ -221,7 +243,14 @@ pub spec fn result_of(formula: Formula, values: Values) -> Rational {
     :product(_, factors) => product_of(factors.map(factor => result_of(factor, values)))
     :difference(_, first, second) => result_of(first, values).minus(result_of(second, values))
     :ratio(_, top, bottom) => result_of(top, values).times(result_of(bottom, values).inverse())
+    :weighted_average(_, segments) =>
+      effects.average_of(segments.map(segment => pair_of(segment, values)))
   }
+}
+
+pub spec fn pair_of(segment: Segment, values: Values) -> Pair {
+  weight = result_of(segment.weight, values)
+  Pair { weight, rate: if weight == whole(0) { whole(0) } else { result_of(segment.rate, values) } }
 }
 
 // Whether `path` leads to an input with no value or a ratio over zero, as `reason` says.
@@ -238,6 +267,7 @@ pub spec fn is_at_fault(formula: Formula, path: [Size], reason: Reason, values: 
     :division_by_zero => formula is :ratio(_, _, bottom)
       and has_result(bottom, values)
       and result_of(bottom, values) == whole(0)
+    :negative_weight => false  // Only a segment can have this fault.
   }
 }
 
@@ -280,22 +310,22 @@ pub spec fn names_along(formula: Formula, path: [Size]) -> [Text] {
 pub spec fn name_of(formula: Formula) -> Text {
   match formula {
     :input(name) | :constant(name, _) | :sum(name, _) | :product(name, _) => name
-    :difference(name, _, _) | :ratio(name, _, _) => name
+    :difference(name, _, _) | :ratio(name, _, _) | :weighted_average(name, _) => name
   }
 }
 
 pub spec fn operands_of(formula: Formula) -> [Formula] {
   match formula {
-    :input(_) | :constant(_, _) => []
+    :input(_) | :constant(_, _) | :weighted_average(_, _) => []
     :sum(_, operands) | :product(_, operands) => operands
     :difference(_, left, right) | :ratio(_, left, right) => [left, right]
   }
 }
 
-// An input or a constant has no operands, so any operation will do for those.
+// An input, a constant or a weighted average has no operands, so any operation will do for those.
 pub spec fn operation_of(formula: Formula) -> Operation {
   match formula {
-    :input(_) | :constant(_, _) | :sum(_, _) => :sum
+    :input(_) | :constant(_, _) | :weighted_average(_, _) | :sum(_, _) => :sum
     :product(_, _) => :product
     :difference(_, _, _) => :difference
     :ratio(_, _, _) => :ratio

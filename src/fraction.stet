@@ -74,6 +74,12 @@ pub fn Fraction.is_zero(self) -> Bool {
   @numerator.is_zero()
 }
 
+pub fn Fraction.is_negative(self) -> Bool {
+  claim result == @value().is_negative()
+
+  @numerator.negative
+}
+
 // Returns -1, 0 or 1, as this fraction is less than, equal to or greater than `other`.
 pub fn Fraction.compare(self, other: Fraction) -> Int {
   claim result == if @is_above(other) { 1 } else if other.is_above(self) { -1 } else { 0 }

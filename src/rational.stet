@@ -69,6 +69,8 @@ pub spec fn Rational.inverse(self) -> Rational {
   if @top == 0 { whole(0) } else { quotient(@top * @bottom, @top * @top) }
 }
 
+pub spec fn Rational.is_negative(self) -> Bool { @top < 0 }
+
 pub spec fn Rational.floor(self) -> Int {
   opaque
 

@@ -18,7 +18,7 @@ pub spec data Moves { sources: List<Int>, inner: List<Moves> }
 pub spec fn Moves.reorder(self, formula: Formula, reordered: Formula) -> Bool {
   (operands, moved) = (operands_of(formula), operands_of(reordered))
   is_same_kind = match formula {
-    :input(_) | :constant(_, _) => identical(reordered, formula)
+    :input(_) | :constant(_, _) | :weighted_average(_, _) => identical(reordered, formula)
     :sum(_, _) => reordered is :sum(_, _)
     :product(_, _) => reordered is :product(_, _)
     :difference(_, _, _) => reordered is :difference(_, _, _) and @sources == [0, 1]

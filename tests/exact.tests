@@ -127,6 +127,7 @@ fn shuffled(formula: Formula, edit rng: random.Rng) -> Formula {
     :product(name, _) => :product(name, operands)
     :difference(name, _, _) => :difference(name, operands[0], operands[1])
     :ratio(name, _, _) => :ratio(name, operands[0], operands[1])
+    :weighted_average(_, _) => panic("the random cases have no averages")
   }
 }
 

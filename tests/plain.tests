@@ -8,12 +8,14 @@ pub fn operands_of(formula: Formula) -> List<Formula> {
     :input(_) | :constant(_, _) => []
     :sum(_, operands) | :product(_, operands) => operands
     :difference(_, left, right) | :ratio(_, left, right) => [left, right]
+    :weighted_average(_, segments) => segments.flat_map(each => [each.weight, each.rate])
   }
 }
 
 pub fn operation_of(formula: Formula) -> model.Operation {
   match formula {
     :input(_) | :constant(_, _) => panic("a leaf has no operation")
+    :weighted_average(_, _) => panic("an average has a model of its own")
     :sum(_, _) => :sum
     :product(_, _) => :product
     :difference(_, _, _) => :difference
@@ -24,7 +26,7 @@ pub fn operation_of(formula: Formula) -> model.Operation {
 pub fn name_of(formula: Formula) -> Text {
   match formula {
     :input(name) | :constant(name, _) | :sum(name, _) | :product(name, _) => name
-    :difference(name, _, _) | :ratio(name, _, _) => name
+    :difference(name, _, _) | :ratio(name, _, _) | :weighted_average(name, _) => name
   }
 }
 
@@ -32,6 +34,16 @@ pub fn value_of(formula: Formula, values: Values) -> Fraction fails model.ZeroDi
   match formula {
     :input(name) => values.get(name) else panic("a case has every value")
     :constant(_, value) => value
+    :weighted_average(_, segments) => {
+      var weights = List<Fraction>(), products = List<Fraction>()
+      for segment in segments {
+        weight = value_of(segment.weight, values)
+        weights.push(weight)
+        if not weight.is_zero() { products.push(weight.mul(value_of(segment.rate, values))) }
+      }
+
+      model.Operation.ratio.apply([model.total(products), model.total(weights)])
+    }
     else => {
       var operands = List<Fraction>()
       for operand in operands_of(formula) { operands.push(value_of(operand, values)) }
