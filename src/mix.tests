@@ -35,3 +35,41 @@ test "an average is broken down as in the model, unless a side has no weight" (d
     expect found.movement.after == found.new.movement.after
   }
 }
+
+type Count = Int where 1 <= it <= 9
+
+// Breaks down these staying segments, along with one that's new and one that's gone.
+fn among_others(staying: [SegmentMovement]) -> Breakdown {
+  rate = Movement { before: over(-7, 3), after: over(50, 1) }
+  break_down(
+    staying + [
+      SegmentMovement { weight: Movement { before: over(0, 1), after: over(4, 1) }, rate },
+      SegmentMovement { weight: Movement { before: over(5, 2), after: over(0, 1) }, rate },
+    ]
+  )
+}
+
+test "mix is zero if the staying weights change by one factor" (
+  drawn: List<(Count, Small, Small)>,
+  quarters: Count,
+) {
+  staying = drawn.map(((weight, was, now)) => SegmentMovement {
+    weight: Movement { before: over(weight, 1), after: over(weight * quarters, 4) },
+    rate: Movement { before: was.fraction(), after: now.fraction() },
+  })
+
+  expect among_others(staying).mix.movement.change().is_zero()
+}
+
+test "rate moves by the amount that all the staying rates do" (
+  drawn: List<(Count, Count, Small)>,
+  step: Small,
+) {
+  staying = drawn.map(((was, now, rate)) => SegmentMovement {
+    weight: Movement { before: over(was, 1), after: over(now, 1) },
+    rate: Movement { before: rate.fraction(), after: rate.fraction().add(step.fraction()) },
+  })
+
+  expect among_others(staying).rate.movement.change()
+    == if staying.is_empty() { over(0, 1) } else { step.fraction() }
+}

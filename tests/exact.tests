@@ -1,10 +1,13 @@
 // The rules about exact shares, tried on whole formulas as a user would call them.
 
 import random
-import why_moved { Contribution, Formula, Fraction, Problem, Values, explain, parse_values }
+import why_moved {
+  Contribution, Formula, Fraction, Problem, Segment, Values, explain, parse_values,
+}
+import /src/mix_model { Numbers }
 import /src/model
 import /src/samples { number, over }
-import ./cases { Case, labels, random_case }
+import ./cases { Case, labels, random_case, weight_names }
 import ./plain { joined, name_of, operands_of, operation_of, value_of }
 
 // `worth` is what each unit of this node's change adds to the whole result.
@@ -13,6 +16,9 @@ fn expect_as_in_model(found: Contribution, formula: Formula, case: Case, worth: 
   expect found.before == value_of(formula, case.before)
   expect found.after == value_of(formula, case.after)
   if found.before == found.after { expect found.amount.is_zero() }
+  if formula is :weighted_average(_, segments) {
+    return expect_as_in_table(found, segments, case, worth)
+  }
 
   operands = operands_of(formula)
   expect found.children.size == operands.size
@@ -36,6 +42,40 @@ fn expect_as_in_model(found: Contribution, formula: Formula, case: Case, worth: 
   }
 }
 
+fn expect_as_in_table(found: Contribution, segments: [Segment], case: Case, worth: Fraction) {
+  expect found.children.size == 4
+  expect model.total(found.children.map(effect => effect.amount)) == found.amount
+  for at, line in lines_of(segments, case) {
+    effect = found.children[at]
+    expect effect.name == line.name and not effect.is_input
+    expect effect.before == line.before and effect.after == line.after
+    expect effect.amount == worth.mul(line.after.sub(line.before))
+    expect effect.children.size == line.rows.size
+    expect model.total(effect.children.map(row => row.amount)) == effect.amount
+    for i, row in effect.children {
+      (source, unit) = line.rows[i]
+
+      // A row is just like a sum of one term.
+      alone: Formula = :sum(segments[source].name, [listed_under(line.name, segments[source])])
+      expect_as_in_model(row, alone, case, worth.mul(unit))
+    }
+  }
+}
+
+// The model gets an unlikely number for a rate that has no result, since that shouldn't matter.
+fn lines_of(segments: [Segment], case: Case) -> List<mix_model.Line> {
+  mix_model.lines_of(segments.map(segment => Numbers {
+    weight0: value_of(segment.weight, case.before),
+    weight1: value_of(segment.weight, case.after),
+    rate0: value_of(segment.rate, case.before) catch _ { over(999, 1) },
+    rate1: value_of(segment.rate, case.after) catch _ { over(999, 1) },
+  }))
+}
+
+fn listed_under(effect: Str, segment: Segment) -> Formula {
+  if effect == "rate" { segment.rate } else { segment.weight }
+}
+
 fn expect_zero_denominator(problem: Problem, case: Case) {
   var node = copy case.formula, names: List<Text> = [name_of(case.formula)]
   for at in problem.path {
@@ -54,6 +94,14 @@ test "a formula is divided as in the model, or its zero denominator is found" (s
     return expect_zero_denominator(problem, case)
   }
 
+  expect found.amount == found.after.sub(found.before)
+  expect_as_in_model(found, case.formula, case, over(1, 1))
+}
+
+// problems.tests checks the cases that are refused.
+test "a formula with weighted averages is divided as in the models" (seed: u64) {
+  case = random_case(seed, has_averages: true)
+  found = explain(case.formula, case.before, case.after) catch _ { return }
   expect found.amount == found.after.sub(found.before)
   expect_as_in_model(found, case.formula, case, over(1, 1))
 }
@@ -87,10 +135,16 @@ test "changes that cancel have the model's size, in each operation and under any
   }
 }
 
-fn uses_of(name: Str, found: Contribution, formula: Formula) -> List<Fraction> {
+fn uses_of(name: Str, found: Contribution, formula: Formula, case: Case) -> List<Fraction> {
   if formula is :input(own) and own == name { return [found.amount] }
-  operands = operands_of(formula)
-  List.filled_by(operands.size, at => uses_of(name, found.children[at], operands[at])).join([])
+  var operands = operands_of(formula), children = copy found.children
+  if formula is :weighted_average(_, segments) {
+    operands = lines_of(segments, case)
+      .flat_map(line => line.rows.map(row => listed_under(line.name, segments[row.0])))
+    children = children.flat_map(effect => effect.children.map(row => row.children[0]))
+  }
+
+  List.filled_by(operands.size, at => uses_of(name, children[at], operands[at], case)).join([])
 }
 
 fn outermost(name: Str, found: Contribution) -> List<Fraction> {
@@ -99,10 +153,10 @@ fn outermost(name: Str, found: Contribution) -> List<Fraction> {
 }
 
 test "a name's total is of its input's uses, or else of its outermost nodes, or none" (seed: u64) {
-  case = random_case(seed)
+  case = random_case(seed, has_averages: each(false, true))
   found = explain(case.formula, case.before, case.after) catch _ { return }
-  for name in labels {
-    uses = uses_of(name, found, case.formula)
+  for name in labels + weight_names + ["mix", "rate", "new", "gone"] {
+    uses = uses_of(name, found, case.formula, case)
     amounts = if uses.is_empty() { outermost(name, found) } else { uses }
     expect found.total_for(name)
       == if amounts.is_empty() { none } else { some(model.total(amounts)) }
@@ -110,9 +164,9 @@ test "a name's total is of its input's uses, or else of its outermost nodes, or 
 }
 
 test "the inputs' totals add up to the whole change" (seed: u64) {
-  case = random_case(seed)
+  case = random_case(seed, has_averages: each(false, true))
   found = explain(case.formula, case.before, case.after) catch _ { return }
-  used = case.before.keys().filter(name => not uses_of(name, found, case.formula).is_empty())
+  used = case.before.keys().filter(name => not uses_of(name, found, case.formula, case).is_empty())
   expect model.total(used.filter_map(name => found.total_for(name))) == found.amount
 }
 
@@ -127,7 +181,16 @@ fn shuffled(formula: Formula, edit rng: random.Rng) -> Formula {
     :product(name, _) => :product(name, operands)
     :difference(name, _, _) => :difference(name, operands[0], operands[1])
     :ratio(name, _, _) => :ratio(name, operands[0], operands[1])
-    :weighted_average(_, _) => panic("the random cases have no averages")
+    :weighted_average(name, segments) => {
+      var moved = List.filled_by(segments.size, at => Segment {
+        name: segments[at].name,
+        weight: operands[2 * at],
+        rate: operands[2 * at + 1],
+      })
+
+      rng.shuffle(edit moved)
+      :weighted_average(name, moved)
+    }
   }
 }
 
@@ -164,6 +227,24 @@ test "reordering sums and products moves the shares, and alters none" (seed: u64
   expect shares(explain(reordered, case.before, case.after)) == expected
 }
 
+// The whole tree as text that doesn't depend on the order of any node's children.
+fn unordered(found: Contribution) -> Text {
+  children = found.children.map(unordered).sorted().join(", ")
+  "{found.name} {found.before} {found.after} {found.amount} ({children})"
+}
+
+test "reordering segments, and what's in them, alters no share" (seed: u64, order: u64) {
+  case = random_case(seed, has_averages: true)
+  var rng = random.new(order)
+  reordered = shuffled(case.formula, edit rng)
+  found = explain(case.formula, case.before, case.after) catch _ {
+    expect explain(reordered, case.before, case.after) fails Problem { .. }
+    return
+  }
+
+  expect unordered(explain(reordered, case.before, case.after)) == unordered(found)
+}
+
 test "the random cases include deep trees that moved, and divisions by zero" {
   var deep = 0, refused = 0
   for seed in 0..200 {
@@ -179,4 +260,18 @@ test "the random cases include deep trees that moved, and divisions by zero" {
   }
 
   expect deep >= 50 and refused >= 10
+}
+
+test "the random averages include every effect, and averages inside others" {
+  var moved = Map<Text, Int>(), nested = 0
+  for seed in 0..200 {
+    case = random_case(u64(seed), has_averages: true)
+    found = explain(case.formula, case.before, case.after) catch _ { continue }
+    if unordered(found).count("mix") > 1 { nested += 1 }
+    for name in ["mix", "rate", "new", "gone"] {
+      if found.total_for(name) != over(0, 1) { moved.increment(name) }
+    }
+  }
+
+  expect nested >= 20 and moved.count((_, times) => times >= 20) == 4
 }

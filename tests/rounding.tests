@@ -24,7 +24,7 @@ fn expect_close_and_adding_up(shown: Rounded, exact: Contribution, places: Int) 
 }
 
 test "the figures shown add up, and stay close to the exact ones" (seed: u64, places: FewPlaces) {
-  case = random_case(seed)
+  case = random_case(seed, has_averages: each(false, true))
   exact = explain(case.formula, case.before, case.after) catch _ { return }
   expect_close_and_adding_up(exact.round(places), exact, places)
 }
@@ -49,7 +49,7 @@ test "the total is the nearest figure, and the largest remainders go up" (
   seed: u64,
   places: FewPlaces,
 ) {
-  case = random_case(seed)
+  case = random_case(seed, has_averages: each(false, true))
   exact = explain(case.formula, case.before, case.after) catch _ { return }
   (figures, scale) = (exact.round(places), number("1e{places}"))
   error = Fraction.from_integer(figures.units).sub(exact.amount.mul(scale))
