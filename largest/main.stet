@@ -2,13 +2,15 @@
 
 import random
 import tasks
-import why_moved { Contribution, Formula, Fraction, Values, explain, parse_values }
+import why_moved { Contribution, Formula, Fraction, Segment, Values, explain, parse_values }
 
 fn main() {
   check_wide_sum()
   check_wide_product()
   check_deep_formula()
   for largest_step in [1, 10, 100_000] { check_long_fractions(largest_step) }
+  check_many_segments(has_ratios: false, limit: 3s)
+  check_many_segments(has_ratios: true, limit: 30s)
 }
 
 // Each product goes from 1/9 to 4/9.
@@ -80,6 +82,36 @@ fn check_rounding_time(formula: Formula, before: Values, after: Values, about: S
   _ = tasks.isolated(limits: limits, () => exact.round(2).amount_text()) catch tasks.StopReport(_) {
     fail WrongAnswer { about }
   }
+}
+
+// Each price is a number of cents, over either a hundred or a number of its own, and rises by 1.
+// The limit on CPU time is about ten times what this takes.
+fn check_many_segments(has_ratios: Bool, limit: Duration) {
+  var segments = List<Segment>(), before = Values(), after = Values(), rng = random.new(1)
+  for row in 0..10_000 {
+    (units, price) = ("units {row}", "price {row}")
+    before[units] = Fraction.from_int(if row % 20 == 0 { 0 } else { 1 + rng.below(100_000) })
+    after[units] = Fraction.from_int(if row % 20 == 1 { 0 } else { 1 + rng.below(100_000) })
+
+    (cents, divisor) = (rng.below(100_000), if has_ratios { 1 + rng.below(100_000) } else { 100 })
+    start = Fraction.parse("{cents}/{divisor}") else panic("the divisor is positive")
+    before[price] = start
+    after[price] = start.add(Fraction.from_int(1))
+    segments.push(Segment { name: "{row}", weight: :input(units), rate: :input(price) })
+  }
+
+  formula: Formula = :weighted_average("price", segments)
+  limits = tasks.Limits { cpu: :total(limit) }
+  shown = tasks.isolated(
+    limits: limits,
+    () => explain(formula, before, after).round(2),
+  ) catch tasks.StopReport(_) {
+    fail WrongAnswer { about: "the time for many segments" }
+  }
+
+  rows = shown.children.map(effect => effect.children.size)
+  check(rows == [9000, 9000, 500, 500], "the rows of many segments")
+  check(shown.children[1].amount_text() == "1.00", "the rate of many segments")
 }
 
 fn explain_doubling(formula: Formula) -> Contribution {
