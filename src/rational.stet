@@ -69,6 +69,8 @@ pub spec fn Rational.inverse(self) -> Rational {
   if @top == 0 { whole(0) } else { quotient(@top * @bottom, @top * @top) }
 }
 
+pub spec fn Rational.half(self) -> Rational { @times(whole(2).inverse()) }
+
 pub spec fn Rational.is_negative(self) -> Bool { @top < 0 }
 
 pub spec fn Rational.floor(self) -> Int {
@@ -406,4 +408,100 @@ pub proof fn change_in_inverse(x0: Rational, x1: Rational, y0: Rational, y1: Rat
   }
 
   times_is_associative(whole(-1), both, x1.minus(x0))
+}
+
+pub proof fn scale_both(x: Rational, y: Rational, scale: Rational) {
+  claim x.plus(y).times(scale) == x.times(scale).plus(y.times(scale))
+  claim x.minus(y).times(scale) == x.times(scale).minus(y.times(scale))
+
+  distributive(scale, x, y)
+  distributive(scale, x, whole(-1).times(y))
+  times_is_associative(whole(-1), y, scale)
+  commutative(scale, x)
+  commutative(scale, y)
+  commutative(scale, x.plus(y))
+  commutative(scale, x.minus(y))
+  commutative(scale, whole(-1).times(y))
+}
+
+pub proof fn minus_undoes_plus(x: Rational, y: Rational) {
+  claim x.plus(y).minus(y) == x and x.minus(y).plus(y) == x
+
+  plus_is_associative(x, y, whole(-1).times(y))
+  swap_last_two(x, y, whole(-1).times(y))
+  zero_and_one(x)
+  zero_and_one(y)
+}
+
+pub proof fn inverse_undoes_times(x: Rational, y: Rational) {
+  require y != whole(0)
+  claim x.times(y).times(y.inverse()) == x and x.times(y.inverse()).times(y) == x
+
+  times_is_associative(x, y.inverse(), y)
+  swap_last_two(x, y, y.inverse())
+  inverse_cancels(y)
+  zero_and_one(x)
+}
+
+// Going from x to y, and then on to z.
+pub proof fn steps_add_up(x: Rational, y: Rational, z: Rational) {
+  claim z.minus(y).plus(y.minus(x)) == z.minus(x) and y.minus(x).plus(z.minus(y)) == z.minus(x)
+
+  plus_is_associative(z.minus(y), y, whole(-1).times(x))
+  minus_undoes_plus(z, y)
+  commutative(z.minus(y), y.minus(x))
+}
+
+pub proof fn negate_difference(x: Rational, y: Rational) {
+  claim whole(-1).times(x.minus(y)) == y.minus(x)
+
+  steps_add_up(x, y, x)
+  minus_undoes_plus(y.minus(x), x.minus(y))
+  zero_and_one(x)
+  zero_and_one(whole(-1).times(x.minus(y)))
+}
+
+pub proof fn halves_add_up(x: Rational) {
+  claim x.half().plus(x.half()) == x and x.plus(x).half() == x
+
+  once_more(1, x)
+  zero_and_one(x)
+  commutative(x, whole(2))
+  scale_both(x, x, whole(2).inverse())
+  inverse_undoes_times(x, whole(2))
+}
+
+pub proof fn sum_in_step(a: [Rational], b: [Rational], both: [Rational]) {
+  require a.size == both.size, b.size == both.size
+  require every at, term in both { term == a[at].plus(b[at]) }
+  decreases both.size
+  claim sum_of(both) == sum_of(a).plus(sum_of(b))
+
+  zero_and_one(whole(0))
+  if both.size > 0 {
+    at = both.size - 1
+    sum_in_step(a[..at], b[..at], both[..at])
+    swap_terms(sum_of(a[..at]), a[at], sum_of(b[..at]), b[at])
+  }
+}
+
+pub proof fn sum_is_positive(terms: [Rational]) {
+  require terms.size > 0, every term in terms { term != whole(0) and not term.is_negative() }
+  decreases terms.size
+  claim sum_of(terms) != whole(0) and not sum_of(terms).is_negative()
+
+  (rest, last) = (terms[..terms.size - 1], terms[terms.size - 1])
+  if rest.size > 0 { sum_is_positive(rest) }
+  plus_is_positive(sum_of(rest), last)
+}
+
+proof fn plus_is_positive(x: Rational, y: Rational) {
+  require not x.is_negative(), not y.is_negative(), y != whole(0)
+  claim x.plus(y) != whole(0) and not x.plus(y).is_negative()
+
+  is_quotient(y)
+  equal_quotients(y.top, y.bottom, 0, 1)
+  unfold x.plus(y)
+  prove x.top * y.bottom + y.top * x.bottom > 0
+  prove x.plus(y).top > 0
 }
