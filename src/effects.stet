@@ -24,13 +24,16 @@ pub spec fn average_of(pairs: [Pair]) -> Rational {
   weighted_sum(pairs).times(total_weight(pairs).inverse())
 }
 
-// Whether no weight is negative, and neither total is zero.
 pub spec fn have_averages(shifts: [Shift]) -> Bool {
   total_weight(starts(shifts)) != whole(0)
     and total_weight(ends(shifts)) != whole(0)
-    and every shift in shifts {
-      not shift.before.weight.is_negative() and not shift.after.weight.is_negative()
-    }
+    and have_no_negative_weight(shifts)
+}
+
+pub spec fn have_no_negative_weight(shifts: [Shift]) -> Bool {
+  every shift in shifts {
+    not shift.before.weight.is_negative() and not shift.after.weight.is_negative()
+  }
 }
 
 // Whether the segment has a row under this effect.
@@ -70,13 +73,17 @@ pub spec fn figures_of(shifts: [Shift]) -> Figures {
 // An effect's values before and after.
 pub spec fn Effect.change(self, figures: Figures) -> Change {
   (overall, staying) = (figures.average, figures.staying_average)
-  half_mix = figures.held_average.amount().half()
   match self {
     :mix => figures.held_average
-    :rate => Change { before: staying.before.plus(half_mix), after: staying.after.minus(half_mix) }
+    :rate => without_mix(staying, figures.held_average)
     :new => Change { before: staying.after, after: overall.after }
     :gone => Change { before: overall.before, after: staying.before }
   }
+}
+
+pub spec fn without_mix(staying: Change, held: Change) -> Change {
+  half_mix = held.amount().half()
+  Change { before: staying.before.plus(half_mix), after: staying.after.minus(half_mix) }
 }
 
 // What a unit of change in a segment's row is worth.
@@ -84,8 +91,7 @@ pub spec fn Effect.unit(self, figures: Figures, shift: Shift) -> Rational {
   (staying, portion) = (figures.staying_average, figures.staying_total.inverse())
   match self {
     :mix => mix_unit(midpoint(shift.rate()), figures.held_average, portion)
-    :rate =>
-      shift.before.weight.times(portion.before).plus(shift.after.weight.times(portion.after)).half()
+    :rate => rate_unit(shift, portion)
     :new => shift.after.rate.minus(staying.after).times(figures.total.after.inverse())
     :gone => shift.before.rate.minus(staying.before).times(figures.total.before.inverse())
   }
@@ -96,6 +102,10 @@ pub spec fn mix_unit(rate: Rational, held: Change, portion: Change) -> Rational 
     .times(portion.after)
     .plus(rate.minus(held.after).times(portion.before))
     .half()
+}
+
+pub spec fn rate_unit(shift: Shift, portion: Change) -> Rational {
+  shift.before.weight.times(portion.before).plus(shift.after.weight.times(portion.after)).half()
 }
 
 // The values of a segment's row.

@@ -219,4 +219,6 @@ pub spec fn afters(operands: [Movement]) -> [Rational] {
 
 pub spec fn changes(operands: [Movement]) -> [Change] { operands.map(operand => operand.exact()) }
 
-spec fn Movement.exact(self) -> Change { Change { before: @before.value(), after: @after.value() } }
+pub spec fn Movement.exact(self) -> Change {
+  Change { before: @before.value(), after: @after.value() }
+}

@@ -62,9 +62,7 @@ pub proof fn rows_add_up(effect: Effect, shifts: [Shift]) {
 }
 
 pub proof fn staying_have_averages(shifts: [Shift]) {
-  require every shift in shifts {
-    not shift.before.weight.is_negative() and not shift.after.weight.is_negative()
-  }
+  require have_no_negative_weight(shifts)
 
   spec staying = Effect.mix.rows(shifts)
   claim staying.is_empty() or have_averages(staying)
