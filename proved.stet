@@ -1,6 +1,7 @@
 // The promises of SPEC.md in a caller's own terms, proved of the real `explain` and `round`.
 
 import ./why_moved { Contribution, Formula, Rounded, Values, explain }
+import ./src/contribution { describes, is_weighted }
 import ./src/formula as formulas { operands_of }
 import ./src/rational { Rational, whole }
 import ./src/reordering { Moves }
@@ -54,7 +55,7 @@ proof fn zero_at_each_use(
   shown: Rounded,
 ) {
   require formulas.result_of(:input(name), before) == formulas.result_of(:input(name), after)
-  require exact.describes(formula, before, after), shown.is_rounding_of(exact, places)
+  require describes(exact, :formula(formula), before, after), shown.is_rounding_of(exact, places)
   claim gets_zero(name, formula, exact, shown)
 
   operands = operands_of(formula)
@@ -98,7 +99,7 @@ proof fn zero_in_total(
   exact: Contribution,
 ) {
   require formulas.result_of(:input(name), before) == formulas.result_of(:input(name), after)
-  require exact.describes(formula, before, after)
+  require describes(exact, :formula(formula), before, after)
   claim exact.has_input(name) == uses_input(formula, name)
   claim exact.input_total(name) == whole(0)
 
@@ -157,7 +158,8 @@ proof fn averages_at_each_level(
   worth: Rational,
 ) {
   require formulas.has_result(formula, before), formulas.has_result(formula, after)
-  require found.describes(formula, before, after), found.is_weighted(formula, before, after, worth)
+  require describes(found, :formula(formula), before, after),
+    is_weighted(found, :formula(formula), before, after, worth)
   claim has_average_shares(found, formula, before, after, worth)
 
   (operation, operands) = (formulas.operation_of(formula), operands_of(formula))

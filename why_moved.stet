@@ -48,18 +48,28 @@ pub fn explain(formula: Formula, before: Values, after: Values) -> Contribution 
       == formulas.result_of(formula, after).minus(formulas.result_of(formula, before))
   }
 
-  // Each node of the formula has its contribution, with its name and its own two results.
-  claim if succeeds { result.describes(formula, before, after) }
+  // Each node of the formula has its contribution, with its name and its own two results. A
+  // weighted average has its four effects, and each of those lists its segments.
+  claim if succeeds {
+    contribution.describes(result, :formula(formula), before, after)
+  }
 
   // Each amount is its node's change times the weights above it, even under a node that didn't
   // move.
   claim if succeeds {
-    result.is_weighted(formula, before, after, rational.whole(1))
+    contribution.is_weighted(result, :formula(formula), before, after, rational.whole(1))
   }
 
   root = formulas.evaluate(formula, before, after)
   found = contribution.of_root(root)
-  proof contribution.follows_formula(found, root, formula, before, after, rational.whole(1))
+  proof contribution.follows_formula(
+    found,
+    root,
+    :formula(formula),
+    before,
+    after,
+    rational.whole(1),
+  )
   found
 }
 

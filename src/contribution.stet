@@ -1,12 +1,10 @@
 // Passes the change in a formula's result down its tree.
 
-import ./formula as formulas {
-  Formula, Node, Values, changes_of, name_of, operands_of, operation_of, result_of,
-}
+import ./formula { Node, Values }
 import ./fraction { Fraction }
 import ./rational { Rational, sum_of, whole }
 import ./rounded { Rounded }
-import ./shares
+import ./subjects { Subject }
 import ./weights
 
 // What one node of a formula added to the change in the whole formula's result. The tree has the
@@ -131,38 +129,37 @@ spec fn value_or_zero(number: Fraction?) -> Rational {
   if number is some(found) { found.value() } else { whole(0) }
 }
 
-// Whether the tree has the formula's shape and names, and each node's `before` and `after` are what
-// its part of the formula comes to.
-pub spec fn Contribution.describes(self, formula: Formula, before: Values, after: Values) -> Bool {
-  operands = operands_of(formula)
-  @name == name_of(formula)
-    and @is_input == (formula is :input(_))
-    and @before.value() == result_of(formula, before)
-    and @after.value() == result_of(formula, after)
-    and @children.size == operands.size
-    and every at, child in @children { child.describes(operands[at], before, after) }
+// Whether the tree has the subject's shape and names, and each node's `before` and `after` are its
+// own two values.
+pub spec fn describes(
+  found: Contribution,
+  subject: Subject,
+  before: Values,
+  after: Values,
+) -> Bool {
+  inner = subject.children(before, after)
+  found.name == subject.label()
+    and found.is_input == (subject is :formula(:input(_)))
+    and found.before.value() == subject.change(before, after).before
+    and found.after.value() == subject.change(before, after).after
+    and found.children.size == inner.size
+    and every at, child in found.children { describes(child, inner[at], before, after) }
 }
 
 // Whether each amount is its node's change, times the weights on the way down to it. `worth` is the
 // product of the weights above this node.
-pub spec fn Contribution.is_weighted(
-  self,
-  formula: Formula,
+pub spec fn is_weighted(
+  found: Contribution,
+  subject: Subject,
   before: Values,
   after: Values,
   worth: Rational,
 ) -> Bool {
-  operands = operands_of(formula)
-  changes = changes_of(operands, before, after)
-  @amount.value() == worth.times(result_of(formula, after).minus(result_of(formula, before)))
-    and @children.size == operands.size
-    and every at, child in @children {
-      child.is_weighted(
-        operands[at],
-        before,
-        after,
-        worth.times(shares.weight(operation_of(formula), changes, at)),
-      )
+  inner = subject.children(before, after)
+  found.amount.value() == worth.times(subject.change(before, after).amount())
+    and found.children.size == inner.size
+    and every at, child in found.children {
+      is_weighted(child, inner[at], before, after, worth.times(subject.weight(at, before, after)))
     }
 }
 
@@ -181,24 +178,24 @@ pub spec fn follows(found: Contribution, node: Node, worth: Rational) -> Bool {
 pub proof fn follows_formula(
   found: Contribution,
   node: Node,
-  formula: Formula,
+  subject: Subject,
   before: Values,
   after: Values,
   worth: Rational,
 ) {
-  require follows(found, node, worth), node.is_for(formula, before, after)
-  claim found.describes(formula, before, after)
-  claim found.is_weighted(formula, before, after, worth)
+  require follows(found, node, worth), node.is_for(subject, before, after)
+  claim describes(found, subject, before, after)
+  claim is_weighted(found, subject, before, after, worth)
 
-  operands = operands_of(formula)
+  inner = subject.children(before, after)
   prove every at, child in found.children {
-    child.describes(operands[at], before, after)
-      and child.is_weighted(operands[at], before, after, worth.times(node.weights[at].value()))
+    describes(child, inner[at], before, after)
+      and is_weighted(child, inner[at], before, after, worth.times(node.weights[at].value()))
   } by {
     follows_formula(
       child,
       node.children[at],
-      operands[at],
+      inner[at],
       before,
       after,
       worth.times(node.weights[at].value()),

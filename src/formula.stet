@@ -1,12 +1,13 @@
 // Formulas, and working one out for two sets of values.
 
-part segments
+part segments, proofs/segments
 
-import ./effects { Pair }
+import ./effects { Effect, Figures, Pair, Shift }
 import ./fraction { Fraction }
 import ./mix { Breakdown, SegmentMovement }
 import ./rational { Rational, product_of, sum_of, whole }
 import ./shares { Change, Operation }
+import ./subjects { Subject }
 import ./weights { Movement, Split }
 
 // Every node starts with a name, which labels its contribution. An input's name is also its key in
@@ -67,7 +68,7 @@ pub type Node {
 
 pub fn evaluate(formula: Formula, before: Values, after: Values) -> Node fails Problem {
   claim succeeds == (has_result(formula, before) and has_result(formula, after))
-  claim if succeeds { result.is_for(formula, before, after) }
+  claim if succeeds { result.is_for(:formula(formula), before, after) }
   claim if fails Problem { reason, side, path, .. } {
     is_at_fault(formula, path, reason, side.pick(before, after))
   }
@@ -117,7 +118,7 @@ fn evaluate_all(parent: Str, operands: [Formula], before: Values, after: Values)
     == operands.all(operand => has_result(operand, before) and has_result(operand, after))
   claim if succeeds {
     result.size == operands.size
-      and every at, child in result { child.is_for(operands[at], before, after) }
+      and every at, child in result { child.is_for(:formula(operands[at]), before, after) }
   }
 
   claim if succeeds {
@@ -157,7 +158,7 @@ fn evaluate_all(parent: Str, operands: [Formula], before: Values, after: Values)
 fn evaluate_child(parent: Str, at: Size, child: Formula, before: Values, after: Values) -> Node
     fails Problem {
   claim succeeds == (has_result(child, before) and has_result(child, after))
-  claim if succeeds { result.is_for(child, before, after) }
+  claim if succeeds { result.is_for(:formula(child), before, after) }
   claim if fails Problem { reason, side, path, .. } {
     path.first() == at and is_at_fault(child, path[1..], reason, side.pick(before, after))
   }
@@ -198,16 +199,17 @@ fn branch(name: Str, take split: Split, take children: List<Node>) -> Node {
 
 fn movements(nodes: [Node]) -> List<Movement> { nodes.map(node => node.movement) }
 
-// Whether the tree has the formula's shape and names, and each node has its own two results and
-// its operands' weights.
-pub spec fn Node.is_for(self, formula: Formula, before: Values, after: Values) -> Bool {
-  operands = operands_of(formula)
-  @name == name_of(formula)
-    and @is_input == (formula is :input(_))
-    and @movement.goes(result_of(formula, before), result_of(formula, after))
-    and weights.are_weights_of(@weights, operation_of(formula), changes_of(operands, before, after))
-    and @children.size == operands.size
-    and every at, child in @children { child.is_for(operands[at], before, after) }
+// Whether the tree has the subject's shape and names, and each node has its own two values and its
+// children's weights.
+pub spec fn Node.is_for(self, subject: Subject, before: Values, after: Values) -> Bool {
+  inner = subject.children(before, after)
+  @name == subject.label()
+    and @is_input == (subject is :formula(:input(_)))
+    and @movement.exact() == subject.change(before, after)
+    and @weights.size == inner.size
+    and @children.size == inner.size
+    and every at, weight in @weights { weight.value() == subject.weight(at, before, after) }
+    and every at, child in @children { child.is_for(inner[at], before, after) }
 }
 
 // Whether every input has a value, no denominator is zero and no weight is negative, except in the
@@ -253,9 +255,20 @@ pub spec fn pair_of(segment: Segment, values: Values) -> Pair {
   Pair { weight, rate: if weight == whole(0) { whole(0) } else { result_of(segment.rate, values) } }
 }
 
-// Whether `path` leads to an input with no value or a ratio over zero, as `reason` says.
+// Whether `path` leads to an input with no value, a ratio over zero, an average with no weight or a
+// segment whose weight is negative, as `reason` says.
 pub spec fn is_at_fault(formula: Formula, path: [Size], reason: Reason, values: Values) -> Bool {
   decreases path.size
+
+  if formula is :weighted_average(_, segments) {
+    if path.first() is some(step) {
+      return segments.get(step) is some(segment) and segment.is_at_fault(path[1..], reason, values)
+    }
+
+    return reason is :division_by_zero
+      and segments.all(segment => has_pair(segment, values))
+      and effects.total_weight(segments.map(segment => pair_of(segment, values))) == whole(0)
+  }
 
   if path.first() is some(step) {
     return operands_of(formula).get(step) is some(operand)
@@ -282,6 +295,16 @@ pub spec fn comes_first(
 ) -> Bool {
   decreases path.size
 
+  if formula is :weighted_average(_, segments) {
+    if path.first() is some(step) {
+      return step < segments.size
+        and have_pairs(segments[..step], before, after)
+        and segments[step].comes_first(path[1..], side, before, after)
+    }
+
+    return have_pairs(segments, before, after) and (side is :before or has_result(formula, before))
+  }
+
   operands = operands_of(formula)
   if path.first() is some(step) {
     return step < operands.size
@@ -302,6 +325,12 @@ pub spec fn names_along(formula: Formula, path: [Size]) -> [Text] {
 
   if path.first() is some(step) and operands_of(formula).get(step) is some(operand) {
     return [name_of(formula)] + names_along(operand, path[1..])
+  }
+
+  if path.first() is some(step)
+      and formula is :weighted_average(name, segments)
+      and segments.get(step) is some(segment) {
+    return [name] + segment.names_along(path[1..])
   }
 
   [name_of(formula)]

@@ -3,7 +3,7 @@
 part proofs/reordering
 
 import ./all_orders
-import ./contribution { Contribution }
+import ./contribution { Contribution, is_weighted }
 import ./formula as formulas {
   Formula, Values, changes_of, has_result, operands_of, operation_of, result_of,
 }

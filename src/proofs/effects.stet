@@ -532,9 +532,13 @@ proof fn Line.adds_row(self, effect: Effect, rest: [Shift], last: Shift) {
   claim @totals(effect.rows(rest + [last]))
     == if effect.lists(last) { @add(earlier, last) } else { earlier }
 
-  prove effect.rows(rest + [last])
-    == if effect.lists(last) { effect.rows(rest) + [last] } else { effect.rows(rest) }
+  one_more_row(effect, rest, last)
   @adds(effect.rows(rest), last)
+}
+
+pub proof fn one_more_row(effect: Effect, rest: [Shift], last: Shift) {
+  claim effect.rows(rest + [last])
+    == if effect.lists(last) { effect.rows(rest) + [last] } else { effect.rows(rest) }
 }
 
 proof fn Line.joins_either(self, a: Rational, b: Rational, pair: Pair) {

@@ -36,8 +36,8 @@ pub proof fn same_shares(
   worth: Rational,
 ) {
   require moves.reorder(formula, reordered)
-  require found.is_weighted(formula, before, after, worth)
-  require other.is_weighted(reordered, before, after, worth)
+  require is_weighted(found, :formula(formula), before, after, worth)
+  require is_weighted(other, :formula(reordered), before, after, worth)
   claim moves.keep_shares(found, other)
 
   (operands, moved) = (operands_of(formula), operands_of(reordered))

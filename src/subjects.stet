@@ -1,0 +1,119 @@
+// What each node of a tree of contributions is about. Only claims use this.
+
+import ./effects { Effect, Figures, Shift }
+import ./formula as formulas {
+  Formula, Segment, Values, changes_of, operands_of, pair_of, result_of,
+}
+import ./rational { Rational, whole }
+import ./shares { Change }
+
+pub spec type Subject =
+  | formula(Formula)
+  | effect(Effect, List<Segment>)  // One of the four, for an average of all these segments.
+  | row(Text, Formula)             // A segment's name, and its weight or its rate.
+
+pub spec fn Subject.label(self) -> Text {
+  match self {
+    :formula(formula) => formulas.name_of(formula)
+    :effect(effect, _) => effect.name
+    :row(name, _) => name
+  }
+}
+
+pub spec fn Subject.change(self, before: Values, after: Values) -> Change {
+  match self {
+    :formula(formula) | :row(_, formula) => Change {
+      before: result_of(formula, before),
+      after: result_of(formula, after),
+    }
+    :effect(effect, segments) => effect.change(figures_of(segments, before, after))
+  }
+}
+
+pub spec fn Subject.children(self, before: Values, after: Values) -> [Subject] {
+  match self {
+    :formula(:weighted_average(_, all)) => [
+      :effect(:mix, all),
+      :effect(:rate, all),
+      :effect(:new, all),
+      :effect(:gone, all),
+    ]
+    :formula(formula) => operands_of(formula).map(operand => Subject.formula(operand))
+    :effect(effect, segments) =>
+      listed(effect, segments, before, after).map(segment => row_of(effect, segment))
+    :row(_, formula) => [:formula(formula)]
+  }
+}
+
+// What a unit of change in the child at `at` adds to this node.
+pub spec fn Subject.weight(self, at: Int, before: Values, after: Values) -> Rational {
+  opaque
+
+  require 0 <= at < @children(before, after).size
+
+  match self {
+    :formula(:weighted_average(_, _)) | :row(_, _) => whole(1)
+    :formula(formula) => shares.weight(
+      formulas.operation_of(formula),
+      changes_of(operands_of(formula), before, after),
+      at,
+    )
+    :effect(effect, segments) => {
+      segment = listed(effect, segments, before, after)[at]
+      effect.unit(figures_of(segments, before, after), shift_of(segment, before, after))
+    }
+  }
+}
+
+pub spec fn listed(
+  effect: Effect,
+  segments: [Segment],
+  before: Values,
+  after: Values,
+) -> [Segment] {
+  segments.filter(segment => effect.lists(shift_of(segment, before, after)))
+}
+
+pub spec fn row_of(effect: Effect, segment: Segment) -> Subject {
+  :row(segment.name, if effect is :rate { segment.rate } else { segment.weight })
+}
+
+pub spec fn figures_of(segments: [Segment], before: Values, after: Values) -> Figures {
+  effects.figures_of(shifts_of(segments, before, after))
+}
+
+pub spec fn shifts_of(segments: [Segment], before: Values, after: Values) -> [Shift] {
+  segments.map(segment => shift_of(segment, before, after))
+}
+
+pub spec fn shift_of(segment: Segment, before: Values, after: Values) -> Shift {
+  Shift { before: pair_of(segment, before), after: pair_of(segment, after) }
+}
+
+pub proof fn listed_shifts(effect: Effect, segments: [Segment], before: Values, after: Values) {
+  decreases segments.size
+
+  spec own = listed(effect, segments, before, after)
+  spec rows = effect.rows(shifts_of(segments, before, after))
+  claim rows.size == own.size
+  claim every at, segment in own { rows[at] == shift_of(segment, before, after) }
+
+  if segments.last() is some(last) {
+    (rest, shift) = (segments[..segments.size - 1], shift_of(last, before, after))
+    listed_shifts(effect, rest, before, after)
+    one_more_segment(effect, segments, before, after)
+    prove shifts_of(segments, before, after) == shifts_of(rest, before, after) + [shift]
+    effects.one_more_row(effect, shifts_of(rest, before, after), shift)
+  }
+}
+
+pub proof fn one_more_segment(effect: Effect, segments: [Segment], before: Values, after: Values) {
+  require segments.size > 0
+
+  spec last = segments[segments.size - 1]
+  spec earlier = listed(effect, segments[..segments.size - 1], before, after)
+  claim identical(
+    listed(effect, segments, before, after),
+    if effect.lists(shift_of(last, before, after)) { earlier + [last] } else { earlier },
+  )
+}
