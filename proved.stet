@@ -1,14 +1,16 @@
 // The promises of SPEC.md in a caller's own terms, proved of the real `explain` and `round`.
 
-import ./why_moved { Contribution, Formula, Rounded, Values, explain }
+import ./why_moved { Contribution, Formula, Rounded, Segment, Values, explain }
 import ./src/contribution { describes, is_weighted }
-import ./src/formula as formulas { operands_of }
+import ./src/effects { Effect }
+import ./src/formula as formulas { operands_of, result_of }
 import ./src/rational { Rational, whole }
 import ./src/reordering { Moves }
 import ./src/shares
+import ./src/subjects { Subject }
 
-// An input that the caller gave equal values gets zero wherever the formula uses it, both before
-// and after rounding.
+// An input that the caller gave equal values gets zero wherever it appears, both before and after
+// rounding.
 pub proof fn unchanged_inputs_get_zero(
   formula: Formula,
   before: Values,
@@ -20,33 +22,40 @@ pub proof fn unchanged_inputs_get_zero(
     and after.get(name) is some(now)
     and was.value() == now.value()
   claim if explain(formula, before, after) returns exact and exact.round(places) returns shown {
-    gets_zero(name, formula, exact, shown)
+    gets_zero(name, :formula(formula), before, after, exact, shown)
   }
 
   if explain(formula, before, after) returns exact and exact.round(places) returns shown {
-    zero_at_each_use(formula, before, after, name, places, exact, shown)
+    zero_at_each_use(:formula(formula), before, after, name, places, exact, shown)
   }
 }
 
 // Whether each use of the input has a node of that name in both trees, whose amount is zero.
-spec fn gets_zero(name: Text, formula: Formula, exact: Contribution, shown: Rounded) -> Bool {
-  if formula is :input(own) and own == name {
+spec fn gets_zero(
+  name: Text,
+  subject: Subject,
+  before: Values,
+  after: Values,
+  exact: Contribution,
+  shown: Rounded,
+) -> Bool {
+  if subject is :formula(:input(own)) and own == name {
     return exact.name == name
       and exact.amount.value() == whole(0)
       and shown.name == name
       and shown.units.value() == 0
   }
 
-  operands = operands_of(formula)
-  exact.children.size == operands.size
-    and shown.children.size == operands.size
+  inner = subject.children(before, after)
+  exact.children.size == inner.size
+    and shown.children.size == inner.size
     and every at, child in exact.children {
-      gets_zero(name, operands[at], child, shown.children[at])
+      gets_zero(name, inner[at], before, after, child, shown.children[at])
     }
 }
 
 proof fn zero_at_each_use(
-  formula: Formula,
+  subject: Subject,
   before: Values,
   after: Values,
   name: Text,
@@ -54,15 +63,15 @@ proof fn zero_at_each_use(
   exact: Contribution,
   shown: Rounded,
 ) {
-  require formulas.result_of(:input(name), before) == formulas.result_of(:input(name), after)
-  require describes(exact, :formula(formula), before, after), shown.is_rounding_of(exact, places)
-  claim gets_zero(name, formula, exact, shown)
+  require result_of(:input(name), before) == result_of(:input(name), after)
+  require describes(exact, subject, before, after), shown.is_rounding_of(exact, places)
+  claim gets_zero(name, subject, before, after, exact, shown)
 
-  operands = operands_of(formula)
+  inner = subject.children(before, after)
   prove every at, child in exact.children {
-    gets_zero(name, operands[at], child, shown.children[at])
+    gets_zero(name, inner[at], before, after, child, shown.children[at])
   } by {
-    zero_at_each_use(operands[at], before, after, name, places, child, shown.children[at])
+    zero_at_each_use(inner[at], before, after, name, places, child, shown.children[at])
   }
 }
 
@@ -73,7 +82,7 @@ pub proof fn unchanged_inputs_total_zero(
   after: Values,
   name: Text,
 ) {
-  require uses_input(formula, name)
+  require shows_input(formula, name, before, after)
   require before.get(name) is some(was)
     and after.get(name) is some(now)
     and was.value() == now.value()
@@ -82,102 +91,195 @@ pub proof fn unchanged_inputs_total_zero(
   }
 
   if explain(formula, before, after) returns exact {
-    zero_in_total(formula, before, after, name, exact)
+    zero_in_total(:formula(formula), before, after, name, exact)
   }
 }
 
-spec fn uses_input(formula: Formula, name: Text) -> Bool {
+// Whether the formula uses the input, other than in an idle segment or a new or gone one's rate.
+spec fn shows_input(formula: Formula, name: Text, before: Values, after: Values) -> Bool {
+  if formula is :weighted_average(_, segments) {
+    return segments.any(segment => {
+      (had, has) = (has_weight(segment, before), has_weight(segment, after))
+      ((had or has) and shows_input(segment.weight, name, before, after))
+        or (had and has and shows_input(segment.rate, name, before, after))
+    })
+  }
+
   (formula is :input(own) and own == name)
-    or operands_of(formula).any(operand => uses_input(operand, name))
+    or operands_of(formula).any(operand => shows_input(operand, name, before, after))
+}
+
+spec fn has_weight(segment: Segment, values: Values) -> Bool {
+  result_of(segment.weight, values) != whole(0)
+}
+
+spec fn is_under(subject: Subject, name: Text, before: Values, after: Values) -> Bool {
+  match subject {
+    :formula(formula) | :row(_, formula) => shows_input(formula, name, before, after)
+    :effect(effect, segments) => segments.any(
+      segment => effect.lists(subjects.shift_of(segment, before, after))
+        and shows_input(
+          if effect is :rate { segment.rate } else { segment.weight },
+          name,
+          before,
+          after,
+        )
+    )
+  }
+}
+
+proof fn is_under_a_child(subject: Subject, name: Text, before: Values, after: Values) {
+  spec inner = subject.children(before, after)
+  claim is_under(subject, name, before, after)
+    == ((subject is :formula(:input(own)) and own == name)
+      or inner.any(child => is_under(child, name, before, after)))
+
+  match subject {
+    :formula(:weighted_average(_, _)) => {
+      prove is_under(subject, name, before, after)
+        == (is_under(inner[0], name, before, after)
+          or is_under(inner[1], name, before, after)
+          or is_under(inner[2], name, before, after)
+          or is_under(inner[3], name, before, after))
+    }
+    :effect(effect, segments) => {
+      prove is_under(subject, name, before, after)
+        == subjects.listed(effect, segments, before, after)
+          .any(segment => is_under(subjects.row_of(effect, segment), name, before, after))
+    }
+    else => {}
+  }
 }
 
 proof fn zero_in_total(
-  formula: Formula,
+  subject: Subject,
   before: Values,
   after: Values,
   name: Text,
   exact: Contribution,
 ) {
-  require formulas.result_of(:input(name), before) == formulas.result_of(:input(name), after)
-  require describes(exact, :formula(formula), before, after)
-  claim exact.has_input(name) == uses_input(formula, name)
+  require result_of(:input(name), before) == result_of(:input(name), after)
+  require describes(exact, subject, before, after)
+  claim exact.has_input(name) == is_under(subject, name, before, after)
   claim exact.input_total(name) == whole(0)
 
-  operands = operands_of(formula)
+  inner = subject.children(before, after)
+  is_under_a_child(subject, name, before, after)
   prove every at, child in exact.children {
-    child.has_input(name) == uses_input(operands[at], name) and child.input_total(name) == whole(0)
+    child.has_input(name) == is_under(inner[at], name, before, after)
+      and child.input_total(name) == whole(0)
   } by {
-    zero_in_total(operands[at], before, after, name, child)
+    zero_in_total(inner[at], before, after, name, child)
   }
 
   rational.sum_equal_terms(exact.children.map(child => child.input_total(name)), whole(0))
   rational.zero_and_one(whole(exact.children.size))
 }
 
-// Each child's share is its average effect over all the orders in which it and its siblings could
-// have changed.
+// Each operand's share is its average effect over all the orders in which it and its siblings could
+// have changed. That holds inside a weighted average's weights and rates too.
 pub proof fn shares_are_averages(formula: Formula, before: Values, after: Values) {
   claim if explain(formula, before, after) returns found {
-    has_average_shares(found, formula, before, after, whole(1))
+    has_average_shares(found, :formula(formula), before, after, whole(1))
   }
 
   if explain(formula, before, after) returns found {
-    averages_at_each_level(found, formula, before, after, whole(1))
+    averages_at_each_level(found, :formula(formula), before, after, whole(1))
   }
 }
 
 // `worth` turns this node's units into the whole result's, for the node and its children alike.
 spec fn has_average_shares(
   found: Contribution,
-  formula: Formula,
+  subject: Subject,
   before: Values,
   after: Values,
   worth: Rational,
 ) -> Bool {
-  (operation, operands) = (formulas.operation_of(formula), operands_of(formula))
-  changes = formulas.changes_of(operands, before, after)
+  inner = subject.children(before, after)
   found.amount.value() == worth.times(found.after.value().minus(found.before.value()))
-    and found.children.size == operands.size
+    and found.children.size == inner.size
     and every at, child in found.children {
-      child.amount.value() == worth.times(shares.average_effect(operation, changes, at))
+      is_average_share(child, at, subject, before, after, worth)
         and has_average_shares(
           child,
-          operands[at],
+          inner[at],
           before,
           after,
-          worth.times(shares.weight(operation, changes, at)),
+          worth.times(subject.weight(at, before, after)),
         )
     }
 }
 
+// A weighted average, its effects and their rows follow README.md's table instead.
+spec fn is_average_share(
+  child: Contribution,
+  at: Int,
+  parent: Subject,
+  before: Values,
+  after: Values,
+  worth: Rational,
+) -> Bool {
+  :formula(formula) = parent else return true
+  if formula is :weighted_average(_, _) { return true }
+  changes = formulas.changes_of(operands_of(formula), before, after)
+  child.amount.value()
+    == worth.times(shares.average_effect(formulas.operation_of(formula), changes, at))
+}
+
 proof fn averages_at_each_level(
   found: Contribution,
-  formula: Formula,
+  subject: Subject,
   before: Values,
   after: Values,
   worth: Rational,
 ) {
-  require formulas.has_result(formula, before), formulas.has_result(formula, after)
-  require describes(found, :formula(formula), before, after),
-    is_weighted(found, :formula(formula), before, after, worth)
-  claim has_average_shares(found, formula, before, after, worth)
+  require subject.has_result(before), subject.has_result(after)
+  require describes(found, subject, before, after),
+    is_weighted(found, subject, before, after, worth)
+  claim has_average_shares(found, subject, before, after, worth)
 
-  (operation, operands) = (formulas.operation_of(formula), operands_of(formula))
-  changes = formulas.changes_of(operands, before, after)
+  inner = subject.children(before, after)
   prove every at, child in found.children {
-    child.amount.value() == worth.times(shares.average_effect(operation, changes, at))
+    is_average_share(child, at, subject, before, after, worth)
       and has_average_shares(
         child,
-        operands[at],
+        inner[at],
         before,
         after,
-        worth.times(shares.weight(operation, changes, at)),
+        worth.times(subject.weight(at, before, after)),
       )
   } by {
-    weight = shares.weight(operation, changes, at)
-    shares.weight_gives_average(operation, changes, at)
+    weight = subject.weight(at, before, after)
+    weight_gives_share(child, at, subject, before, after, worth)
+    subjects.child_has_results(subject, at, before, after)
+    averages_at_each_level(child, inner[at], before, after, worth.times(weight))
+  }
+}
+
+proof fn weight_gives_share(
+  child: Contribution,
+  at: Int,
+  parent: Subject,
+  before: Values,
+  after: Values,
+  worth: Rational,
+) {
+  spec inner = parent.children(before, after)
+
+  require parent.has_result(before), parent.has_result(after), 0 <= at < inner.size
+
+  spec weight = parent.weight(at, before, after)
+
+  require is_weighted(child, inner[at], before, after, worth.times(weight))
+
+  claim is_average_share(child, at, parent, before, after, worth)
+
+  if parent is :formula(formula) and formula is not :weighted_average(_, _) {
+    changes = formulas.changes_of(operands_of(formula), before, after)
+    unfold parent.weight(at, before, after)
+    shares.weight_gives_average(formulas.operation_of(formula), changes, at)
     rational.times_is_associative(worth, weight, changes[at].amount())
-    averages_at_each_level(child, operands[at], before, after, worth.times(weight))
   }
 }
 

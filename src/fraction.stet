@@ -77,7 +77,8 @@ pub fn Fraction.is_zero(self) -> Bool {
 pub fn Fraction.is_negative(self) -> Bool {
   claim result == @value().is_negative()
 
-  @numerator.negative
+  proof rational.compare_quotient(@top(), @bottom(), 0)
+  @numerator.sign() < 0
 }
 
 // Returns -1, 0 or 1, as this fraction is less than, equal to or greater than `other`.

@@ -267,7 +267,7 @@ pub proof fn round_quotient(top: Int, bottom: Int) {
   compare_quotient(top, bottom, x.floor())
 }
 
-proof fn compare_quotient(top: Int, bottom: Int, number: Int) {
+pub proof fn compare_quotient(top: Int, bottom: Int, number: Int) {
   require bottom > 0
 
   spec x = quotient(top, bottom)

@@ -20,6 +20,13 @@ pub spec fn Subject.label(self) -> Text {
   }
 }
 
+pub spec fn Subject.has_result(self, values: Values) -> Bool {
+  match self {
+    :formula(formula) | :row(_, formula) => formulas.has_result(formula, values)
+    :effect(_, segments) => segments.all(segment => formulas.has_pair(segment, values))
+  }
+}
+
 pub spec fn Subject.change(self, before: Values, after: Values) -> Change {
   match self {
     :formula(formula) | :row(_, formula) => Change {
@@ -88,6 +95,14 @@ pub spec fn shifts_of(segments: [Segment], before: Values, after: Values) -> [Sh
 
 pub spec fn shift_of(segment: Segment, before: Values, after: Values) -> Shift {
   Shift { before: pair_of(segment, before), after: pair_of(segment, after) }
+}
+
+pub proof fn child_has_results(subject: Subject, at: Int, before: Values, after: Values) {
+  spec inner = subject.children(before, after)
+
+  require subject.has_result(before), subject.has_result(after), 0 <= at < inner.size
+
+  claim inner[at].has_result(before) and inner[at].has_result(after)
 }
 
 pub proof fn listed_shifts(effect: Effect, segments: [Segment], before: Values, after: Values) {
