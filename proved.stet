@@ -5,7 +5,7 @@ import ./src/contribution { describes, is_weighted }
 import ./src/effects { Effect }
 import ./src/formula as formulas { operands_of, result_of }
 import ./src/rational { Rational, whole }
-import ./src/reordering { Moves }
+import ./src/reordering { Explained, Moves }
 import ./src/shares
 import ./src/subjects { Subject }
 
@@ -283,7 +283,7 @@ proof fn weight_gives_share(
   }
 }
 
-// Reordering any of a formula's sums and products, at any depth, alters no exact share.
+// Reordering any of a formula's sums, products and segments, at any depth, alters no exact share.
 pub proof fn reordering_alters_no_share(
   moves: Moves,
   formula: Formula,
@@ -294,7 +294,12 @@ pub proof fn reordering_alters_no_share(
   require moves.reorder(formula, reordered)
   claim if explain(formula, before, after) returns found
       and explain(reordered, before, after) returns other {
-    moves.keep_shares(found, other)
+    moves.keep_shares(
+      Explained { formula, found },
+      Explained { formula: reordered, found: other },
+      before,
+      after,
+    )
   }
 
   // Nor does it make a problem or mend one, since these decide whether `explain` succeeds.
@@ -305,7 +310,14 @@ pub proof fn reordering_alters_no_share(
   reordering.same_result(moves, formula, reordered, after)
   if explain(formula, before, after) returns found
       and explain(reordered, before, after) returns other {
-    reordering.same_shares(moves, formula, reordered, before, after, found, other, whole(1))
+    reordering.same_shares(
+      moves,
+      Explained { formula, found },
+      Explained { formula: reordered, found: other },
+      before,
+      after,
+      whole(1),
+    )
   }
 }
 
@@ -317,5 +329,18 @@ pub proof fn moves_reach_every_level(name: Text, a: Text, b: Text, c: Text) {
   claim Moves { sources: [1, 0], inner: [swap_terms, stay] }.reorder(
     :product(name, [:input(a), :sum(name, [:input(b), :input(c)])]),
     :product(name, [:sum(name, [:input(c), :input(b)]), :input(a)]),
+  )
+}
+
+// And these swap two segments, and the terms of one's rate.
+pub proof fn moves_reach_segments(name: Text, a: Text, b: Text) {
+  spec stay = Moves { sources: [], inner: [] }
+  spec swap_terms = Moves { sources: [1, 0], inner: [stay, stay] }
+  spec keep = Moves { sources: [0, 1], inner: [stay, stay] }
+  spec swap_in_rate = Moves { sources: [0, 1], inner: [stay, swap_terms] }
+  spec plain = Segment { name, weight: :input(a), rate: :input(b) }
+  claim Moves { sources: [1, 0], inner: [swap_in_rate, keep] }.reorder(
+    :weighted_average(name, [plain, Segment { ..plain, rate: :sum(name, [:input(a), :input(b)]) }]),
+    :weighted_average(name, [Segment { ..plain, rate: :sum(name, [:input(b), :input(a)]) }, plain]),
   )
 }

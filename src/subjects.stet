@@ -82,7 +82,11 @@ pub spec fn listed(
 }
 
 pub spec fn row_of(effect: Effect, segment: Segment) -> Subject {
-  :row(segment.name, if effect is :rate { segment.rate } else { segment.weight })
+  :row(segment.name, formula_under(effect, segment))
+}
+
+pub spec fn formula_under(effect: Effect, segment: Segment) -> Formula {
+  if effect is :rate { segment.rate } else { segment.weight }
 }
 
 pub spec fn figures_of(segments: [Segment], before: Values, after: Values) -> Figures {
@@ -131,4 +135,23 @@ pub proof fn one_more_segment(effect: Effect, segments: [Segment], before: Value
     listed(effect, segments, before, after),
     if effect.lists(shift_of(last, before, after)) { earlier + [last] } else { earlier },
   )
+}
+
+pub proof fn listed_at(
+  effect: Effect,
+  segments: [Segment],
+  at: Int,
+  before: Values,
+  after: Values,
+) {
+  require 0 <= at < segments.size, effect.lists(shift_of(segments[at], before, after))
+  decreases segments.size
+
+  spec all = listed(effect, segments, before, after)
+  spec place = listed(effect, segments[..at], before, after).size
+  claim place < all.size and identical(all[place], segments[at])
+
+  rest = segments[..segments.size - 1]
+  one_more_segment(effect, segments, before, after)
+  if at < rest.size { listed_at(effect, rest, at, before, after) }
 }

@@ -552,3 +552,34 @@ proof fn Line.joins_either(self, a: Rational, b: Rational, pair: Pair) {
   rational.zero_and_one(@at(pair.rate))
   rational.zero_and_one(a.plus(b))
 }
+
+pub proof fn order_is_ignored(a: [Shift], b: [Shift]) {
+  require is_permutation(a, b)
+  claim figures_of(a) == figures_of(b)
+
+  (staying, others) = (Effect.mix.rows(a), Effect.mix.rows(b))
+  prove is_permutation(staying, others)
+  prove is_permutation(at_midpoints(staying), at_midpoints(others))
+  same_sides(a, b)
+  same_sides(staying, others)
+  same_sides(at_midpoints(staying), at_midpoints(others))
+}
+
+proof fn same_sides(a: [Shift], b: [Shift]) {
+  require is_permutation(a, b)
+  claim totals(a) == totals(b) and averages(a) == averages(b)
+
+  same_average(starts(a), starts(b))
+  same_average(ends(a), ends(b))
+}
+
+pub proof fn same_average(a: [Pair], b: [Pair]) {
+  require is_permutation(a, b)
+  claim total_weight(a) == total_weight(b) and average_of(a) == average_of(b)
+
+  rational.order_is_ignored(a.map(pair => pair.weight), b.map(pair => pair.weight))
+  rational.order_is_ignored(
+    a.map(pair => pair.weight.times(pair.rate)),
+    b.map(pair => pair.weight.times(pair.rate)),
+  )
+}

@@ -5,6 +5,19 @@ pub proof fn same_result(moves: Moves, formula: Formula, reordered: Formula, val
   claim result_of(reordered, values) == result_of(formula, values)
   claim has_result(reordered, values) == has_result(formula, values)
 
+  if formula is :weighted_average(_, segments) and reordered is :weighted_average(_, others) {
+    same_pairs(moves, segments, others, values)
+    same_average(segments, others, moves.sources, values)
+  } else {
+    same_operation(moves, formula, reordered, values)
+  }
+}
+
+proof fn same_operation(moves: Moves, formula: Formula, reordered: Formula, values: Values) {
+  require moves.reorder(formula, reordered), formula is not :weighted_average(_, _)
+  claim result_of(reordered, values) == result_of(formula, values)
+  claim has_result(reordered, values) == has_result(formula, values)
+
   (operands, moved) = (operands_of(formula), operands_of(reordered))
   all_orders.has_each_position_once(moves.sources, operands.size)
   prove every at in 0..moved.size {
@@ -25,41 +38,312 @@ pub proof fn same_result(moves: Moves, formula: Formula, reordered: Formula, val
   }
 }
 
+spec fn have_same_pairs(
+  segments: [Segment],
+  moved: [Segment],
+  sources: [Int],
+  values: Values,
+) -> Bool {
+  is_permutation(sources, range_list(0, segments.size))
+    and sources.size == moved.size
+    and every at, source in sources {
+      0 <= source < segments.size
+        and pair_of(moved[at], values) == pair_of(segments[source], values)
+        and has_pair(moved[at], values) == has_pair(segments[source], values)
+    }
+}
+
+proof fn same_pairs(moves: Moves, segments: [Segment], moved: [Segment], values: Values) {
+  require moves.reorder_segments(segments, moved)
+  claim have_same_pairs(segments, moved, moves.sources, values)
+
+  prove every at, source in moves.sources {
+    0 <= source < segments.size
+      and pair_of(moved[at], values) == pair_of(segments[source], values)
+      and has_pair(moved[at], values) == has_pair(segments[source], values)
+  } by {
+    prove moves.inner[at].reorder_segment(segments[source], moved[at])
+    same_result(moves.inner[at].inner[0], segments[source].weight, moved[at].weight, values)
+    same_result(moves.inner[at].inner[1], segments[source].rate, moved[at].rate, values)
+  }
+}
+
+proof fn same_average(segments: [Segment], moved: [Segment], sources: [Int], values: Values) {
+  require have_same_pairs(segments, moved, sources, values)
+
+  spec pairs = segments.map(segment => pair_of(segment, values))
+  spec moved_pairs = moved.map(segment => pair_of(segment, values))
+  claim effects.total_weight(moved_pairs) == effects.total_weight(pairs)
+  claim effects.average_of(moved_pairs) == effects.average_of(pairs)
+  claim moved.all(segment => has_pair(segment, values))
+    == segments.all(segment => has_pair(segment, values))
+
+  all_orders.has_each_position_once(sources, segments.size)
+  all_orders.moving_permutes(pairs, moved_pairs, sources)
+  effects.same_average(moved_pairs, pairs)
+  prove every at, segment in segments {
+    if moved.all(each => has_pair(each, values)) { has_pair(segment, values) }
+  } by {
+    prove sources.has(at)
+  }
+}
+
+spec fn Explained.has_worth(self, worth: Rational, before: Values, after: Values) -> Bool {
+  is_weighted(@found, :formula(@formula), before, after, worth)
+}
+
 pub proof fn same_shares(
   moves: Moves,
-  formula: Formula,
-  reordered: Formula,
+  first: Explained,
+  other: Explained,
   before: Values,
   after: Values,
-  found: Contribution,
-  other: Contribution,
   worth: Rational,
 ) {
-  require moves.reorder(formula, reordered)
-  require is_weighted(found, :formula(formula), before, after, worth)
-  require is_weighted(other, :formula(reordered), before, after, worth)
-  claim moves.keep_shares(found, other)
+  require moves.reorder(first.formula, other.formula)
+  require first.has_worth(worth, before, after), other.has_worth(worth, before, after)
+  claim moves.keep_shares(first, other, before, after)
 
-  (operands, moved) = (operands_of(formula), operands_of(reordered))
-  same_result(moves, formula, reordered, before)
-  same_result(moves, formula, reordered, after)
-  prove every at, inner in moves.inner {
-    inner.keep_shares(found.children[moves.sources[at]], other.children[at])
-  } by {
-    source = moves.sources[at]
-    weight = shares.weight(operation_of(formula), changes_of(operands, before, after), source)
-    same_weight(moves, formula, reordered, before, after, at)
-    same_shares(
-      inner,
-      operands[source],
-      moved[at],
+  same_result(moves, first.formula, other.formula, before)
+  same_result(moves, first.formula, other.formula, after)
+  if first.formula is :weighted_average(_, segments)
+      and other.formula is :weighted_average(_, others) {
+    same_figures(moves, segments, others, before, after)
+    effects_have_worth(first, segments, before, after, worth)
+    effects_have_worth(other, others, before, after, worth)
+    prove every at, inner in moves.inner {
+      every effect: Effect {
+        inner.keep_row(
+          effect,
+          first.row(effect, moves.sources[at], before, after),
+          other.row(effect, at, before, after),
+          before,
+          after,
+        )
+      }
+    } by {
+      same_row(inner, effect, first, other, moves.sources[at], at, before, after, worth)
+    }
+  } else {
+    prove every at, inner in moves.inner {
+      first.operand(moves.sources[at]) is some(source)
+        and other.operand(at) is some(moved)
+        and inner.keep_shares(source, moved, before, after)
+    } by {
+      from = moves.sources[at]
+      changes = changes_of(operands_of(first.formula), before, after)
+      weight = shares.weight(operation_of(first.formula), changes, from)
+      same_weight(moves, first.formula, other.formula, before, after, at)
+      operand_has_worth(first, from, before, after, worth)
+      operand_has_worth(other, at, before, after, worth)
+      if first.operand(from) is some(source) and other.operand(at) is some(moved) {
+        same_shares(inner, source, moved, before, after, worth.times(weight))
+      }
+    }
+  }
+}
+
+proof fn operand_has_worth(
+  parent: Explained,
+  at: Int,
+  before: Values,
+  after: Values,
+  worth: Rational,
+) {
+  spec changes = changes_of(operands_of(parent.formula), before, after)
+
+  require parent.has_worth(worth, before, after), 0 <= at < changes.size
+
+  spec weight = shares.weight(operation_of(parent.formula), changes, at)
+  claim parent.operand(at) is some(child) and child.has_worth(worth.times(weight), before, after)
+
+  unfold subjects.Subject.formula(parent.formula).weight(at, before, after)
+}
+
+proof fn same_figures(
+  moves: Moves,
+  segments: [Segment],
+  moved: [Segment],
+  before: Values,
+  after: Values,
+) {
+  require moves.reorder_segments(segments, moved)
+  claim subjects.figures_of(moved, before, after) == subjects.figures_of(segments, before, after)
+
+  shifts = subjects.shifts_of(segments, before, after)
+  moved_shifts = subjects.shifts_of(moved, before, after)
+  same_pairs(moves, segments, moved, before)
+  same_pairs(moves, segments, moved, after)
+  all_orders.moving_permutes(shifts, moved_shifts, moves.sources)
+  effects.order_is_ignored(moved_shifts, shifts)
+}
+
+proof fn effects_have_worth(
+  average: Explained,
+  segments: [Segment],
+  before: Values,
+  after: Values,
+  worth: Rational,
+) {
+  require average.formula is :weighted_average(_, own) and identical(own, segments)
+  require average.has_worth(worth, before, after)
+
+  spec figures = subjects.figures_of(segments, before, after)
+  claim contribution.amounts_of(average.found.children) == [
+    worth.times(Effect.mix.change(figures).amount()),
+    worth.times(Effect.rate.change(figures).amount()),
+    worth.times(Effect.new.change(figures).amount()),
+    worth.times(Effect.gone.change(figures).amount()),
+  ]
+
+  effect_has_worth(average, :mix, before, after, worth)
+  effect_has_worth(average, :rate, before, after, worth)
+  effect_has_worth(average, :new, before, after, worth)
+  effect_has_worth(average, :gone, before, after, worth)
+}
+
+proof fn effect_has_worth(
+  average: Explained,
+  effect: Effect,
+  before: Values,
+  after: Values,
+  worth: Rational,
+) {
+  require average.formula is :weighted_average(_, _), average.has_worth(worth, before, after)
+
+  spec children = average.found.children
+  claim children.size == 4
+    and is_weighted(
+      children[Int(effect)],
+      :effect(effect, average.segments()),
       before,
       after,
-      found.children[source],
-      other.children[at],
-      worth.times(weight),
+      worth,
+    )
+
+  unfold subjects.Subject.formula(average.formula).weight(Int(effect), before, after)
+  rational.zero_and_one(worth)
+}
+
+spec fn Explained.segments(self) -> [Segment] {
+  if @formula is :weighted_average(_, segments) { segments } else { [] }
+}
+
+proof fn same_row(
+  moves: Moves,
+  effect: Effect,
+  first: Explained,
+  other: Explained,
+  from: Int,
+  at: Int,
+  before: Values,
+  after: Values,
+  worth: Rational,
+) {
+  spec figures = subjects.figures_of(first.segments(), before, after)
+
+  require 0 <= from < first.segments().size, 0 <= at < other.segments().size
+  require moves.reorder_segment(first.segments()[from], other.segments()[at])
+  require subjects.figures_of(other.segments(), before, after) == figures
+  require first.has_worth(worth, before, after), other.has_worth(worth, before, after)
+
+  spec row = first.row(effect, from, before, after)
+  spec other_row = other.row(effect, at, before, after)
+  claim moves.keep_row(effect, row, other_row, before, after)
+
+  segment = first.segments()[from]
+  same_shift(moves, segment, other.segments()[at], before, after)
+  row_has_worth(first, effect, from, before, after, worth)
+  row_has_worth(other, effect, at, before, after, worth)
+  if row is some(source) and other_row is some(moved) {
+    unit = effect.unit(figures, shift_of(segment, before, after))
+    same_shares(
+      moves.inner[if effect is :rate { 1 } else { 0 }],
+      source.inner,
+      moved.inner,
+      before,
+      after,
+      worth.times(unit),
     )
   }
+}
+
+proof fn same_shift(moves: Moves, segment: Segment, moved: Segment, before: Values, after: Values) {
+  require moves.reorder_segment(segment, moved)
+  claim shift_of(moved, before, after) == shift_of(segment, before, after)
+
+  same_result(moves.inner[0], segment.weight, moved.weight, before)
+  same_result(moves.inner[0], segment.weight, moved.weight, after)
+  same_result(moves.inner[1], segment.rate, moved.rate, before)
+  same_result(moves.inner[1], segment.rate, moved.rate, after)
+}
+
+proof fn row_has_worth(
+  average: Explained,
+  effect: Effect,
+  at: Int,
+  before: Values,
+  after: Values,
+  worth: Rational,
+) {
+  spec segments = average.segments()
+
+  require 0 <= at < segments.size, average.has_worth(worth, before, after)
+
+  spec shift = shift_of(segments[at], before, after)
+  spec unit = effect.unit(subjects.figures_of(segments, before, after), shift)
+  claim (average.row(effect, at, before, after) is not none) == effect.lists(shift)
+  claim if average.row(effect, at, before, after) is some(row) {
+    row.amount == row.inner.found.amount.value()
+      and identical(row.inner.formula, subjects.formula_under(effect, segments[at]))
+      and row.inner.has_worth(worth.times(unit), before, after)
+  }
+
+  unfold average.row(effect, at, before, after)
+  if effect.lists(shift) {
+    effect_has_worth(average, effect, before, after, worth)
+    listed_row_has_worth(
+      average.found.children[Int(effect)],
+      effect,
+      segments,
+      at,
+      before,
+      after,
+      worth,
+    )
+  }
+}
+
+proof fn listed_row_has_worth(
+  found: Contribution,
+  effect: Effect,
+  segments: [Segment],
+  at: Int,
+  before: Values,
+  after: Values,
+  worth: Rational,
+) {
+  require 0 <= at < segments.size,
+    is_weighted(found, :effect(effect, segments), before, after, worth)
+
+  spec shift = shift_of(segments[at], before, after)
+  spec unit = effect.unit(subjects.figures_of(segments, before, after), shift)
+  spec place = listed(effect, segments[..at], before, after).size
+  spec formula = subjects.formula_under(effect, segments[at])
+
+  require effect.lists(shift)
+
+  claim found.children.get(place) is some(row)
+    and row.children.first() is some(child)
+    and row.amount.value() == child.amount.value()
+    and is_weighted(child, :formula(formula), before, after, worth.times(unit))
+
+  subjects.listed_at(effect, segments, at, before, after)
+  prove subjects.Subject.effect(effect, segments).weight(place, before, after) == unit
+  own = subjects.row_of(effect, segments[at])
+  prove is_weighted(found.children[place], own, before, after, worth.times(unit))
+  unfold own.weight(0, before, after)
+  rational.zero_and_one(worth.times(unit))
 }
 
 proof fn same_weight(
