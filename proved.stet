@@ -344,3 +344,61 @@ pub proof fn moves_reach_segments(name: Text, a: Text, b: Text) {
     :weighted_average(name, [Segment { ..plain, rate: :sum(name, [:input(b), :input(a)]) }, plain]),
   )
 }
+
+// If the staying weights all change by one factor, mix is exactly zero. `explain` claims
+// `describes` of every node, so this and the next hold wherever an average appears.
+pub proof fn one_factor_is_no_mix(
+  found: Contribution,
+  name: Text,
+  segments: List<Segment>,
+  before: Values,
+  after: Values,
+  factor: Rational,
+) {
+  spec average = Formula.weighted_average(name, segments)
+
+  require formulas.has_result(average, before), formulas.has_result(average, after)
+  require describes(found, :formula(average), before, after)
+  require every segment in segments {
+    if stays(segment, before, after) {
+      result_of(segment.weight, after) == result_of(segment.weight, before).times(factor)
+    }
+  }
+
+  claim found.children.get(0) is some(mix) and mix.name == "mix" and mix.amount.value() == whole(0)
+
+  effects.one_factor_is_no_mix(subjects.shifts_of(segments, before, after), factor)
+  prove describes(found.children[0], :effect(:mix, segments), before, after)
+}
+
+// If any segments stay, and their rates all change by one amount, that's rate's own change.
+pub proof fn one_step_is_all_rate(
+  found: Contribution,
+  name: Text,
+  segments: List<Segment>,
+  before: Values,
+  after: Values,
+  step: Rational,
+) {
+  spec average = Formula.weighted_average(name, segments)
+
+  require formulas.has_result(average, before), formulas.has_result(average, after)
+  require describes(found, :formula(average), before, after)
+  require segments.any(segment => stays(segment, before, after))
+  require every segment in segments {
+    if stays(segment, before, after) {
+      result_of(segment.rate, after).minus(result_of(segment.rate, before)) == step
+    }
+  }
+
+  claim found.children.get(1) is some(rate)
+    and rate.name == "rate"
+    and rate.after.value().minus(rate.before.value()) == step
+
+  effects.one_step_is_all_rate(subjects.shifts_of(segments, before, after), step)
+  prove describes(found.children[1], :effect(:rate, segments), before, after)
+}
+
+spec fn stays(segment: Segment, before: Values, after: Values) -> Bool {
+  has_weight(segment, before) and has_weight(segment, after)
+}

@@ -1,7 +1,7 @@
 // What a weighted average and its effects should be, in terms of the numbers alone. Only claims use
 // this.
 
-part proofs/effects
+part proofs/effects, proofs/even_changes
 
 import ./rational { Rational, sum_of, whole }
 import ./shares { Change }
