@@ -37,22 +37,85 @@ A `Formula` is a tree of these. Each node's name labels its contribution.
 | `:constant(name, fraction)` | The same before and after |
 | `:sum(name, terms)`, `:product(name, factors)` | Of any number of children |
 | `:difference(name, a, b)`, `:ratio(name, a, b)` | a − b, and a / b |
+| `:weighted_average(name, segments)` | The sum of weight × rate, over the total weight. Each `Segment` has a `name`, and any formulas as its `weight` and `rate` |
 
 | Call | What it returns |
 |-|-|
 | `parse_values(pairs)` | `Values`, which is a `Map<Text, Fraction>`. It reads `12`, `-0.025`, `1.5e6` or `2/3`, and fails with `BadValue` for other text or a repeated name. |
 | `explain(formula, before, after)` | A tree of `Contribution`. Each has a `name`, `is_input`, its own values `before` and `after`, an `amount` in the units of the whole result, and `children`. |
-| `contribution.total_for(name)` | An input's total over all the places that use it. If no input has that name, it's the total for the other nodes that do, or none if there aren't any. |
+| `contribution.total_for(name)` | An input's total over all the places where it appears. If no input in the tree has that name, it's the total for the other nodes that do, or none if there aren't any. |
 | `contribution.round(places)` | A tree of `Rounded`, which prints as a table. Each has a `name`, `units` (1250 for 12.50), `places`, `amount_text()` and `children`. |
 
-`explain` fails with a `Problem` if a denominator is zero or a value is missing. It has the `reason`, the `side`, and the `names` and `path` that lead to the node. It prints as `division by zero at percent > return on ads, after the change`.
+`explain` fails with a `Problem` if a denominator is zero, a value is missing or a weight is negative. It has the `reason`, the `side`, and the `names` and `path` that lead to the node. It prints as `division by zero at percent > return on ads, after the change`.
 
-A `Fraction` can be of any size. Make one with `Fraction.from_int`, `from_integer`, `from_ratio` or `parse`, which reads up to 5,000 digits unless you allow more. It has `add`, `sub`, `mul`, `div`, `compare`, `round` and `to_float`.
+A `Fraction` can be of any size. Make one with `Fraction.from_int`, `from_integer`, `from_ratio` or `parse`, which reads up to 5,000 digits unless you allow more. It has `add`, `sub`, `mul`, `div`, `compare`, `is_negative`, `round` and `to_float`.
 
 ## How the change is divided
-At each node, a child's share is what its change does to that node, averaged over all the orders in which the children could have changed (its Shapley value). That share is then divided among the child's own children in the same way. So the order of factors doesn't matter, but their grouping can: `(a × b) × c` may not divide as `a × b × c` does. Changes that cancel inside a node are still shown, with opposite signs.
+At each node but a weighted average, a child's share is what its change does to that node, averaged over all the orders in which the children could have changed (its Shapley value). That share is then divided among the child's own children in the same way. So the order of factors doesn't matter, but their grouping can: `(a × b) × c` may not divide as `a × b × c` does. Changes that cancel inside a node are still shown, with opposite signs.
 
 Rounding goes from the top down. The total goes to the nearest figure, with a half going away from zero. Children are rounded down, and then those with the largest remainders go up until they reach their parent. A tie goes to the earlier child, so reordering can move a last digit, though never an exact share.
+
+## Telling mix from rate
+An average can fall while every segment's rate rises, because weight moved to a weaker segment. A weighted average tells those apart. Here revenue is split into volume, mix, price (`rate`), new and gone:
+
+```stet
+plans = ["basic", "plus", "legacy", "pro"].map(name => Segment {
+  name,
+  weight: :input("{name} units"),
+  rate: :input("{name} price"),
+})
+
+volume: Formula = :sum("volume", plans.map(plan => plan.weight))
+revenue: Formula = :product("revenue", [volume, :weighted_average("average price", plans)])
+```
+
+| Plan | Before | After |
+|-|-|-|
+| basic | 60 at 10 | 90 at 11 |
+| plus | 20 at 20 | 10 at 21 |
+| legacy | 20 at 7.50 | 0, with no price |
+| pro | 0, with no price | 20 at 24 |
+
+With those values, [demo/prices/main.stet](demo/prices/main.stet) prints:
+```text
+revenue                530.00
+  volume               255.00
+    basic units        382.50
+    plus units        -127.50
+    legacy units      -255.00
+    pro units          255.00
+  average price        275.00
+    mix               -165.00
+      basic            -61.87
+        basic units    -61.87
+      plus            -103.13
+        plus units    -103.13
+    rate               110.00
+      basic             90.75
+        basic price     90.75
+      plus              19.25
+        plus price      19.25
+    new                220.00
+      pro              220.00
+        pro units      220.00
+    gone               110.00
+      legacy           110.00
+        legacy units   110.00
+```
+A segment is *new* if its weight is zero only before, *gone* if only after, and *staying* if it's never zero. Where its weight is zero its rate isn't needed, so nothing in that rate is a problem on that side.
+
+The four children are always there, and list their segments in the order given. A row has the values of the segment's rate (under `rate`) or its weight (elsewhere), and that formula's contribution as its only child. A segment with no weight on either side doesn't appear, and nor does a new or gone one's rate, so `total_for("pro price")` is none.
+
+Below, 0 means before and 1 after. R is the average and T its total weight. Over staying segments alone, W is the total weight, C the weighted average, and M the same with each rate at m, the midpoint of its two values. If none stays, every C and M is the midpoint of R0 and R1. Each child's share is its own change, passed down in the whole result's units.
+
+| Child | Its values before and after | A unit of change in a segment's row is worth |
+|-|-|-|
+| `mix` | M0, M1 | ((m − M0) / W1 + (m − M1) / W0) / 2 |
+| `rate` | C0 + (M1 − M0) / 2, C1 − (M1 − M0) / 2 | (weight0 / W0 + weight1 / W1) / 2 |
+| `new` | C1, R1 | (rate1 − C1) / T1 |
+| `gone` | R0, C0 | (rate0 − C0) / T0 |
+
+A negative weight is a problem at its segment, and a total weight of zero is a division by zero at the average. A problem's `names` include the segment's, and its `path` has the segment's position, then 0 for the weight or 1 for the rate.
 
 ## How large a formula can be
 Time depends on how long the exact fractions get, and they grow with each factor and each unlike denominator. Nothing limits them, so if formulas come from outside, limit their size or call this in `tasks.isolated`.
@@ -61,30 +124,37 @@ Time depends on how long the exact fractions get, and they grow with each factor
 |-|-|
 | A sum of 100,000 products | 1 s |
 | A sum of 100,000 ratios of five-digit numbers | 5 s |
-| A weighted average of 10,000 such ratios | 1 s |
+| An average of 10,000 such ratios, written as a ratio of sums | 1 s |
 | A product of 1,000 factors with five digits | 1 s, and eight times that for twice as many |
 | The same with 17 digits, as floats have | 12 s |
 | 3,000 five-digit factors, nested two at a time | 5 s |
+| A weighted average of 10,000 segments, with whole weights and two-decimal rates | 0.2 s, and 2 s for 100,000 |
+| 10,000 segments whose rates are ratios of five-digit numbers | 3 s and 500 MB, but 0.1 s for 1,000 |
+| That average times its total weight, as in revenue | 4 s and 700 MB |
+| That average as a denominator | 30 s and 1.5 GB, but 0.4 s for 1,000 |
+| 10,000 segments whose weights are such ratios | 1 minute and 1.5 GB, but 0.4 s for 1,000 |
 
 `total_for` is slow if thousands of uses all have long amounts. An input that's in each of 10,000 ratios, whose sum is a denominator, can take half a minute.
 
-The stack limits depth: 60,000 levels work in an optimized build, and 80,000 panic. A `--dev` build gets about half as deep. A printed table indents every level, so 5,000 levels can fill 100 MB.
+The stack limits depth: 60,000 levels work in an optimized build, and 80,000 panic. For weighted averages inside one another, 20,000 work and 30,000 panic. A `--dev` build gets about half as deep. A printed table indents every level, so 5,000 levels can fill 100 MB.
 
 ## How far it's checked
 **Proved,** for every formula and all values, of any call that returns or fails. The claims are on `explain`, `total_for` and `round`, on the two trees' types, and in [proved.stet](proved.stet).
-- The contributions have the formula's shape and names, `is_input` marks just the inputs, and each one's `before` and `after` are what its part of the formula comes to with your values.
+- The contributions have the formula's shape and names, `is_input` marks just the inputs, and each one's `before` and `after` are what its part of the formula comes to with your values. A weighted average has the four children and the rows that are described above.
 - The top contribution is the formula's new result minus its old one.
 - Children add up exactly to their parent, both before and after rounding.
-- An input that you gave equal values gets zero wherever it's used, and so does any other node that didn't move, both before and after rounding.
-- `total_for` of an input that the formula uses is the sum of its amounts at each use, whatever the other nodes are called. So it's zero if the input didn't change.
-- Each child's share is its effect on its parent, averaged over all orders, times what one unit of the parent's change is worth in the result.
-- Reordering sums and products, at any depth, alters no exact share, nor whether there's a problem.
+- An input that you gave equal values gets zero wherever it appears, and so does any other node that didn't move, both before and after rounding.
+- `total_for` of an input that appears is the sum of its amounts wherever it does, whatever the other nodes are called. So it's zero if the input didn't change.
+- In a sum, a product, a difference or a ratio, each child's share is its effect on its parent, averaged over all orders, times what one unit of the parent's change is worth in the result.
+- A weighted average's children and rows have the values and shares in the table above.
+- If the staying weights all change by one factor, `mix` is exactly zero. If any segments stay, and their rates all change by one amount, `rate`'s own change is exactly that.
+- Reordering sums, products and segments, at any depth, alters no exact share, nor whether there's a problem.
 - The rounded tree has the exact tree's shape and names, and each figure's `units` is less than one unit from the exact amount.
-- `explain` fails exactly when a value is missing or a denominator is zero. The problem's `path` and `names` lead to a node that has that fault on that side, and it's the first problem in the order that NOTES.md gives.
+- `explain` fails exactly when a value is missing, a denominator or a total weight is zero, or a weight is negative, other than in a rate that isn't needed on that side. The problem's `path` and `names` lead to a node that has that fault on that side, and it's the first problem in the order that NOTES.md gives.
 
 **Where the proofs stop:**
 - They're about the numbers that Fractions stand for, so they begin after text is read and end before it's printed. That equal numbers are also `==` depends on lowest terms, which is only tested.
-- If a node didn't move, averaging can't say what a unit of its change is worth. The code is proved to follow `weight` in [src/shares.stet](src/shares.stet), which uses the same expression as for a node that did. That's a choice, and the first question in NOTES.md.
+- If a node didn't move, averaging can't say what a unit of its change is worth. The code is proved to follow `weight` in [src/shares.stet](src/shares.stet), which uses the same expression as for a node that did. That's a rule in NOTES.md.
 - They don't say that a call ends, or that it has enough stack and memory.
 
 **Only tested:**
@@ -92,8 +162,9 @@ The stack limits depth: 60,000 levels work in an optimized build, and 80,000 pan
 - That fractions are in lowest terms, and their `div` and `to_float`, which way `round` goes other than to the floor or the ceiling, and `from_ratio` with a negative denominator.
 - All reading and printing of text, including the limit on digits.
 - That a sum of 100,000 products, a product of 1,000 factors and 60,000 levels can be explained and rounded.
+- That 10,000 segments are explained and rounded in 3 s of CPU time, or 30 s if their rates have unlike denominators.
 - That wide formulas with long fractions are rounded in at most eight times as long as they're explained. The times above were measured by hand.
 
-The tests also compare the exact shares with a separate model that tries every order, on whole formulas and on products of up to seven factors, and with an integral on up to 33.
+The tests also compare the exact shares with a separate model that tries every order, on whole formulas and on products of up to seven factors, and with an integral on up to 33. Weighted averages have a separate model too.
 
 **Checked on every call:** the common divisor that's canceled from a fraction leaves no remainder. It comes from Stet's `big` library, which only tests it. The proofs rely on that library's proved claims for the rest of their arithmetic.
