@@ -134,20 +134,10 @@ proof fn is_under_a_child(subject: Subject, name: Text, before: Values, after: V
     == ((subject is :formula(:input(own)) and own == name)
       or inner.any(child => is_under(child, name, before, after)))
 
-  match subject {
-    :formula(:weighted_average(_, _)) => {
-      prove is_under(subject, name, before, after)
-        == (is_under(inner[0], name, before, after)
-          or is_under(inner[1], name, before, after)
-          or is_under(inner[2], name, before, after)
-          or is_under(inner[3], name, before, after))
-    }
-    :effect(effect, segments) => {
-      prove is_under(subject, name, before, after)
-        == subjects.listed(effect, segments, before, after)
-          .any(segment => is_under(subjects.row_of(effect, segment), name, before, after))
-    }
-    else => {}
+  if subject is :effect(effect, segments) {
+    prove is_under(subject, name, before, after)
+      == subjects.listed(effect, segments, before, after)
+        .any(segment => is_under(subjects.row_of(effect, segment), name, before, after))
   }
 }
 
@@ -277,7 +267,6 @@ proof fn weight_gives_share(
 
   if parent is :formula(formula) and formula is not :weighted_average(_, _) {
     changes = formulas.changes_of(operands_of(formula), before, after)
-    unfold parent.weight(at, before, after)
     shares.weight_gives_average(formulas.operation_of(formula), changes, at)
     rational.times_is_associative(worth, weight, changes[at].amount())
   }

@@ -77,7 +77,6 @@ pub fn Fraction.is_zero(self) -> Bool {
 pub fn Fraction.is_negative(self) -> Bool {
   claim result == @value().is_negative()
 
-  proof rational.compare_quotient(@top(), @bottom(), 0)
   @numerator.sign() < 0
 }
 

@@ -267,7 +267,7 @@ pub proof fn round_quotient(top: Int, bottom: Int) {
   compare_quotient(top, bottom, x.floor())
 }
 
-pub proof fn compare_quotient(top: Int, bottom: Int, number: Int) {
+proof fn compare_quotient(top: Int, bottom: Int, number: Int) {
   require bottom > 0
 
   spec x = quotient(top, bottom)
@@ -417,11 +417,6 @@ pub proof fn scale_both(x: Rational, y: Rational, scale: Rational) {
   distributive(scale, x, y)
   distributive(scale, x, whole(-1).times(y))
   times_is_associative(whole(-1), y, scale)
-  commutative(scale, x)
-  commutative(scale, y)
-  commutative(scale, x.plus(y))
-  commutative(scale, x.minus(y))
-  commutative(scale, whole(-1).times(y))
 }
 
 pub proof fn minus_undoes_plus(x: Rational, y: Rational) {
@@ -438,7 +433,6 @@ pub proof fn inverse_undoes_times(x: Rational, y: Rational) {
   claim x.times(y).times(y.inverse()) == x and x.times(y.inverse()).times(y) == x
 
   times_is_associative(x, y.inverse(), y)
-  swap_last_two(x, y, y.inverse())
   inverse_cancels(y)
   zero_and_one(x)
 }
@@ -449,7 +443,6 @@ pub proof fn steps_add_up(x: Rational, y: Rational, z: Rational) {
 
   plus_is_associative(z.minus(y), y, whole(-1).times(x))
   minus_undoes_plus(z, y)
-  commutative(z.minus(y), y.minus(x))
 }
 
 pub proof fn negate_difference(x: Rational, y: Rational) {
@@ -466,7 +459,6 @@ pub proof fn halves_add_up(x: Rational) {
 
   once_more(1, x)
   zero_and_one(x)
-  commutative(x, whole(2))
   scale_both(x, x, whole(2).inverse())
   inverse_undoes_times(x, whole(2))
 }
@@ -477,7 +469,6 @@ pub proof fn sum_in_step(a: [Rational], b: [Rational], both: [Rational]) {
   decreases both.size
   claim sum_of(both) == sum_of(a).plus(sum_of(b))
 
-  zero_and_one(whole(0))
   if both.size > 0 {
     at = both.size - 1
     sum_in_step(a[..at], b[..at], both[..at])
@@ -501,7 +492,4 @@ proof fn plus_is_positive(x: Rational, y: Rational) {
 
   is_quotient(y)
   equal_quotients(y.top, y.bottom, 0, 1)
-  unfold x.plus(y)
-  prove x.top * y.bottom + y.top * x.bottom > 0
-  prove x.plus(y).top > 0
 }

@@ -46,9 +46,6 @@ fn evaluate_segments(parent: Str, segments: [Segment], before: Values, after: Va
 
   var all = List<Rows>()
   for at, segment in segments {
-    invariant have_pairs(segments[..at], before, after)
-    invariant are_rows_for(all, segments[..at], before, after)
-
     rows = evaluate_segment(segment, before, after) catch problem { fail problem.under(parent, at) }
     all.push(rows)
   }

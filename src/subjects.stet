@@ -120,21 +120,7 @@ pub proof fn listed_shifts(effect: Effect, segments: [Segment], before: Values, 
   if segments.last() is some(last) {
     (rest, shift) = (segments[..segments.size - 1], shift_of(last, before, after))
     listed_shifts(effect, rest, before, after)
-    one_more_segment(effect, segments, before, after)
-    prove shifts_of(segments, before, after) == shifts_of(rest, before, after) + [shift]
-    effects.one_more_row(effect, shifts_of(rest, before, after), shift)
   }
-}
-
-pub proof fn one_more_segment(effect: Effect, segments: [Segment], before: Values, after: Values) {
-  require segments.size > 0
-
-  spec last = segments[segments.size - 1]
-  spec earlier = listed(effect, segments[..segments.size - 1], before, after)
-  claim identical(
-    listed(effect, segments, before, after),
-    if effect.lists(shift_of(last, before, after)) { earlier + [last] } else { earlier },
-  )
 }
 
 pub proof fn listed_at(
@@ -152,6 +138,5 @@ pub proof fn listed_at(
   claim place < all.size and identical(all[place], segments[at])
 
   rest = segments[..segments.size - 1]
-  one_more_segment(effect, segments, before, after)
   if at < rest.size { listed_at(effect, rest, at, before, after) }
 }

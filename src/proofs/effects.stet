@@ -14,7 +14,6 @@ pub proof fn effects_add_up(figures: Figures) {
     (figures.average, figures.staying_average, figures.held_average.amount())
   rate_is_the_rest(figures)
   rational.minus_undoes_plus(staying.amount(), mix)
-  rational.commutative(staying.amount().minus(mix), mix)
   rational.steps_add_up(staying.before, staying.after, overall.after)
   rational.steps_add_up(overall.before, staying.before, overall.after)
 }
@@ -141,7 +140,6 @@ proof fn Line.sums(self, pairs: [Pair]) {
     rational.zero_and_one(@slope)
     rational.zero_and_one(@offset)
     rational.zero_and_one(whole(0))
-    rational.commutative(@slope, whole(0))
   }
 }
 
@@ -163,7 +161,6 @@ proof fn one_more_pair(pairs: [Pair]) {
   claim total_weight(pairs) == total_weight(rest).plus(last.weight)
   claim weighted_sum(pairs) == weighted_sum(rest).plus(last.weight.times(last.rate))
 
-  prove pairs.map(pair => pair.weight)[..rest.size] == rest.map(pair => pair.weight)
   prove pairs.map(pair => pair.weight.times(pair.rate))[..rest.size]
     == rest.map(pair => pair.weight.times(pair.rate))
 }
@@ -189,7 +186,6 @@ pub proof fn mix_is_line(rate: Rational, held: Change, portion: Change) {
   rational.scale_both(rate, held.after, portion.before)
   rational.change_in_sum(left, rate.times(portion.after), right, rate.times(portion.before))
   rational.distributive(rate, portion.after, portion.before)
-  rational.commutative(portion.after, portion.before)
   rational.scale_both(rate.times(both), left.plus(right), whole(2).inverse())
   rational.times_is_associative(rate, both, whole(2).inverse())
 }
@@ -242,7 +238,6 @@ proof fn mix_row(figures: Figures, shift: Shift) {
   claim unit.times(shift.after.weight)
     == Effect.mix.row_share(figures, shift).plus(unit.times(shift.before.weight))
 
-  unfold Effect.mix.row_share(figures, shift)
   mix_is_line(midpoint(shift.rate()), figures.held_average, portion)
   rational.distributive(unit, shift.after.weight.minus(shift.before.weight), shift.before.weight)
   rational.minus_undoes_plus(shift.after.weight, shift.before.weight)
@@ -277,7 +272,6 @@ proof fn one_term_is_left(gap: Rational, total: Rational, rate: Rational, other_
   rational.zero_and_one(rate)
   rational.zero_and_one(other_portion)
   rational.zero_and_one(kept)
-  rational.commutative(other_portion, whole(0))
   rational.swap_last_two(kept, whole(2).inverse(), total)
   rational.inverse_undoes_times(gap, total)
 }
@@ -326,10 +320,8 @@ proof fn rate_row(figures: Figures, shift: Shift) {
     == first.times(midpoint(rate).minus(rate.before))
       .plus(last.times(rate.after.minus(midpoint(rate))))
 
-  unfold Effect.rate.row_share(figures, shift)
   midpoint_is_halfway(rate)
   rational.times_is_associative(first.plus(last), whole(2).inverse(), rate.amount())
-  rational.commutative(whole(2).inverse(), rate.amount())
   rational.scale_both(first, last, rate.amount().half())
 }
 
@@ -341,7 +333,6 @@ proof fn midpoint_is_halfway(rate: Change) {
   rational.scale_both(rate.before, rate.after, whole(2).inverse())
   rational.scale_both(rate.after, rate.before, whole(2).inverse())
   rational.halves_add_up(rate.before)
-  rational.halves_add_up(rate.after)
   rational.change_in_sum(first, first, first, last)
   rational.change_in_sum(first, last, last, last)
   rational.zero_and_one(first)
@@ -438,7 +429,6 @@ proof fn new_rows(figures: Figures, rows: [Shift]) {
   prove every shift in rows {
     Effect.new.row_share(figures, shift) == line.at(shift.after.rate).times(shift.after.weight)
   } by {
-    unfold Effect.new.row_share(figures, shift)
     rational.scale_both(shift.after.rate, base, line.slope)
     rational.zero_and_one(shift.after.weight)
   }
@@ -472,7 +462,6 @@ proof fn gone_rows(figures: Figures, rows: [Shift]) {
       == line.at(shift.before.rate).times(shift.before.weight).times(whole(-1))
   } by {
     pair = shift.before
-    unfold Effect.gone.row_share(figures, shift)
     rational.scale_both(pair.rate, base, line.slope)
     rational.zero_and_one(whole(-1).times(pair.weight))
     rational.commutative(whole(-1), pair.weight)
@@ -480,7 +469,6 @@ proof fn gone_rows(figures: Figures, rows: [Shift]) {
   }
 
   rational.scale_sum(terms, Effect.gone.row_shares(figures, rows), whole(-1))
-  rational.commutative(sum_of(terms), whole(-1))
 }
 
 spec fn Line.totals(self, shifts: [Shift]) -> Change {
@@ -532,13 +520,7 @@ proof fn Line.adds_row(self, effect: Effect, rest: [Shift], last: Shift) {
   claim @totals(effect.rows(rest + [last]))
     == if effect.lists(last) { @add(earlier, last) } else { earlier }
 
-  one_more_row(effect, rest, last)
   @adds(effect.rows(rest), last)
-}
-
-pub proof fn one_more_row(effect: Effect, rest: [Shift], last: Shift) {
-  claim effect.rows(rest + [last])
-    == if effect.lists(last) { effect.rows(rest) + [last] } else { effect.rows(rest) }
 }
 
 proof fn Line.joins_either(self, a: Rational, b: Rational, pair: Pair) {

@@ -108,5 +108,4 @@ proof fn portions_make_one(pairs: [Pair], portions: [Rational]) {
 
   rational.scale_sum(pairs.map(pair => pair.weight), portions, total.inverse())
   rational.inverse_cancels(total)
-  rational.commutative(total, total.inverse())
 }

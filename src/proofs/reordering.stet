@@ -62,7 +62,6 @@ proof fn same_pairs(moves: Moves, segments: [Segment], moved: [Segment], values:
       and pair_of(moved[at], values) == pair_of(segments[source], values)
       and has_pair(moved[at], values) == has_pair(segments[source], values)
   } by {
-    prove moves.inner[at].reorder_segment(segments[source], moved[at])
     same_result(moves.inner[at].inner[0], segments[source].weight, moved[at].weight, values)
     same_result(moves.inner[at].inner[1], segments[source].rate, moved[at].rate, values)
   }
@@ -78,14 +77,8 @@ proof fn same_average(segments: [Segment], moved: [Segment], sources: [Int], val
   claim moved.all(segment => has_pair(segment, values))
     == segments.all(segment => has_pair(segment, values))
 
-  all_orders.has_each_position_once(sources, segments.size)
   all_orders.moving_permutes(pairs, moved_pairs, sources)
   effects.same_average(moved_pairs, pairs)
-  prove every at, segment in segments {
-    if moved.all(each => has_pair(each, values)) { has_pair(segment, values) }
-  } by {
-    prove sources.has(at)
-  }
 }
 
 spec fn Explained.has_worth(self, worth: Rational, before: Values, after: Values) -> Bool {
@@ -299,7 +292,6 @@ proof fn row_has_worth(
       and row.inner.has_worth(worth.times(unit), before, after)
   }
 
-  unfold average.row(effect, at, before, after)
   if effect.lists(shift) {
     effect_has_worth(average, effect, before, after, worth)
     listed_row_has_worth(

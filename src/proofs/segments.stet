@@ -66,7 +66,6 @@ proof fn nodes_have_row_changes(effect: Effect, rows: [Rows]) {
     rest = rows[..rows.size - 1]
     nodes_have_row_changes(effect, rest)
     prove shifts_in(rows) == shifts_in(rest) + [last.exact()]
-    effects.one_more_row(effect, shifts_in(rest), last.exact())
   }
 }
 
@@ -117,7 +116,6 @@ proof fn average_is_for(
 
   subject: Subject = :formula(:weighted_average(name, segments))
   rows_give_results(rows, segments, before, after)
-  prove node.movement.exact() == subject.change(before, after)
   prove every at in 0..4 { subject.weight(at, before, after) == whole(1) }
   effect_is_for(node.children[0], :mix, rows, segments, before, after)
   effect_is_for(node.children[1], :rate, rows, segments, before, after)
@@ -167,8 +165,6 @@ proof fn nodes_are_for_rows(
   if rows.size > 0 {
     at = rows.size - 1
     nodes_are_for_rows(effect, rows[..at], segments[..at], before, after)
-    subjects.one_more_segment(effect, segments, before, after)
-    prove rows[at].are_for(segments[at], before, after)
   }
 }
 
@@ -180,14 +176,11 @@ proof fn same_values_fail_before(formula: Formula, path: [Size], side: Side, val
   if path.first() is some(step) {
     if formula is :weighted_average(_, segments) {
       (segment, rest) = (segments[step], path[1..])
-      prove segment.comes_first(rest, side, values, values)
       if rest.first() == 0 {
         same_values_fail_before(segment.weight, rest[1..], side, values)
       } else if rest.size > 0 and result_of(segment.weight, values) != whole(0) {
         same_values_fail_before(segment.rate, rest[1..], side, values)
       }
-
-      prove segment.comes_first(rest, :before, values, values)
     } else {
       same_values_fail_before(operands_of(formula)[step], path[1..], side, values)
     }
