@@ -1,29 +1,33 @@
 # Notes
 
 ## Open questions
-- **Is a negative weight a problem inside a rate that isn't needed?** The ticket for weighted averages only excuses a missing value or a division by zero there. We excuse this too, since nothing in that rate is used on that side. The alternative is to report it.
-- **What if an input that doesn't appear has the name of a node that does?** Say that a new segment and its rate's input are both called `pro`. Totals count only what appears, so `total_for("pro")` is the segment's total, even if the input didn't change. Had the segment stayed, it would be the input's. The alternative is to give that name no total.
+- **May `other` be a whole last digit or more from its exact amount, so that kept rows always match the full table?** The ticket for the short table wants them to match, and doesn't mention rule 2, but some lists can't have both. Four changes of 0.5 show as 1, 1, 0 and 0, so keeping two would leave `other (2)` at 0 when it's exactly 1. We keep rule 2, and show 1, 0 and `other (2)` 1. With five rows kept, about one long list in six has such a row, and more do if more are kept. The alternative is to exempt `other` from rule 2.
 
 ## Rules that always hold
 1. The contributions explain the whole change: the top one is the new result minus the old, and children add up exactly to their parent.
-2. The rounded figures add up in the same way, and none is a whole last digit or more from its exact figure.
+2. The rounded figures add up in the same way, and none is a whole last digit or more from its exact figure. That includes a short table, where the exact figure of `other` is the exact total of the rows that it replaces.
 3. An input that didn't change gets zero wherever it appears, both before and after rounding, and in its total.
 4. In a sum, a product, a difference or a ratio, each child's share is its average effect over all the orders in which it and its siblings could have changed. A weighted average follows the table in README.md.
 5. Reordering a sum, a product or a weighted average's segments never alters anyone's exact share.
 6. A division by zero or a negative weight is reported with its node, unless it's in a rate that isn't needed on that side. It never crashes or gives a made-up number.
 7. If a weighted average's staying weights all change by one factor, `mix` is exactly zero. If its staying rates all change by one amount, `rate`'s own change is exactly that.
+8. In a short table that keeps N rows, no row has more than N + 1 children.
+9. No row that a short table leaves out has a larger exact amount, ignoring sign, than a sibling that it keeps.
+10. If a short table leaves nothing out, it equals the full one.
 
 ## Other rules
 - A share passes down a level by multiplying the children's shares by what one unit of their parent's change is worth in the result. That holds even if the parent didn't move. A unit of a denominator that didn't move is worth its slope, which is minus the average numerator over the denominator squared.
 - Regrouping may change the shares, since `(a × b) × c` never changes `c` between `a` and `b`.
 - Differences and constants are allowed, as well as SPEC.md's sums, products and ratios.
-- A group may have an input's name. If the input appears, `total_for` gives the input's total.
+- A group may have an input's name. If the input appears, `total_for` gives the input's total. If it doesn't, as with a new segment's rate, `total_for` gives the total of the nodes with that name that do, even if the input didn't change.
 - A denominator may change its sign, or pass through zero. Only its values before and after are ever divided by.
 - No formula is refused for its size. One that's too deep for the stack panics, and one with very long fractions can take minutes.
 - An empty sum is 0, and an empty product is 1.
 - Values that the formula doesn't use are ignored. Names are compared byte for byte.
 - If a formula has several problems, the first is reported: children from left to right, then their parent. A weighted average goes segment by segment, through its weight's problems, a negative weight and then its rate's problems, and the total weight comes last. At any one node, `before` comes ahead of `after`.
+- A negative weight is no problem inside a rate that isn't needed on that side.
 - Segments may share a name, and each keeps its own rows.
 - The rounded total is the exact change rounded once. It may differ from the rounded new result minus the rounded old one.
+- The count in `other (195)` is of the siblings that it replaces, and not of the rows under them. A row of the caller's that's called `other` is treated like any row.
 - `total_for` doesn't count a group that's inside another of the same name. It treats `mix`, `rate`, `new`, `gone` and the segments' rows as groups, so a staying segment's total is that of its two rows.
 - The limit on digits applies to a numerator and a denominator separately, and counts leading and trailing zeros. It also limits the power of ten that a decimal's last digit stands for, so `1e5000` is read and `1e5001` isn't.
