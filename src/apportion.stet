@@ -2,6 +2,7 @@
 
 import big { Integer }
 import ./fraction { Fraction }
+import ./ranking { largest_first }
 import ./rational { sum_of }
 
 // Rounds every part down, and then rounds up instead those that lost most, until they reach
@@ -50,31 +51,7 @@ pub fn apportion(total: Integer, parts: [Fraction]) -> List<Integer> {
 fn by_largest_remainder(parts: [Fraction]) -> List<Int> {
   claim every at in 0..parts.size { result.has(at) }
 
-  remainders = parts.map(remainder_of)
-  var positions = List.filled_by(parts.size, at => at)
-  positions.sort_with((a, b) => remainders[a].exceeds(remainders[b]))
-  positions
-}
-
-// What a part loses by being rounded down. Comparing two fractions multiplies them out, which is
-// slow if they're long, so this keeps the first 64 bits too. They nearly always settle it.
-type Remainder { exact: Fraction, first_bits: Integer }
-  claim @first_bits.value() * @exact.bottom() <= @exact.top() * big.power(2, 64)
-  claim @exact.top() * big.power(2, 64) < (@first_bits.value() + 1) * @exact.bottom()
-
-fn remainder_of(part: Fraction) -> Remainder {
-  exact = part.sub(Fraction.from_integer(part.round(:floor)))
-  first_bits = exact.numerator.shl(64).div_rounded(exact.denominator, :floor)
-    else panic("a denominator is positive")
-  Remainder { exact, first_bits }
-}
-
-fn Remainder.exceeds(self, other: Remainder) -> Bool {
-  claim result == @exact.is_above(other.exact)
-
-  order = @first_bits.compare(other.first_bits)
-  if order != 0 { return order > 0 }
-  @exact != other.exact and @exact.compare(other.exact) > 0
+  largest_first(parts.map(part => part.sub(Fraction.from_integer(part.round(:floor)))), 64)
 }
 
 pub spec fn are_near(parts: [Fraction], wholes: [Integer]) -> Bool {
