@@ -3,20 +3,19 @@
 import big { Integer }
 import ./fraction { Fraction }
 import ./ranking { largest_first }
-import ./rational { sum_of }
 
 // Rounds every part down, and then rounds up instead those that lost most, until they reach
 // `total`. This is the largest remainder method. A tie goes to the earlier part.
 //
-// `total` has to be the parts' exact sum, rounded down or up. Then enough of them have a remainder,
-// so a part that's already whole, such as a zero, never moves.
+// `total` has to be within reach, as the parts' exact sum is when it's rounded down or up. So a
+// part that's already whole, such as a zero, never moves.
 pub fn apportion(total: Integer, parts: [Fraction]) -> List<Integer> {
   spec exact = parts.map(part => part.value())
-  proved require sum_of(exact).is_near(total.value())
+  proved require exact.sum(part => part.floor()) <= total.value()
+  proved require total.value() <= exact.sum(part => part.ceiling())
   claim result.sum(whole => whole.value()) == total.value()
   claim are_near(parts, result)
 
-  proof rational.round_sum(exact)
   var wholes = parts.map(part => part.round(:floor)), missing = copy total
   prove wholes.sum(whole => whole.value()) == exact.sum(part => part.floor())
   for at, floor in wholes {

@@ -111,6 +111,15 @@ pub fn Contribution.round(self, places: Size) -> Rounded {
   rounded.of_root(self, places)
 }
 
+// Rounds the tree, and shows just the `keep` biggest movers in each list, ignoring sign. One more
+// row, such as `other (195)`, stands for the rest, unless there's only one of them.
+//
+// A kept row has the figure that `round` gives it, unless that would leave an `other` row a whole
+// last digit or more from its exact amount. Then some are rounded the other way.
+pub fn Contribution.short_table(self, places: Size, keep: Size) -> Rounded {
+  rounded.short_table(self, places, keep)
+}
+
 pub spec fn amounts_of(nodes: [Contribution]) -> [Rational] {
   nodes.map(node => node.amount.value())
 }

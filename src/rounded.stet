@@ -1,13 +1,18 @@
 // Contributions rounded for display, so that the figures shown still add up.
 
+part short_table
+
 import big { Integer }
 import unicode
 import ./apportion { apportion }
 import ./contribution { Contribution }
 import ./fraction { Fraction }
+import ./movers { Choice }
 import ./rational { Rational, sum_of, whole }
+import ./totals { round_left_out }
 
-// A contribution with a fixed number of decimal places. The tree has the exact one's shape.
+// A contribution with a fixed number of decimal places. The tree has the exact one's shape, unless
+// it's a short table.
 pub type Rounded {
   pub readonly name: Text,
   // The amount, counted in its last decimal place. With two places, 1250 is 12.50.
@@ -23,9 +28,11 @@ pub Rounded is Equal
 pub fn of_root(root: Contribution, places: Size) -> Rounded {
   claim result.is_rounding_of(root, places)
 
-  scale = Fraction.from_integer(Integer.from_int(10).pow(places))
+  scale = scale_of(places)
   pass_down(root, root.amount.mul(scale).round(:half_up), places, scale)
 }
+
+fn scale_of(places: Size) -> Fraction { Fraction.from_integer(Integer.from_int(10).pow(places)) }
 
 // Each level is rounded from its own exact amounts, so errors don't grow on the way down.
 fn pass_down(exact: Contribution, take units: Integer, places: Size, scale: Fraction) -> Rounded {
@@ -45,6 +52,7 @@ fn pass_down(exact: Contribution, take units: Integer, places: Size, scale: Frac
     parts.map(part => part.value()),
     scale.value(),
   )
+  proof rational.round_sum(parts.map(part => part.value()))
   shares = apportion(units, parts)
   var children = List<Rounded>()
   for at, child in exact.children {

@@ -31,5 +31,7 @@ fn main() {
     ("pro price", "24"),
   ])
 
-  Console.print("{explain(revenue, before, after).round(2)}")
+  exact = explain(revenue, before, after)
+  Console.print("{exact.round(2)}")
+  Console.print("\n{exact.short_table(2, keep: 2)}")
 }

@@ -29,5 +29,21 @@ test "the demo splits revenue as README.md shows" {
           legacy           110.00
             legacy units   110.00
 
+    revenue               530.00
+      volume              255.00
+        basic units       382.50
+        legacy units     -255.00
+        other (2)         127.50
+      average price       275.00
+        mix              -165.00
+          basic           -61.87
+            basic units   -61.87
+          plus           -103.13
+            plus units   -103.13
+        new               220.00
+          pro             220.00
+            pro units     220.00
+        other (2)         220.00
+
     """
 }
