@@ -29,19 +29,19 @@ fn round_toward(exact: Fraction, wanted: Integer) -> Integer {
 
 // Adds up the parts to 64 binary places, once with each rounded down and once with each rounded up.
 fn estimate_sum(parts: [Fraction]) -> (Fraction, Fraction) {
-  var low = Fraction.from_int(0), high = Fraction.from_int(0)
+  var low = Integer.from_int(0), high = Integer.from_int(0)
   for part in parts {
-    low = low.add(to_binary_places(part, :floor))
-    high = high.add(to_binary_places(part, :ceiling))
+    shifted =
+      part.numerator.shl(64).div_rem_floor(part.denominator) else panic("a denominator is positive")
+    low = low.add(shifted.quotient)
+    high = high.add(shifted.quotient).add_int(shifted.remainder.sign())
   }
 
-  (low, high)
+  (unshifted(low), unshifted(high))
 }
 
-fn to_binary_places(part: Fraction, rounding: Round) -> Fraction {
-  top = part.numerator.shl(64).div_rounded(part.denominator, rounding)
-    else panic("a denominator is positive")
-  Fraction.from_ratio(top, Integer.from_int(1).shl(64)) else panic("a power of two isn't zero")
+fn unshifted(number: Integer) -> Fraction {
+  Fraction.from_ratio(number, Integer.from_int(1).shl(64)) else panic("a power of two isn't zero")
 }
 
 fn add_up(parts: [Fraction]) -> Fraction {
