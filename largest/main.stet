@@ -16,9 +16,12 @@ fn main() {
 // Each product goes from 1/9 to 4/9.
 fn check_wide_sum() {
   square: Formula = :product("square", [:input("x"), :input("x")])
-  shown = explain_doubling(:sum("total", List.filled(100_000, square))).round(0)
+  exact = explain_doubling(:sum("total", List.filled(100_000, square)))
+  shown = exact.round(0)
   check(shown.amount_text() == "33333", "the total of a wide sum")
   check(shown.children.count(child => child.amount_text() == "1") == 33_333, "a wide sum's terms")
+  short = exact.short_table(0, 3).children.map(child => child.amount_text())
+  check(short == ["1", "0", "0", "33332"], "a wide sum's short table")
 }
 
 // Factor n goes from n to n + 1, so the product grows 1,001 times, and a smaller factor grows by
@@ -48,6 +51,7 @@ fn check_deep_formula() {
   exact = explain_doubling(formula)
   check(exact.total_for("x") == Fraction.parse("1/3"), "the input of a deep formula")
   check(exact.round(2).amount_text() == "0.33", "the total of a deep formula")
+  check(exact.short_table(2, 1).amount_text() == "0.33", "the short table of a deep formula")
 }
 
 // Rates with unlike denominators give many shares thousands of digits, whether they're above the
@@ -82,6 +86,25 @@ fn check_rounding_time(formula: Formula, before: Values, after: Values, about: S
   _ = tasks.isolated(limits: limits, () => exact.round(2).amount_text()) catch tasks.StopReport(_) {
     fail WrongAnswer { about }
   }
+
+  check_short_table_time(exact, [5, 2500], "{about} as a short table")
+}
+
+// A short table should take about as long as the full one, whether it keeps few rows or many.
+fn check_short_table_time(exact: Contribution, keeps: [Size], about: Str) {
+  start = Clock.monotonic()
+  full = exact.round(2)
+  limits = tasks.Limits { cpu: :total((Clock.monotonic() - start) * 4 + 200ms) }
+  for keep in keeps {
+    short = tasks.isolated(
+      limits: limits,
+      () => exact.short_table(2, keep),
+    ) catch tasks.StopReport(_) {
+      fail WrongAnswer { about }
+    }
+
+    check(short.units == full.units, about)
+  }
 }
 
 // Each price is a number of cents, over either a hundred or a number of its own, and rises by 1.
@@ -102,16 +125,18 @@ fn check_many_segments(has_ratios: Bool, limit: Duration) {
 
   formula: Formula = :weighted_average("price", segments)
   limits = tasks.Limits { cpu: :total(limit) }
-  shown = tasks.isolated(
-    limits: limits,
-    () => explain(formula, before, after).round(2),
-  ) catch tasks.StopReport(_) {
+  (exact, shown) = tasks.isolated(limits: limits, () => {
+    found = explain(formula, before, after)
+    figures = found.round(2)
+    (found, figures)
+  }) catch tasks.StopReport(_) {
     fail WrongAnswer { about: "the time for many segments" }
   }
 
   rows = shown.children.map(effect => effect.children.size)
   check(rows == [9000, 9000, 500, 500], "the rows of many segments")
   check(shown.children[1].amount_text() == "1.00", "the rate of many segments")
+  check_short_table_time(exact, [5, 4500], "the short table of many segments")
 }
 
 fn explain_doubling(formula: Formula) -> Contribution {
