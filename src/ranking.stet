@@ -9,10 +9,32 @@ import ./fraction { Fraction }
 // that if they agree to `bits` binary places. The result is the same for any `bits`.
 pub fn largest_first(numbers: [Fraction], bits: Size) -> List<Int> {
   claim every at in 0..numbers.size { result.has(at) }
+  claim is_permutation(result, range_list(0, numbers.size))
+  claim is_in_order(numbers, result)
 
   estimates = numbers.map(number => estimate(number, bits))
   var positions = List.filled_by(numbers.size, at => at)
+  prove positions == range_list(0, numbers.size)
+  prove every at, known in estimates { known.exact == numbers[at] and known.bits == bits }
   positions.sort_with((a, b) => estimates[a].exceeds(estimates[b]))
+
+  // The sort's own claim needs a comparison that's proved to return, and big's multiplication could
+  // run out of stack. So this checks the order.
+  for turn, behind in positions {
+    invariant is_in_order(numbers, positions[..turn])
+
+    if turn == 0 { continue }
+    ahead = positions[turn - 1]
+    first = estimates[ahead]
+    second = estimates[behind]
+    is_ahead = if ahead < behind { not second.exceeds(first) } else { first.exceeds(second) }
+    if not is_ahead { panic("a sorted list is in order") }
+    prove beats(numbers, ahead, behind)
+    prove every earlier in positions[..turn] { beats(numbers, earlier, behind) } by {
+      beats_is_transitive(numbers, earlier, ahead, behind)
+    }
+  }
+
   positions
 }
 
@@ -32,4 +54,31 @@ fn Estimate.exceeds(self, other: Estimate) -> Bool {
   order = @first_bits.compare(other.first_bits)
   if order != 0 { return order > 0 }
   @exact != other.exact and @exact.compare(other.exact) > 0
+}
+
+pub spec fn is_in_order(numbers: [Fraction], order: [Int]) -> Bool {
+  every turn, behind in order {
+    every ahead in order[..turn] { beats(numbers, ahead, behind) }
+  }
+}
+
+// Whether the number at `a` is larger than the one at `b`, or is equal and earlier.
+pub spec fn beats(numbers: [Fraction], a: Int, b: Int) -> Bool {
+  numbers.get(a) is some(x)
+    and numbers.get(b) is some(y)
+    and (x.is_above(y) or (a < b and not y.is_above(x)))
+}
+
+proof fn beats_is_transitive(numbers: [Fraction], a: Int, b: Int, c: Int) {
+  claim if beats(numbers, a, b) and beats(numbers, b, c) { beats(numbers, a, c) }
+
+  if numbers.get(a) is some(x) and numbers.get(b) is some(y) and numbers.get(c) is some(z) {
+    lies_on_one_side(x, z, y)
+    lies_on_one_side(y, x, z)
+    lies_on_one_side(z, y, x)
+  }
+}
+
+proof fn lies_on_one_side(x: Fraction, y: Fraction, z: Fraction) {
+  claim not x.is_above(z) or x.is_above(y) or y.is_above(z)
 }
