@@ -1,7 +1,10 @@
 // Rounds the total of the rows that a short table leaves out.
 
+part proofs/totals
+
 import big { Integer }
 import ./fraction { Fraction }
+import ./rational { Rational, quotient, sum_of }
 
 // Rounds the sum of `left_out` down or up, whichever is closer to `wanted`. `both` is the sum of
 // `kept` and `left_out` together.
@@ -14,38 +17,87 @@ pub fn round_left_out(
   both: Fraction,
   wanted: Integer,
 ) -> Integer {
+  proved require both.value() == total_of(kept).plus(total_of(left_out))
+  claim result.value() == toward(total_of(left_out), wanted.value())
+
   (low, high) = estimate_sum(left_out)
   figure = round_toward(low, wanted)
   if figure == round_toward(high, wanted) { return figure }
 
+  proof rational.commutative(total_of(kept), total_of(left_out))
+  proof rational.minus_undoes_plus(total_of(left_out), total_of(kept))
   exact = if kept.size < left_out.size { both.sub(add_up(kept)) } else { add_up(left_out) }
   round_toward(exact, wanted)
 }
 
 fn round_toward(exact: Fraction, wanted: Integer) -> Integer {
+  claim result.value() == toward(exact.value(), wanted.value())
+
   floor = exact.round(:floor)
   if wanted.compare(floor) <= 0 { floor } else { exact.round(:ceiling) }
 }
 
 // Adds up the parts to 64 binary places, once with each rounded down and once with each rounded up.
 fn estimate_sum(parts: [Fraction]) -> (Fraction, Fraction) {
+  claim rounds_no_higher(result.0.value(), total_of(parts))
+  claim rounds_no_higher(total_of(parts), result.1.value())
+
+  spec one = big.power(2, 64)
+  proof quotient_is_between(0, 1, 0, 0, one)
   var low = Integer.from_int(0), high = Integer.from_int(0)
-  for part in parts {
+  for at, part in parts {
+    invariant is_between(total_of(parts[..at]), low.value(), high.value(), one)
+
     shifted =
       part.numerator.shl(64).div_rem_floor(part.denominator) else panic("a denominator is positive")
+    proof {
+      (down, up) =
+        (shifted.quotient.value(), shifted.quotient.value() + shifted.remainder.value().sign())
+      quotient_is_between(part.top(), part.bottom(), down, up, one)
+      sum_is_between(
+        total_of(parts[..at]),
+        part.value(),
+        (low.value(), high.value()),
+        (down, up),
+        one,
+      )
+      one_more_part(parts, at)
+    }
+
     low = low.add(shifted.quotient)
     high = high.add(shifted.quotient).add_int(shifted.remainder.sign())
   }
 
+  proof rounds_between(total_of(parts), low.value(), high.value(), one)
   (unshifted(low), unshifted(high))
 }
 
 fn unshifted(number: Integer) -> Fraction {
+  claim result.value() == quotient(number.value(), big.power(2, 64))
+
   Fraction.from_ratio(number, Integer.from_int(1).shl(64)) else panic("a power of two isn't zero")
 }
 
 fn add_up(parts: [Fraction]) -> Fraction {
+  claim result.value() == total_of(parts)
+
   var total = Fraction.from_int(0)
-  for part in parts { total = total.add(part) }
+  for at, part in parts {
+    invariant total.value() == total_of(parts[..at])
+
+    proof one_more_part(parts, at)
+    total = total.add(part)
+  }
+
   total
+}
+
+pub spec fn total_of(parts: [Fraction]) -> Rational { sum_of(parts.map(part => part.value())) }
+
+pub spec fn toward(exact: Rational, wanted: Int) -> Int {
+  min(max(wanted, exact.floor()), exact.ceiling())
+}
+
+spec fn rounds_no_higher(x: Rational, y: Rational) -> Bool {
+  x.floor() <= y.floor() and x.ceiling() <= y.ceiling()
 }
