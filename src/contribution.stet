@@ -117,6 +117,13 @@ pub fn Contribution.round(self, places: Size) -> Rounded {
 // A kept row has the figure that `round` gives it, unless that would leave an `other` row a whole
 // last digit or more from its exact amount. Then some are rounded the other way.
 pub fn Contribution.short_table(self, places: Size, keep: Size) -> Rounded {
+  claim result.is_short_table_of(self, places, keep)
+  claim if @round(places) returns full {
+    result.units == full.units and result.keeps_figures(full, self, places, keep)
+  }
+
+  claim if rounded.leaves_nothing_out(self, keep) and @round(places) returns full { result == full }
+
   rounded.short_table(self, places, keep)
 }
 

@@ -14,6 +14,13 @@ pub fn choose(amounts: [Fraction], keep: Size) -> Choice {
   claim result.kept == kept_of(amounts, keep) and result.left_out == left_out_of(amounts, keep)
   claim result.kept.size == if amounts.size <= keep + 1 { amounts.size } else { keep }
   claim leaves_out_no_larger(amounts, keep)
+  claim result.splits(amounts.size) by {
+    permutation_partition(
+      range_list(0, amounts.size),
+      at => is_kept(amounts, at, keep),
+      at => not is_kept(amounts, at, keep),
+    )
+  }
 
   if amounts.size <= keep + 1 {
     return Choice { kept: List.filled_by(amounts.size, at => at), left_out: [] }
@@ -48,6 +55,13 @@ fn most_leading_zeros(sizes: [Fraction]) -> Size {
   }
 
   most
+}
+
+// Whether each of `count` rows is in just one of the two lists.
+pub spec fn Choice.splits(self, count: Int) -> Bool {
+  is_permutation(@kept + @left_out, range_list(0, count))
+    and (every at in @kept { 0 <= at < count })
+    and every at in @left_out { 0 <= at < count }
 }
 
 pub spec fn kept_of(amounts: [Fraction], keep: Int) -> [Int] {

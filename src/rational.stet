@@ -274,7 +274,7 @@ proof fn compare_quotient(top: Int, bottom: Int, number: Int) {
   claim (top - number * bottom).sign() == (x.top - number * x.bottom).sign()
 }
 
-proof fn round_plus(x: Rational, y: Rational) {
+pub proof fn round_plus(x: Rational, y: Rational) {
   claim x.floor() + y.floor() <= x.plus(y).floor()
   claim x.plus(y).ceiling() <= x.ceiling() + y.ceiling()
 

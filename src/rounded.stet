@@ -1,15 +1,15 @@
 // Contributions rounded for display, so that the figures shown still add up.
 
-part short_table
+part short_table, proofs/short_table
 
 import big { Integer }
 import unicode
-import ./apportion { apportion }
+import ./apportion { apportion, are_near }
 import ./contribution { Contribution }
 import ./fraction { Fraction }
 import ./movers { Choice }
 import ./rational { Rational, sum_of, whole }
-import ./totals { round_left_out }
+import ./totals { round_left_out, total_of }
 
 // A contribution with a fixed number of decimal places. The tree has the exact one's shape, unless
 // it's a short table.
