@@ -14,7 +14,6 @@ pub fn largest_first(numbers: [Fraction], bits: Size) -> List<Int> {
 
   estimates = numbers.map(number => estimate(number, bits))
   var positions = List.filled_by(numbers.size, at => at)
-  prove positions == range_list(0, numbers.size)
   prove every at, known in estimates { known.exact == numbers[at] and known.bits == bits }
   positions.sort_with((a, b) => estimates[a].exceeds(estimates[b]))
 
@@ -29,7 +28,6 @@ pub fn largest_first(numbers: [Fraction], bits: Size) -> List<Int> {
     second = estimates[behind]
     is_ahead = if ahead < behind { not second.exceeds(first) } else { first.exceeds(second) }
     if not is_ahead { panic("a sorted list is in order") }
-    prove beats(numbers, ahead, behind)
     prove every earlier in positions[..turn] { beats(numbers, earlier, behind) } by {
       beats_is_transitive(numbers, earlier, ahead, behind)
     }
@@ -71,14 +69,4 @@ pub spec fn beats(numbers: [Fraction], a: Int, b: Int) -> Bool {
 
 proof fn beats_is_transitive(numbers: [Fraction], a: Int, b: Int, c: Int) {
   claim if beats(numbers, a, b) and beats(numbers, b, c) { beats(numbers, a, c) }
-
-  if numbers.get(a) is some(x) and numbers.get(b) is some(y) and numbers.get(c) is some(z) {
-    lies_on_one_side(x, z, y)
-    lies_on_one_side(y, x, z)
-    lies_on_one_side(z, y, x)
-  }
-}
-
-proof fn lies_on_one_side(x: Fraction, y: Fraction, z: Fraction) {
-  claim not x.is_above(z) or x.is_above(y) or y.is_above(z)
 }

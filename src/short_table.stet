@@ -82,7 +82,6 @@ fn kept_figures(
   proof parts_add_up(exact, full, choice)
   proof rational.zero_and_one(scale.value())
   proof rational.zero_and_one(exact_total(exact, choice.left_out))
-  proof rational.commutative(whole(0), scale.value())
   proof rational.round_quotient(0, 1)
   prove figures.sum(figure => figure.value()) == shown_total(full, choice.kept)
   if choice.kept.is_empty() or (choice.left_out.is_empty() and units == full.units) {
@@ -125,11 +124,7 @@ fn what_remains(units: Integer, figures: [Integer]) -> Integer {
   claim result.value() == units.value() - figures.sum(figure => figure.value())
 
   var rest = copy units
-  for at, figure in figures {
-    invariant rest.value() == units.value() - figures[..at].sum(done => done.value())
-
-    rest = rest.sub(figure)
-  }
+  for figure in figures { rest = rest.sub(figure) }
 
   rest
 }

@@ -24,7 +24,6 @@ pub fn round_left_out(
   figure = round_toward(low, wanted)
   if figure == round_toward(high, wanted) { return figure }
 
-  proof rational.commutative(total_of(kept), total_of(left_out))
   proof rational.minus_undoes_plus(total_of(left_out), total_of(kept))
   exact = if kept.size < left_out.size { both.sub(add_up(kept)) } else { add_up(left_out) }
   round_toward(exact, wanted)

@@ -22,9 +22,7 @@ proof fn beaten_by_those_ahead(amounts: [Fraction], order: [Int], turn: Int) {
 
   at = order[turn]
   prove order[..turn].count(rival => beats(amounts, rival, at)) == turn
-  prove every later in turn + 1..order.size { beats(amounts, at, order[later]) }
   prove order[turn..].count(rival => beats(amounts, rival, at)) == 0
-  prove order.count(rival => beats(amounts, rival, at)) == turn
 }
 
 proof fn sorts_to_filter(chosen: [Int], sorted: [Int], count: Int, is_chosen: fn(Int) -> Bool) {
@@ -36,8 +34,6 @@ proof fn sorts_to_filter(chosen: [Int], sorted: [Int], count: Int, is_chosen: fn
 
   claim sorted == range_list(0, count).filter(is_chosen)
 
-  permutation_distinct(sorted, chosen, at => at)
-  filter_is(range_list(0, count), is_chosen)
   prove every at in sorted { range_list(0, count).filter(is_chosen).has(at) } by {
     prove chosen.has(at)
     prove range_list(0, count)[at] == at

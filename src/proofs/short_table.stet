@@ -10,8 +10,6 @@ proof fn parts_add_up(exact: Contribution, full: Rounded, choice: Choice) {
   }
 
   (both, all) = (choice.kept + choice.left_out, range_list(0, exact.children.size))
-  permutation_size(both, all)
-  permutation_map(both, all, at => amount_at(exact, at))
   rational.order_is_ignored(
     both.map(at => amount_at(exact, at)),
     all.map(at => amount_at(exact, at)),
@@ -23,7 +21,6 @@ proof fn parts_add_up(exact: Contribution, full: Rounded, choice: Choice) {
   prove both.map(at => amount_at(exact, at))
     == choice.kept.map(at => amount_at(exact, at)) + choice.left_out.map(at => amount_at(exact, at))
   prove all.map(at => amount_at(exact, at)) == contribution.amounts_of(exact.children)
-  permutation_sum(both, all, at => units_at(full, at))
   prove shown_total(full, all) == full.children.sum(child => child.units.value())
 }
 

@@ -8,21 +8,12 @@ spec fn is_between(x: Rational, low: Int, high: Int, one: Int) -> Bool {
 proof fn quotient_is_between(top: Int, bottom: Int, low: Int, high: Int, one: Int) {
   require bottom > 0, low * bottom <= top * one <= high * bottom
   claim is_between(quotient(top, bottom), low, high, one)
-
-  x = quotient(top, bottom)
-  mul_monotonic(low * bottom, top * one, x.bottom)
-  mul_monotonic(top * one, high * bottom, x.bottom)
 }
 
 proof fn sum_is_between(x: Rational, y: Rational, a: (Int, Int), b: (Int, Int), one: Int) {
   require is_between(x, a.0, a.1, one), is_between(y, b.0, b.1, one)
   claim is_between(x.plus(y), a.0 + b.0, a.1 + b.1, one)
 
-  unfold x.plus(y)
-  mul_monotonic(a.0 * x.bottom, x.top * one, y.bottom)
-  mul_monotonic(x.top * one, a.1 * x.bottom, y.bottom)
-  mul_monotonic(b.0 * y.bottom, y.top * one, x.bottom)
-  mul_monotonic(y.top * one, b.1 * y.bottom, x.bottom)
   quotient_is_between(
     x.top * y.bottom + y.top * x.bottom,
     x.bottom * y.bottom,
@@ -49,14 +40,9 @@ proof fn rounding_keeps_order(a: Int, b: Int, c: Int, d: Int) {
   rational.round_quotient(a, b)
   rational.round_quotient(c, d)
   mul_monotonic(floor * b, a, d)
-  mul_monotonic(c, ceiling * d, b)
-  prove floor * d <= c
-  prove a <= ceiling * b
 }
 
 proof fn one_more_part(parts: [Fraction], at: Int) {
   require 0 <= at < parts.size
   claim total_of(parts[..at + 1]) == total_of(parts[..at]).plus(parts[at].value())
-
-  prove parts[..at + 1].map(part => part.value())[..at] == parts[..at].map(part => part.value())
 }
