@@ -45,6 +45,7 @@ A `Formula` is a tree of these. Each node's name labels its contribution.
 | `explain(formula, before, after)` | A tree of `Contribution`. Each has a `name`, `is_input`, its own values `before` and `after`, an `amount` in the units of the whole result, and `children`. |
 | `contribution.total_for(name)` | An input's total over all the places where it appears. If no input in the tree has that name, it's the total for the other nodes that do, or none if there aren't any. |
 | `contribution.round(places)` | A tree of `Rounded`, which prints as a table. Each has a `name`, `units` (1250 for 12.50), `places`, `amount_text()` and `children`. |
+| `contribution.short_table(places, keep)` | A tree of `Rounded` with just the `keep` biggest movers in each list, and a row for the rest. |
 
 `explain` fails with a `Problem` if a denominator is zero, a value is missing or a weight is negative. It has the `reason`, the `side`, and the `names` and `path` that lead to the node. It prints as `division by zero at percent > return on ads, after the change`.
 
@@ -76,7 +77,7 @@ revenue: Formula = :product("revenue", [volume, :weighted_average("average price
 | legacy | 20 at 7.50 | 0, with no price |
 | pro | 0, with no price | 20 at 24 |
 
-With those values, [demo/prices/main.stet](demo/prices/main.stet) prints:
+With those values, [demo/prices/main.stet](demo/prices/main.stet) first prints:
 ```text
 revenue                530.00
   volume               255.00
@@ -117,6 +118,29 @@ Below, 0 means before and 1 after. R is the average and T its total weight. Over
 
 A negative weight is a problem at its segment, and a total weight of zero is a division by zero at the average. A problem's `names` include the segment's, and its `path` has the segment's position, then 0 for the weight or 1 for the rate.
 
+## Showing just the biggest movers
+For that revenue, `exact.short_table(2, keep: 2)` prints:
+```text
+revenue               530.00
+  volume              255.00
+    basic units       382.50
+    legacy units     -255.00
+    other (2)         127.50
+  average price       275.00
+    mix              -165.00
+      basic           -61.87
+        basic units   -61.87
+      plus           -103.13
+        plus units   -103.13
+    new               220.00
+      pro             220.00
+        pro units     220.00
+    other (2)         220.00
+```
+Wherever a row has more than `keep` + 1 children, the `keep` with the largest exact amounts stay, ignoring sign, and a tie goes to the earlier one. They stay in their order, and `other` follows them, even if it's zero. `keep` may be zero.
+
+A kept row shows its figure from the full table, and `other` shows the total of the figures that it replaces, **unless that would put `other` a whole last digit or more from its exact amount.** Four changes of 0.5 show as 1, 1, 0 and 0. Keeping two would leave `other (2)` at 0 when it's exactly 1, so the short table shows 1, 0 and `other (2)` 1. As few of that list's kept rows as possible are rounded the other way, chosen by their remainders as usual. Each then differs from the full table by one in its last digit, and so may the rows under it. With five rows kept, that happens in about one long list in six.
+
 ## How large a formula can be
 Time depends on how long the exact fractions get, and they grow with each factor and each unlike denominator. Nothing limits them, so if formulas come from outside, limit their size or call this in `tasks.isolated`.
 
@@ -134,12 +158,14 @@ Time depends on how long the exact fractions get, and they grow with each factor
 | That average as a denominator | 30 s and 1.5 GB, but 0.4 s for 1,000 |
 | 10,000 segments whose weights are such ratios | 1 minute and 1.5 GB, but 0.4 s for 1,000 |
 
+A short table takes up to about one and a half times as long to round as the full one, however many rows it keeps: 1.3 s against 1 s for 10,000 segments whose rates are ratios. On very simple amounts it's up to three times, as in 0.12 s against 0.04 s for a sum of 100,000 inputs. Either table is slow if thousands of long amounts are all far below the last digit: those segments times 1e-40 take 25 s.
+
 `total_for` is slow if thousands of uses all have long amounts. An input that's in each of 10,000 ratios, whose sum is a denominator, can take half a minute.
 
 The stack limits depth: 60,000 levels work in an optimized build, and 80,000 panic. For weighted averages inside one another, 20,000 work and 30,000 panic. A `--dev` build gets about half as deep. A printed table indents every level, so 5,000 levels can fill 100 MB.
 
 ## How far it's checked
-**Proved,** for every formula and all values, of any call that returns or fails. The claims are on `explain`, `total_for` and `round`, on the two trees' types, and in [proved.stet](proved.stet).
+**Proved,** for every formula and all values, of any call that returns or fails. The claims are on `explain`, `total_for`, `round` and `short_table`, on the two trees' types, and in [proved.stet](proved.stet).
 - The contributions have the formula's shape and names, `is_input` marks just the inputs, and each one's `before` and `after` are what its part of the formula comes to with your values. A weighted average has the four children and the rows that are described above.
 - The top contribution is the formula's new result minus its old one.
 - Children add up exactly to their parent, both before and after rounding.
@@ -149,7 +175,10 @@ The stack limits depth: 60,000 levels work in an optimized build, and 80,000 pan
 - A weighted average's children and rows have the values and shares in the table above.
 - If the staying weights all change by one factor, `mix` is exactly zero. If any segments stay, and their rates all change by one amount, `rate`'s own change is exactly that.
 - Reordering sums, products and segments, at any depth, alters no exact share, nor whether there's a problem.
-- The rounded tree has the exact tree's shape and names, and each figure's `units` is less than one unit from the exact amount.
+- The full rounded tree has the exact tree's shape and names, and each figure's `units` is less than one unit from the exact amount.
+- A short table has the rows that are described above, with their names and in their order. No row has more than `keep` + 1 children, and none that's left out is larger than a kept sibling. That relies on a sort whose result is checked on every call.
+- A short table adds up too, a kept row that didn't move shows zero, and each figure is less than one unit from its exact amount, including `other`.
+- A short table's top figure is the full table's. Under a row that has its full figure, the kept rows have theirs and `other` has the total of the rest, unless that total is a whole unit or more from exact. If nothing is left out, the two tables are equal.
 - `explain` fails exactly when a value is missing, a denominator or a total weight is zero, or a weight is negative, other than in a rate that isn't needed on that side. The problem's `path` and `names` lead to a node that has that fault on that side, and it's the first problem in the order that NOTES.md gives.
 
 **Where the proofs stop:**
@@ -158,13 +187,14 @@ The stack limits depth: 60,000 levels work in an optimized build, and 80,000 pan
 - They don't say that a call ends, or that it has enough stack and memory.
 
 **Only tested:**
-- On random formulas: which way each figure is rounded, that the inputs' totals add up to the whole change, and `total_for` of a name that isn't an input's.
+- On random formulas: which way each figure is rounded in the full table, that a short table changes no more of a list's figures than it has to, that the inputs' totals add up to the whole change, and `total_for` of a name that isn't an input's.
+- On examples: which kept rows a short table rounds the other way.
 - That fractions are in lowest terms, and their `div` and `to_float`, which way `round` goes other than to the floor or the ceiling, and `from_ratio` with a negative denominator.
 - All reading and printing of text, including the limit on digits.
 - That a sum of 100,000 products, a product of 1,000 factors and 60,000 levels can be explained and rounded.
 - That 10,000 segments are explained and rounded in 3 s of CPU time, or 30 s if their rates have unlike denominators.
-- That wide formulas with long fractions are rounded in at most eight times as long as they're explained. The times above were measured by hand.
+- That wide formulas with long fractions are rounded in at most eight times as long as they're explained, and that their short tables, and those of 10,000 segments, take at most four times as long as the full ones, plus 0.2 s. The times above were measured by hand.
 
 The tests also compare the exact shares with a separate model that tries every order, on whole formulas and on products of up to seven factors, and with an integral on up to 33. Weighted averages have a separate model too.
 
-**Checked on every call:** the common divisor that's canceled from a fraction leaves no remainder. It comes from Stet's `big` library, which only tests it. The proofs rely on that library's proved claims for the rest of their arithmetic.
+**Checked on every call:** the common divisor that's canceled from a fraction leaves no remainder. It comes from Stet's `big` library, which only tests it. The proofs rely on that library's proved claims for the rest of their arithmetic. Each sorted list of amounts or remainders is also checked to be in order, with ties in their first order.
