@@ -165,36 +165,41 @@ A short table takes up to about one and a half times as long to round as the ful
 The stack limits depth: 60,000 levels work in an optimized build, and 80,000 panic. For weighted averages inside one another, 20,000 work and 30,000 panic. A `--dev` build gets about half as deep. A printed table indents every level, so 5,000 levels can fill 100 MB.
 
 ## How far it's checked
-**Proved,** for every formula and all values, of any call that returns or fails. The claims are on `explain`, `total_for`, `round` and `short_table`, on the two trees' types, and in [proved.stet](proved.stet).
-- The contributions have the formula's shape and names, `is_input` marks just the inputs, and each one's `before` and `after` are what its part of the formula comes to with your values. A weighted average has the four children and the rows that are described above.
+**Proved,** for every formula and all values:
+- The contributions have the formula's shape and names, and `is_input` marks just the inputs. Each one's `before` and `after` are what its part of the formula comes to with your values.
 - The top contribution is the formula's new result minus its old one.
 - Children add up exactly to their parent, both before and after rounding.
 - An input that you gave equal values gets zero wherever it appears, and so does any other node that didn't move, both before and after rounding.
-- `total_for` of an input that appears is the sum of its amounts wherever it does, whatever the other nodes are called. So it's zero if the input didn't change.
+- If an input appears among the contributions, `total_for` is the sum of its amounts there, and so is zero if it didn't change. If it doesn't appear, as with a new segment's rate, you may get the total of another node that has its name.
 - In a sum, a product, a difference or a ratio, each child's share is its effect on its parent, averaged over all orders, times what one unit of the parent's change is worth in the result.
-- A weighted average's children and rows have the values and shares in the table above.
-- If the staying weights all change by one factor, `mix` is exactly zero. If any segments stay, and their rates all change by one amount, `rate`'s own change is exactly that.
+- A weighted average has the children, rows, values and shares that are given in [Telling mix from rate](#telling-mix-from-rate).
+- If the staying weights all change by one factor, `mix` is exactly zero. If any segments stay, and their rates all change by one amount, `rate`'s `after` minus its `before` is exactly that amount.
 - Reordering sums, products and segments, at any depth, alters no exact share, nor whether there's a problem.
-- The full rounded tree has the exact tree's shape and names, and each figure's `units` is less than one unit from the exact amount.
-- A short table has the rows that are described above, with their names and in their order. No row has more than `keep` + 1 children, and none that's left out is larger than a kept sibling. That relies on a sort whose result is checked on every call.
-- A short table adds up too, a kept row that didn't move shows zero, and each figure is less than one unit from its exact amount, including `other`.
-- A short table's top figure is the full table's. Under a row that has its full figure, the kept rows have theirs and `other` has the total of the rest, unless that total is a whole unit or more from exact. If nothing is left out, the two tables are equal.
+- The full table has a row for each contribution, and no figure is a whole last digit or more from its exact amount.
+- A short table keeps the biggest movers, with their names and in their order, and `other` stands for the rest. No row has more than `keep` + 1 children, and none that's left out is larger than a kept sibling, ignoring sign. That relies on a sort whose result is checked on every call.
+- A short table adds up too, and a kept row that didn't move shows zero. No figure, even `other`'s, is a whole last digit or more from its exact amount.
+- A short table has the full table's top figure, and equals the full table if nothing is left out.
+- Kept rows show their figures from the full table, and `other` shows the total of those that it replaces. A list can differ only if that would put `other` a whole last digit or more off, or if its parent's figure already differs.
 - `explain` fails exactly when a value is missing, a denominator or a total weight is zero, or a weight is negative, other than in a rate that isn't needed on that side. The problem's `path` and `names` lead to a node that has that fault on that side, and it's the first problem in the order that NOTES.md gives.
 
+The claims are on `explain`, `total_for`, `round` and `short_table`, on the two trees' types, and in [proved.stet](proved.stet).
+
 **Where the proofs stop:**
-- They're about the numbers that Fractions stand for, so they begin after text is read and end before it's printed. That equal numbers are also `==` depends on lowest terms, which is only tested.
-- If a node didn't move, averaging can't say what a unit of its change is worth. The code is proved to follow `weight` in [src/shares.stet](src/shares.stet), which uses the same expression as for a node that did. That's a rule in NOTES.md.
+- They're about numbers, so they begin after text is read and end before it's printed. That two Fractions of equal value are also `==` is only tested.
+- If a node didn't move but its children did, averaging can't say what their changes are worth in the result. They're proved to be scaled by the same expression as under a node that moved. That's a choice, which NOTES.md records.
 - They don't say that a call ends, or that it has enough stack and memory.
 
 **Only tested:**
-- On random formulas: which way each figure is rounded in the full table, that a short table changes no more of a list's figures than it has to, that the inputs' totals add up to the whole change, and `total_for` of a name that isn't an input's.
+- On random formulas: that the top figure is the nearest one, which way each other figure is rounded in the full table, that a short table changes no more of a list's figures than it has to, that the totals of the inputs that appear add up to the whole change, and `total_for` of any other name.
 - On examples: which kept rows a short table rounds the other way.
 - That fractions are in lowest terms, and their `div` and `to_float`, which way `round` goes other than to the floor or the ceiling, and `from_ratio` with a negative denominator.
 - All reading and printing of text, including the limit on digits.
 - That a sum of 100,000 products, a product of 1,000 factors and 60,000 levels can be explained and rounded.
 - That 10,000 segments are explained and rounded in 3 s of CPU time, or 30 s if their rates have unlike denominators.
-- That wide formulas with long fractions are rounded in at most eight times as long as they're explained, and that their short tables, and those of 10,000 segments, take at most four times as long as the full ones, plus 0.2 s. The times above were measured by hand.
+- That nine wide formulas with long fractions are rounded in at most eight times as long as they're explained, and that their short tables, and those of 10,000 segments, take at most four times as long as the full ones, plus 0.2 s. The times above were measured by hand, and [REVIEWS.md](REVIEWS.md) has two cases that round more slowly.
 
 The tests also compare the exact shares with a separate model that tries every order, on whole formulas and on products of up to seven factors, and with an integral on up to 33. Weighted averages have a separate model too.
 
-**Checked on every call:** the common divisor that's canceled from a fraction leaves no remainder. It comes from Stet's `big` library, which only tests it. The proofs rely on that library's proved claims for the rest of their arithmetic. Each sorted list of amounts or remainders is also checked to be in order, with ties in their first order.
+**Checked on every call,** with a panic if it's wrong:
+- Each sorted list of amounts or remainders is in order, and a tie goes to the earlier one.
+- The common divisor that's canceled from a fraction leaves no remainder. It comes from Stet's `big` library, which only tests it. The proofs rely on that library's proved claims for the rest of their arithmetic.
