@@ -1,11 +1,11 @@
 # Notes
 
 ## Open questions
-- **May `other` be a whole last digit or more from its exact amount, so that kept rows always match the full table?** The ticket for the short table wants them to match, and doesn't mention rule 2, but some lists can't have both. Four changes of 0.5 show as 1, 1, 0 and 0, so keeping two would leave `other (2)` at 0 when it's exactly 1. We keep rule 2, and show 1, 0 and `other (2)` 1. With five rows kept, about one long list in six has such a row, and more do if more are kept. The alternative is to exempt `other` from rule 2.
+None.
 
 ## Rules that always hold
 1. The contributions explain the whole change: the top one is the new result minus the old, and children add up exactly to their parent.
-2. The rounded figures add up in the same way, and none is a whole last digit or more from its exact figure. That includes a short table, where the exact figure of `other` is the exact total of the rows that it replaces.
+2. The rounded figures add up in the same way, and none is a whole last digit or more from its exact figure. That includes a short table, where the exact figure of `other` is the exact total of the rows that it replaces, even if a kept row then differs from the full table.
 3. An input that didn't change gets zero wherever it appears, both before and after rounding, and in its total.
 4. In a sum, a product, a difference or a ratio, each child's share is its average effect over all the orders in which it and its siblings could have changed. A weighted average follows the table in README.md.
 5. Reordering a sum, a product or a weighted average's segments never alters anyone's exact share.
