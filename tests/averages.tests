@@ -130,22 +130,28 @@ test "if no segment stays, new and gone meet at the midpoint" {
   expect_effect(found, "gone", "3", [("first", "3")])
 }
 
-test "an input that doesn't appear leaves its name to the nodes that do" {
-  segments = ["basic", "pro"].map(name => Segment {
-    name,
-    weight: :input("{name} units"),
-    rate: :input(name),
-  })
+fn with_pro(price: Str, units_before: Str) -> Contribution {
+  segments: List<Segment> = [
+    Segment { name: "basic", weight: :input("basic units"), rate: :input("basic price") },
+    Segment { name: "pro", weight: :input("pro units"), rate: :input(price) },
+  ]
 
-  (pro_units, total) = each(("0", "5"), ("1", "0"))
-  found = explained(:weighted_average("price", segments), [
-    ("basic units", "3", "3"),
-    ("basic", "10", "10"),
-    ("pro units", pro_units, "3"),
-    ("pro", "20", "20"),
+  explained(:weighted_average("price", segments), [
+    ("basic units", "60", "60"),
+    ("basic price", "10", "10"),
+    ("pro units", units_before, "20"),
+    (price, "24", "24"),
   ])
+}
 
-  expect found.total_for("pro") == number(total)
+test "an input with no row has no total, even if a segment has its name" {
+  found = with_pro("pro", "0")
+  expect found.total_for("pro") is none and found.total_for("pro units") == number("7/2")
+  expect found.children[2].total_for("pro") == number("7/2")
+  expect with_pro("pro", "1").total_for("pro") == number("0")
+
+  renamed = with_pro("pro price", "0")
+  expect renamed.total_for("pro price") is none and renamed.total_for("pro") == number("7/2")
 }
 
 fn channels(web_before: Str, app_before: Str, app_after: Str) -> Contribution {
