@@ -75,23 +75,40 @@ proof fn zero_at_each_use(
   }
 }
 
-// Nor does such an input have any other total than zero, whatever the other nodes are called.
+// Its total is zero if it has a row, and otherwise it has none, whatever the other nodes are
+// called.
 pub proof fn unchanged_inputs_total_zero(
   formula: Formula,
   before: Values,
   after: Values,
   name: Text,
 ) {
-  require shows_input(formula, name, before, after)
+  require uses_input(formula, name)
   require before.get(name) is some(was)
     and after.get(name) is some(now)
     and was.value() == now.value()
   claim if explain(formula, before, after) returns exact and exact.total_for(name) returns total {
-    total is some(amount) and amount.value() == whole(0)
+    if shows_input(formula, name, before, after) {
+      total is some(amount) and amount.value() == whole(0)
+    } else {
+      total is none
+    }
   }
 
   if explain(formula, before, after) returns exact {
     zero_in_total(:formula(formula), before, after, name, exact)
+  }
+}
+
+spec fn uses_input(formula: Formula, name: Text) -> Bool {
+  match formula {
+    :input(own) => own == name
+    :constant(_, _) => false
+    :sum(_, operands) | :product(_, operands) => operands.any(operand => uses_input(operand, name))
+    :difference(_, left, right) | :ratio(_, left, right) =>
+      uses_input(left, name) or uses_input(right, name)
+    :weighted_average(_, segments) =>
+      segments.any(segment => uses_input(segment.weight, name) or uses_input(segment.rate, name))
   }
 }
 

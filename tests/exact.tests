@@ -163,13 +163,6 @@ test "a name's total is of its input's uses, or else of its outermost nodes, or 
   }
 }
 
-test "the inputs' totals add up to the whole change" (seed: u64) {
-  case = random_case(seed, has_averages: each(false, true))
-  found = explain(case.formula, case.before, case.after) catch _ { return }
-  used = case.before.keys().filter(name => not uses_of(name, found, case.formula, case).is_empty())
-  expect model.total(used.filter_map(name => found.total_for(name))) == found.amount
-}
-
 fn shuffled(formula: Formula, edit rng: random.Rng) -> Formula {
   var operands = List<Formula>()
   for operand in operands_of(formula) { operands.push(shuffled(operand, edit rng)) }

@@ -30,6 +30,11 @@ pub fn name_of(formula: Formula) -> Text {
   }
 }
 
+// The name of each input, as often as it's used.
+pub fn inputs_of(formula: Formula) -> List<Text> {
+  if formula is :input(name) { [name] } else { operands_of(formula).flat_map(inputs_of) }
+}
+
 pub fn value_of(formula: Formula, values: Values) -> Fraction fails model.ZeroDivisor {
   match formula {
     :input(name) => values.get(name) else panic("a case has every value")
