@@ -6,7 +6,7 @@ None.
 ## Rules that always hold
 1. The contributions explain the whole change: the top one is the new result minus the old, and children add up exactly to their parent.
 2. The rounded figures add up in the same way, and none is a whole last digit or more from its exact figure. That includes a short table, where the exact figure of `other` is the exact total of the rows that it replaces, even if a kept row then differs from the full table.
-3. An input that didn't change gets zero wherever it appears, both before and after rounding, and in its total.
+3. An input that didn't change gets zero wherever it appears, both before and after rounding, and in its total if it has one.
 4. In a sum, a product, a difference or a ratio, each child's share is its average effect over all the orders in which it and its siblings could have changed. A weighted average follows the table in README.md.
 5. Reordering a sum, a product or a weighted average's segments never alters anyone's exact share.
 6. A division by zero or a negative weight is reported with its node, unless it's in a rate that isn't needed on that side. It never crashes or gives a made-up number.
@@ -14,12 +14,13 @@ None.
 8. In a short table that keeps N rows, no row has more than N + 1 children.
 9. No row that a short table leaves out has a larger exact amount, ignoring sign, than a sibling that it keeps.
 10. If a short table leaves nothing out, it equals the full one.
+11. The totals of all of a formula's inputs add up to the whole change.
+12. What a name means in a formula never depends on the values.
 
 ## Other rules
 - A share passes down a level by multiplying the children's shares by what one unit of their parent's change is worth in the result. That holds even if the parent didn't move. A unit of a denominator that didn't move is worth its slope, which is minus the average numerator over the denominator squared.
 - Regrouping may change the shares, since `(a × b) × c` never changes `c` between `a` and `b`.
 - Differences and constants are allowed, as well as SPEC.md's sums, products and ratios.
-- A group may have an input's name. If the input appears, `total_for` gives the input's total. If it doesn't, as with a new segment's rate, `total_for` gives the total of the nodes with that name that do, even if the input didn't change.
 - A denominator may change its sign, or pass through zero. Only its values before and after are ever divided by.
 - No formula is refused for its size. One that's too deep for the stack panics, and one with very long fractions can take minutes.
 - An empty sum is 0, and an empty product is 1.
@@ -30,4 +31,5 @@ None.
 - The rounded total is the exact change rounded once. It may differ from the rounded new result minus the rounded old one.
 - The count in `other (195)` is of the siblings that it replaces, and not of the rows under them. A row of the caller's that's called `other` is treated like any row.
 - `total_for` doesn't count a group that's inside another of the same name. It treats `mix`, `rate`, `new`, `gone` and the segments' rows as groups, so a staying segment's total is that of its two rows.
+- Two contributions are `==` only if their parts with no row have the same names too, since those decide what a name means.
 - The limit on digits applies to a numerator and a denominator separately, and counts leading and trailing zeros. It also limits the power of ten that a decimal's last digit stands for, so `1e5000` is read and `1e5001` isn't.

@@ -1,9 +1,10 @@
 // The promises of SPEC.md in a caller's own terms, proved of the real `explain` and `round`.
 
 import ./why_moved { Contribution, Formula, Rounded, Segment, Values, explain }
-import ./src/contribution { describes, is_weighted }
+import ./src/contribution { describes, has_row, is_weighted, total_of }
 import ./src/effects { Effect }
 import ./src/formula as formulas { operands_of, result_of }
+import ./src/labels { Label }
 import ./src/rational { Rational, whole }
 import ./src/reordering { Explained, Moves }
 import ./src/shares
@@ -83,7 +84,7 @@ pub proof fn unchanged_inputs_total_zero(
   after: Values,
   name: Text,
 ) {
-  require uses_input(formula, name)
+  require Label { name, kind: :input }.is_in(formula)
   require before.get(name) is some(was)
     and after.get(name) is some(now)
     and was.value() == now.value()
@@ -96,19 +97,8 @@ pub proof fn unchanged_inputs_total_zero(
   }
 
   if explain(formula, before, after) returns exact {
+    contribution.keeps_labels(exact, :formula(formula), before, after, Label { name, kind: :input })
     zero_in_total(:formula(formula), before, after, name, exact)
-  }
-}
-
-spec fn uses_input(formula: Formula, name: Text) -> Bool {
-  match formula {
-    :input(own) => own == name
-    :constant(_, _) => false
-    :sum(_, operands) | :product(_, operands) => operands.any(operand => uses_input(operand, name))
-    :difference(_, left, right) | :ratio(_, left, right) =>
-      uses_input(left, name) or uses_input(right, name)
-    :weighted_average(_, segments) =>
-      segments.any(segment => uses_input(segment.weight, name) or uses_input(segment.rate, name))
   }
 }
 
@@ -167,19 +157,21 @@ proof fn zero_in_total(
 ) {
   require result_of(:input(name), before) == result_of(:input(name), after)
   require describes(exact, subject, before, after)
-  claim exact.has_input(name) == is_under(subject, name, before, after)
-  claim exact.input_total(name) == whole(0)
+
+  spec input = Label { name, kind: :input }
+  claim has_row(exact, input) == is_under(subject, name, before, after)
+  claim total_of(exact, input) == whole(0)
 
   inner = subject.children(before, after)
   is_under_a_child(subject, name, before, after)
   prove every at, child in exact.children {
-    child.has_input(name) == is_under(inner[at], name, before, after)
-      and child.input_total(name) == whole(0)
+    has_row(child, input) == is_under(inner[at], name, before, after)
+      and total_of(child, input) == whole(0)
   } by {
     zero_in_total(inner[at], before, after, name, child)
   }
 
-  rational.sum_equal_terms(exact.children.map(child => child.input_total(name)), whole(0))
+  rational.sum_equal_terms(exact.children.map(child => total_of(child, input)), whole(0))
   rational.zero_and_one(whole(exact.children.size))
 }
 

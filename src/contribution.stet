@@ -2,6 +2,7 @@
 
 import ./formula { Node, Values }
 import ./fraction { Fraction }
+import ./labels { Kind, Label }
 import ./rational { Rational, sum_of, whole }
 import ./rounded { Rounded }
 import ./subjects { Subject }
@@ -20,6 +21,9 @@ pub type Contribution {
   // Its share of the change, in the units of the whole formula's result.
   pub readonly amount: Fraction,
   pub readonly children: List<Contribution>,
+  kind: Kind,
+  // For a weighted average, the labels in its parts that get no row.
+  rowless: Set<Label>,
 }
   // Children add up exactly to their parent.
   claim @children.is_empty() or sum_of(amounts_of(@children)) == @amount.value()
@@ -62,45 +66,58 @@ fn pass_down(node: Node, worth: Fraction) -> Contribution {
 
   Contribution {
     name: node.name,
-    is_input: node.is_input,
+    is_input: node.kind is :input,
     before: node.movement.before,
     after: node.movement.after,
     amount: worth.mul(node.movement.change()),
     children,
+    kind: node.kind,
+    rowless: node.rowless,
   }
 }
 
-// Adds up an input's amounts, wherever it appears here. If no input here has this name, it adds up
-// the other nodes that do, and doesn't count one that's inside another. Returns none if none does.
+// Adds up the rows for what a name means, in this row and under it. It means an input if there's
+// one of that name, even in a part of the formula that gets no row, and otherwise the other nodes.
+//
+// A row inside another that's counted isn't counted again. Returns none if there's no row to count.
 pub fn Contribution.total_for(self, name: Str) -> Fraction? {
-  claim if @has_input(name) {
-    result is some(total) and total.value() == @input_total(name)
-  }
+  spec meant = meaning_of(self, name)
+  claim (result is not none) == has_row(self, meant)
+  claim value_or_zero(result) == total_of(self, meant)
 
-  @add_up(name, only_inputs: true) else @add_up(name, only_inputs: false)
+  inputs = @search(Label { name, kind: :input })
+  if inputs.is_found { inputs.total } else { @search(Label { name, kind: :other }).total }
 }
 
-fn Contribution.add_up(self, name: Str, only_inputs: Bool) -> Fraction? {
-  claim if only_inputs {
-    (result is not none) == @has_input(name) and value_or_zero(result) == @input_total(name)
+// A label that's only in parts with no row is found, and has no total.
+data Search { is_found: Bool, total: Fraction? }
+
+fn Contribution.search(self, label: Label) -> Search {
+  claim result.is_found == has_label(self, label)
+  claim (result.total is not none) == has_row(self, label)
+  claim value_or_zero(result.total) == total_of(self, label)
+
+  if @kind == label.kind and @name == label.name {
+    return Search { is_found: true, total: @amount }
   }
 
-  if @name == name and (@is_input or not only_inputs) { return @amount }
-  spec totals = @children.map(child => child.input_total(name))
-  var total: Fraction? = none
+  spec totals = @children.map(child => total_of(child, label))
+  var is_found = @rowless.has(label), total: Fraction? = none
   for at, child in @children {
-    invariant if only_inputs {
-      (total is not none) == @children[..at].any(done => done.has_input(name))
-        and value_or_zero(total) == sum_of(totals[..at])
-    }
+    invariant is_found
+      == (@rowless.has(label) or @children[..at].any(done => has_label(done, label)))
+    invariant (total is not none) == @children[..at].any(done => has_row(done, label))
+    invariant value_or_zero(total) == sum_of(totals[..at])
 
+    inner = child.search(label)
+    if inner.is_found { is_found = true }
     proof rational.zero_and_one(value_or_zero(total))
-    amount = child.add_up(name, only_inputs) else continue
+    amount = inner.total else continue
     proof rational.zero_and_one(amount.value())
     total = if total is some(so_far) { so_far.add(amount) } else { amount }
   }
 
-  total
+  Search { is_found, total }
 }
 
 // Rounds the tree to a number of decimal places. This node goes to the nearest figure, with a half
@@ -131,14 +148,26 @@ pub spec fn amounts_of(nodes: [Contribution]) -> [Rational] {
   nodes.map(node => node.amount.value())
 }
 
-pub spec fn Contribution.has_input(self, name: Str) -> Bool {
-  (@is_input and @name == name) or @children.any(child => child.has_input(name))
+pub spec fn meaning_of(row: Contribution, name: Text) -> Label {
+  input = Label { name, kind: :input }
+  if has_label(row, input) { input } else { Label { name, kind: :other } }
 }
 
-// The sum of an input's amounts at all of its uses.
-pub spec fn Contribution.input_total(self, name: Str) -> Rational {
-  if @is_input and @name == name { return @amount.value() }
-  sum_of(@children.map(child => child.input_total(name)))
+// Whether this row or anything under it has the label, even a part that gets no row.
+pub spec fn has_label(row: Contribution, label: Label) -> Bool {
+  label.matches(row.name, row.kind)
+    or row.rowless.has(label)
+    or row.children.any(child => has_label(child, label))
+}
+
+pub spec fn has_row(row: Contribution, label: Label) -> Bool {
+  label.matches(row.name, row.kind) or row.children.any(child => has_row(child, label))
+}
+
+// The sum of the amounts of the outermost rows with this label.
+pub spec fn total_of(row: Contribution, label: Label) -> Rational {
+  if label.matches(row.name, row.kind) { return row.amount.value() }
+  sum_of(row.children.map(child => total_of(child, label)))
 }
 
 spec fn value_or_zero(number: Fraction?) -> Rational {
@@ -154,8 +183,10 @@ pub spec fn describes(
   after: Values,
 ) -> Bool {
   inner = subject.children(before, after)
-  found.name == subject.label()
+  found.name == subject.name()
     and found.is_input == (subject is :formula(:input(_)))
+    and found.kind == subject.kind()
+    and subject.has_rowless(found.rowless, before, after)
     and found.before.value() == subject.change(before, after).before
     and found.after.value() == subject.change(before, after).after
     and found.children.size == inner.size
@@ -182,7 +213,9 @@ pub spec fn is_weighted(
 // Whether `found` is `node`'s tree, with each change multiplied by the weights above it.
 pub spec fn follows(found: Contribution, node: Node, worth: Rational) -> Bool {
   found.name == node.name
-    and found.is_input == node.is_input
+    and found.is_input == (node.kind is :input)
+    and found.kind == node.kind
+    and identical(found.rowless, node.rowless)
     and node.movement.goes(found.before.value(), found.after.value())
     and found.amount.value() == worth.times(node.movement.exact_change())
     and found.children.size == node.children.size
@@ -216,5 +249,25 @@ pub proof fn follows_formula(
       after,
       worth.times(node.weights[at].value()),
     )
+  }
+}
+
+// The tree has all of its subject's labels, whichever parts got rows.
+pub proof fn keeps_labels(
+  found: Contribution,
+  subject: Subject,
+  before: Values,
+  after: Values,
+  label: Label,
+) {
+  require describes(found, subject, before, after), label.kind is :input
+  claim has_label(found, label) == subject.has_label(label, before, after)
+
+  inner = subject.children(before, after)
+  subjects.label_is_here_or_below(subject, label, before, after)
+  prove every at, child in found.children {
+    has_label(child, label) == inner[at].has_label(label, before, after)
+  } by {
+    keeps_labels(child, inner[at], before, after, label)
   }
 }

@@ -4,6 +4,7 @@ part segments, proofs/segments
 
 import ./effects { Effect, Figures, Pair, Shift }
 import ./fraction { Fraction }
+import ./labels { Kind, Label }
 import ./mix { Breakdown, SegmentMovement }
 import ./rational { Rational, product_of, sum_of, whole }
 import ./shares { Change, Operation }
@@ -58,10 +59,12 @@ pub Problem is Shown {
 // A formula that has been worked out. An input or a constant has no children and no weights.
 pub type Node {
   pub readonly name: Text,
-  pub readonly is_input: Bool,
+  pub readonly kind: Kind,
   pub readonly movement: Movement,
   pub readonly weights: List<Fraction>,
   pub readonly children: List<Node>,
+  // For a weighted average, the labels in its parts that get no row.
+  pub readonly rowless: Set<Label> = Set(),
 }
   claim @children.is_empty()
     or weights.adds_up(@movement, @weights, @children.map(child => child.movement))
@@ -78,9 +81,8 @@ pub fn evaluate(formula: Formula, before: Values, after: Values) -> Node fails P
   }
 
   match formula {
-    :input(name) =>
-      leaf(name, look_up(name, before, :before), look_up(name, after, :after), is_input: true)
-    :constant(name, value) => leaf(name, value, value, is_input: false)
+    :input(name) => leaf(name, :input, look_up(name, before, :before), look_up(name, after, :after))
+    :constant(name, value) => leaf(name, :other, value, value)
     :sum(name, terms) => {
       children = evaluate_all(name, terms, before, after)
       branch(name, weights.of_sum(movements(children)), children)
@@ -183,8 +185,8 @@ fn look_up(name: Str, values: Values, side: Side) -> Fraction fails Problem {
   values.get(name) else fail Problem { reason: :missing_value, side, names: [name] }
 }
 
-fn leaf(name: Str, take before: Fraction, take after: Fraction, is_input: Bool) -> Node {
-  Node { name, is_input, movement: Movement { before, after }, weights: [], children: [] }
+fn leaf(name: Str, kind: Kind, take before: Fraction, take after: Fraction) -> Node {
+  Node { name, kind, movement: Movement { before, after }, weights: [], children: [] }
 }
 
 fn branch(name: Str, take split: Split, take children: List<Node>) -> Node {
@@ -194,7 +196,7 @@ fn branch(name: Str, take split: Split, take children: List<Node>) -> Node {
     children.map(child => child.movement),
   )
 
-  Node { name, is_input: false, movement: split.movement, weights: split.weights, children }
+  Node { name, kind: :other, movement: split.movement, weights: split.weights, children }
 }
 
 fn movements(nodes: [Node]) -> List<Movement> { nodes.map(node => node.movement) }
@@ -203,8 +205,9 @@ fn movements(nodes: [Node]) -> List<Movement> { nodes.map(node => node.movement)
 // children's weights.
 pub spec fn Node.is_for(self, subject: Subject, before: Values, after: Values) -> Bool {
   inner = subject.children(before, after)
-  @name == subject.label()
-    and @is_input == (subject is :formula(:input(_)))
+  @name == subject.name()
+    and @kind == subject.kind()
+    and subject.has_rowless(@rowless, before, after)
     and @movement.exact() == subject.change(before, after)
     and @weights.size == inner.size
     and @children.size == inner.size

@@ -226,6 +226,11 @@ fn inverse(divisor: Fraction) -> Fraction {
   divisor.reciprocal() else panic("pool has checked each total weight")
 }
 
+pub spec fn exact_status(shift: Shift) -> Status {
+  if Effect.mix.lists(shift) { return :staying }
+  if Effect.new.lists(shift) { :new } else if Effect.gone.lists(shift) { :gone } else { :idle }
+}
+
 pub spec fn Breakdown.follows_table(self, shifts: [Shift]) -> Bool {
   figures = effects.figures_of(shifts)
   @movement.exact() == figures.average

@@ -25,7 +25,8 @@ fn evaluate_average(name: Text, segments: List<Segment>, before: Values, after: 
     fail Problem { reason: :division_by_zero, side, names: [name] }
   }
 
-  average = list_rows(name, breakdown, rows)
+  rowless = rowless_labels(segments, rows)
+  average = Node { ..list_rows(name, breakdown, rows), rowless }
   proof average_is_for(average, name, given, segments, before, after)
   average
 }
@@ -75,7 +76,7 @@ fn evaluate_segment(segment: Segment, before: Values, after: Values) -> Rows fai
 
   first = rate_if_needed(segment, weight.movement.before, before, :before)
   last = rate_if_needed(segment, weight.movement.after, after, :after)
-  Rows { weight, rate: leaf(segment.name, first, last, is_input: false) }
+  Rows { weight, rate: leaf(segment.name, :other, first, last) }
 }
 
 // Works out a rate on one side alone. With no weight it counts for nothing, so zero stands in.
@@ -102,6 +103,18 @@ fn rate_if_needed(segment: Segment, weight: Fraction, values: Values, side: Side
   }
 
   rate.movement.before
+}
+
+fn rowless_labels(segments: [Segment], rows: [Rows]) -> Set<Label> {
+  proved require rows.size == segments.size
+  claim are_rowless(result, segments, rows)
+
+  var rowless = Set<Label>()
+  for at, segment in segments {
+    labels.add_rowless(edit rowless, segment, mix.status_of(rows[at].weight.movement))
+  }
+
+  rowless
 }
 
 fn list_rows(name: Str, take breakdown: Breakdown, take rows: List<Rows>) -> Node {
@@ -155,7 +168,8 @@ fn effect_node(
 }
 
 fn row(name: Str, take child: Node) -> Node {
-  claim result.name == name and not result.is_input and is_in_full(result.weights, 1)
+  claim result.name == name and result.kind is :other and result.rowless.is_empty()
+  claim is_in_full(result.weights, 1)
   claim result.movement == (old child).movement and identical(result.children, [old child])
 
   proof rational.zero_and_one(child.movement.exact_change())
@@ -221,6 +235,14 @@ spec fn are_rows_for(rows: [Rows], segments: [Segment], before: Values, after: V
     and every at, each in rows { each.are_for(segments[at], before, after) }
 }
 
+spec fn are_rowless(rowless: Set<Label>, segments: [Segment], rows: [Rows]) -> Bool {
+  rows.size == segments.size and every label: Label {
+    rowless.has(label) == any at, segment in segments {
+      label.is_rowless_in(segment, mix.exact_status(rows[at].exact()))
+    }
+  }
+}
+
 spec fn Rows.are_for(self, segment: Segment, before: Values, after: Values) -> Bool {
   @exact() == subjects.shift_of(segment, before, after)
     and @weight.is_for(:row(segment.name, segment.weight), before, after)
@@ -231,7 +253,7 @@ spec fn Rows.are_for(self, segment: Segment, before: Values, after: Values) -> B
 // Whether this is the node of an average whose segments have these rows.
 spec fn Node.lists(self, name: Str, rows: [Rows]) -> Bool {
   @name == name
-    and not @is_input
+    and @kind is :other
     and @movement.exact() == effects.averages(shifts_in(rows))
     and is_in_full(@weights, 4)
     and @children.size == 4
@@ -244,7 +266,8 @@ spec fn Node.lists(self, name: Str, rows: [Rows]) -> Bool {
 spec fn Node.is_effect(self, effect: Effect, rows: [Rows]) -> Bool {
   (shifts, split) = (shifts_in(rows), Split { movement: @movement, weights: @weights })
   @name == effect.name
-    and not @is_input
+    and @kind is :other
+    and @rowless.is_empty()
     and mix.is_split_of(split, effect, effects.figures_of(shifts), effect.rows(shifts))
     and identical(@children, nodes_under(effect, rows))
 }

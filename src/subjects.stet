@@ -4,6 +4,8 @@ import ./effects { Effect, Figures, Shift }
 import ./formula as formulas {
   Formula, Segment, Values, changes_of, operands_of, pair_of, result_of,
 }
+import ./labels { Kind, Label }
+import ./mix
 import ./rational { Rational, whole }
 import ./shares { Change }
 
@@ -12,11 +14,39 @@ pub spec type Subject =
   | effect(Effect, List<Segment>)  // One of the four, for an average of all these segments.
   | row(Text, Formula)             // A segment's name, and its weight or its rate.
 
-pub spec fn Subject.label(self) -> Text {
+pub spec fn Subject.name(self) -> Text {
   match self {
     :formula(formula) => formulas.name_of(formula)
     :effect(effect, _) => effect.name
     :row(name, _) => name
+  }
+}
+
+pub spec fn Subject.kind(self) -> Kind {
+  if self is :formula(formula) { labels.kind_of(formula) } else { :other }
+}
+
+// Whether `rowless` is just the labels in this node's own parts that get no row.
+pub spec fn Subject.has_rowless(self, rowless: Set<Label>, before: Values, after: Values) -> Bool {
+  every label: Label { rowless.has(label) == @hides(label, before, after) }
+}
+
+pub spec fn Subject.hides(self, label: Label, before: Values, after: Values) -> Bool {
+  self is :formula(:weighted_average(_, segments))
+    and segments.any(
+      segment => label.is_rowless_in(segment, mix.exact_status(shift_of(segment, before, after)))
+    )
+}
+
+pub spec fn Subject.has_label(self, label: Label, before: Values, after: Values) -> Bool {
+  match self {
+    :formula(formula) => label.is_in(formula)
+    :row(name, formula) => label.matches(name, :other) or label.is_in(formula)
+    :effect(effect, segments) => label.matches(effect.name, @kind())
+      or segments.any(
+        segment => effect.lists(shift_of(segment, before, after))
+          and (label.matches(segment.name, :other) or label.is_in(formula_under(effect, segment)))
+      )
   }
 }
 
@@ -107,6 +137,21 @@ pub proof fn child_has_results(subject: Subject, at: Int, before: Values, after:
   require subject.has_result(before), subject.has_result(after), 0 <= at < inner.size
 
   claim inner[at].has_result(before) and inner[at].has_result(after)
+}
+
+pub proof fn label_is_here_or_below(subject: Subject, label: Label, before: Values, after: Values) {
+  require label.kind is :input
+  claim subject.has_label(label, before, after)
+    == (label.matches(subject.name(), subject.kind())
+      or subject.hides(label, before, after)
+      or subject.children(before, after).any(child => child.has_label(label, before, after)))
+
+  if subject is :effect(effect, segments) {
+    prove subject.has_label(label, before, after)
+      == (label.matches(effect.name, subject.kind())
+        or listed(effect, segments, before, after)
+          .any(segment => row_of(effect, segment).has_label(label, before, after)))
+  }
 }
 
 pub proof fn listed_shifts(effect: Effect, segments: [Segment], before: Values, after: Values) {

@@ -8,7 +8,7 @@ import /src/mix_model { Numbers }
 import /src/model
 import /src/samples { number, over }
 import ./cases { Case, labels, random_case, weight_names }
-import ./plain { joined, name_of, operands_of, operation_of, value_of }
+import ./plain { inputs_of, joined, name_of, operands_of, operation_of, value_of }
 
 // `worth` is what each unit of this node's change adds to the whole result.
 fn expect_as_in_model(found: Contribution, formula: Formula, case: Case, worth: Fraction) {
@@ -157,7 +157,7 @@ test "a name's total is of its input's uses, or else of its outermost nodes, or 
   found = explain(case.formula, case.before, case.after) catch _ { return }
   for name in labels + weight_names + ["mix", "rate", "new", "gone"] {
     uses = uses_of(name, found, case.formula, case)
-    amounts = if uses.is_empty() { outermost(name, found) } else { uses }
+    amounts = if inputs_of(case.formula).has(name) { uses } else { outermost(name, found) }
     expect found.total_for(name)
       == if amounts.is_empty() { none } else { some(model.total(amounts)) }
   }

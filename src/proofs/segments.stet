@@ -111,11 +111,12 @@ proof fn average_is_for(
   after: Values,
 ) {
   require are_rows_for(rows, segments, before, after), have_pairs(segments, before, after)
-  require node.lists(name, rows)
+  require node.lists(name, rows), are_rowless(node.rowless, segments, rows)
   claim node.is_for(:formula(:weighted_average(name, segments)), before, after)
 
   subject: Subject = :formula(:weighted_average(name, segments))
   rows_give_results(rows, segments, before, after)
+  prove subject.has_rowless(node.rowless, before, after)
   prove every at in 0..4 { subject.weight(at, before, after) == whole(1) }
   effect_is_for(node.children[0], :mix, rows, segments, before, after)
   effect_is_for(node.children[1], :rate, rows, segments, before, after)

@@ -1,0 +1,81 @@
+// The names in a formula, and what kind of thing has each one.
+
+import ./formula as formulas { Formula, Segment }
+import ./mix { Status }
+
+// `other` is any node but an input, or a segment.
+pub type Kind = input | other
+
+pub data Label { name: Text, kind: Kind }
+
+// Adds the labels in the parts of a segment that get no row.
+pub fn add_rowless(edit labels: Set<Label>, segment: Segment, status: Status) {
+  claim every label: Label {
+    labels.has(label) == ((old labels).has(label) or label.is_rowless_in(segment, status))
+  }
+
+  if status is not :staying { add_all(edit labels, segment.rate) }
+  if status is :idle {
+    labels.put(Label { name: segment.name, kind: :other })
+    add_all(edit labels, segment.weight)
+  }
+}
+
+fn add_all(edit labels: Set<Label>, formula: Formula) {
+  claim every label: Label {
+    labels.has(label) == ((old labels).has(label) or label.is_in(formula))
+  }
+
+  labels.put(label_of(formula))
+  match formula {
+    :input(_) | :constant(_, _) => {}
+    :sum(_, operands) | :product(_, operands) => for operand in operands {
+      add_all(edit labels, operand)
+    }
+    :difference(_, left, right) | :ratio(_, left, right) => {
+      add_all(edit labels, left)
+      add_all(edit labels, right)
+    }
+    :weighted_average(_, segments) => for segment in segments {
+      add_rowless(edit labels, segment, :idle)
+    }
+  }
+}
+
+fn label_of(formula: Formula) -> Label {
+  match formula {
+    :input(name) => Label { name, kind: :input }
+    :constant(name, _) | :sum(name, _) | :product(name, _) => Label { name, kind: :other }
+    :difference(name, _, _) | :ratio(name, _, _) | :weighted_average(name, _) => Label {
+      name,
+      kind: :other,
+    }
+  }
+}
+
+// Whether anything in the formula has this label. That doesn't depend on any values.
+pub spec fn Label.is_in(self, formula: Formula) -> Bool {
+  if @matches(formulas.name_of(formula), kind_of(formula)) { return true }
+  match formula {
+    :input(_) | :constant(_, _) => false
+    :sum(_, operands) | :product(_, operands) => operands.any(operand => @is_in(operand))
+    :difference(_, left, right) | :ratio(_, left, right) => @is_in(left) or @is_in(right)
+    :weighted_average(_, segments) => segments.any(
+      segment => @matches(segment.name, :other) or @is_in(segment.weight) or @is_in(segment.rate)
+    )
+  }
+}
+
+pub spec fn Label.is_rowless_in(self, segment: Segment, status: Status) -> Bool {
+  match status {
+    :staying => false
+    :new | :gone => @is_in(segment.rate)
+    :idle => @matches(segment.name, :other) or @is_in(segment.weight) or @is_in(segment.rate)
+  }
+}
+
+pub spec fn Label.matches(self, name: Text, kind: Kind) -> Bool { @name == name and @kind == kind }
+
+pub spec fn kind_of(formula: Formula) -> Kind {
+  if formula is :input(_) { :input } else { :other }
+}
