@@ -154,6 +154,36 @@ test "an input with no row has no total, even if a segment has its name" {
   expect renamed.total_for("pro price") is none and renamed.total_for("pro") == number("7/2")
 }
 
+fn customers(first: Str, weight: Str) -> Contribution {
+  explained(average("spend", [first, "returning", "trade"]), [
+    ("{first} weight", weight, weight),
+    ("{first} rate", "10", "8"),
+    ("returning weight", "50", "50"),
+    ("returning rate", "20", "20"),
+    ("trade weight", "0", "100"),
+    ("trade rate", "30", "30"),
+  ])
+}
+
+fn expect_totals(found: Contribution, totals: [(Str, Str)]) {
+  for (name, total) in totals { expect found.total_for(name) == number(total) }
+}
+
+test "a segment called new isn't added to the effect" {
+  expect_totals(customers("new", "50"), [
+    ("new", "-1"),
+    ("returning", "0"),
+    ("trade", "8"),
+    ("rate", "-1"),
+  ])
+  expect_totals(customers("first", "50"), [("first", "-1"), ("new", "8")])
+}
+
+test "a segment with no weight still takes its name from the effect" {
+  found = customers("new", "0")
+  expect found.total_for("new") is none and found.total_for("trade") == number("20/3")
+}
+
 fn channels(web_before: Str, app_before: Str, app_after: Str) -> Contribution {
   segments = ["web", "app"].map(name => Segment {
     name,
