@@ -4,7 +4,7 @@
 import random
 import why_moved { Formula, Fraction, Segment, Values }
 import /src/samples { over }
-import ./plain { joined }
+import ./plain { joined, name_of, operands_of }
 
 const input_names: List<Text> = ["a", "b", "c", "d", "e"]
 pub const labels: List<Text> = input_names + ["f", "g", "h"]
@@ -32,6 +32,35 @@ pub fn random_case(seed: u64, has_averages: Bool = false) -> Case {
   }
 
   Case { formula: around_average(edit rng, 2), before, after }
+}
+
+// Gives a new name to every input, other node and segment that has the old one.
+pub fn Case.rename(edit self, from: Str, to: Str) {
+  rename_in(edit @formula, from, to)
+  if @before.swap_remove(from) is some(value) { @before[to] = value }
+  if @after.swap_remove(from) is some(value) { @after[to] = value }
+}
+
+fn rename_in(edit formula: Formula, from: Str, to: Str) {
+  name: Text = if name_of(formula) == from { to } else { name_of(formula) }
+  var inner = operands_of(formula)
+  for edit operand in inner { rename_in(edit operand, from, to) }
+  formula = match formula {
+    :input(_) => :input(name)
+    :constant(_, value) => :constant(name, value)
+    :sum(_, _) => :sum(name, inner)
+    :product(_, _) => :product(name, inner)
+    :difference(_, _, _) => :difference(name, inner[0], inner[1])
+    :ratio(_, _, _) => :ratio(name, inner[0], inner[1])
+    :weighted_average(_, segments) => :weighted_average(
+      name,
+      List.filled_by(segments.size, at => Segment {
+        name: if segments[at].name == from { to } else { segments[at].name },
+        weight: inner[2 * at],
+        rate: inner[2 * at + 1],
+      }),
+    )
+  }
 }
 
 fn random_value(edit rng: random.Rng) -> Fraction { over(rng.below(17) - 6, rng.below(4) + 1) }

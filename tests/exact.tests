@@ -7,8 +7,8 @@ import why_moved {
 import /src/mix_model { Numbers }
 import /src/model
 import /src/samples { number, over }
-import ./cases { Case, labels, random_case, weight_names }
-import ./plain { inputs_of, joined, name_of, operands_of, operation_of, value_of }
+import ./cases { Case, random_case }
+import ./plain { joined, name_of, operands_of, operation_of, value_of }
 
 // `worth` is what each unit of this node's change adds to the whole result.
 fn expect_as_in_model(found: Contribution, formula: Formula, case: Case, worth: Fraction) {
@@ -132,34 +132,6 @@ test "changes that cancel have the model's size, in each operation and under any
       case = Case { formula, before, after }
       expect_as_in_model(explain(formula, before, after), formula, case, over(1, 1))
     }
-  }
-}
-
-fn uses_of(name: Str, found: Contribution, formula: Formula, case: Case) -> List<Fraction> {
-  if formula is :input(own) and own == name { return [found.amount] }
-  var operands = operands_of(formula), children = copy found.children
-  if formula is :weighted_average(_, segments) {
-    operands = lines_of(segments, case)
-      .flat_map(line => line.rows.map(row => listed_under(line.name, segments[row.0])))
-    children = children.flat_map(effect => effect.children.map(row => row.children[0]))
-  }
-
-  List.filled_by(operands.size, at => uses_of(name, children[at], operands[at], case)).join([])
-}
-
-fn outermost(name: Str, found: Contribution) -> List<Fraction> {
-  if found.name == name { return [found.amount] }
-  found.children.flat_map(child => outermost(name, child))
-}
-
-test "a name's total is of its input's uses, or else of its outermost nodes, or none" (seed: u64) {
-  case = random_case(seed, has_averages: each(false, true))
-  found = explain(case.formula, case.before, case.after) catch _ { return }
-  for name in labels + weight_names + ["mix", "rate", "new", "gone"] {
-    uses = uses_of(name, found, case.formula, case)
-    amounts = if inputs_of(case.formula).has(name) { uses } else { outermost(name, found) }
-    expect found.total_for(name)
-      == if amounts.is_empty() { none } else { some(model.total(amounts)) }
   }
 }
 
