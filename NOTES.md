@@ -30,6 +30,5 @@ None.
 - Segments may share a name, and each keeps its own rows.
 - The rounded total is the exact change rounded once. It may differ from the rounded new result minus the rounded old one.
 - The count in `other (195)` is of the siblings that it replaces, and not of the rows under them. A row of the caller's that's called `other` is treated like any row.
-- `total_for` doesn't count a group that's inside another of the same name. It treats `mix`, `rate`, `new`, `gone` and the segments' rows as groups, so a staying segment's total is that of its two rows.
 - Two contributions are `==` only if their parts with no row have the same names too, since those decide what a name means.
 - The limit on digits applies to a numerator and a denominator separately, and counts leading and trailing zeros. It also limits the power of ten that a decimal's last digit stands for, so `1e5000` is read and `1e5001` isn't.

@@ -43,7 +43,7 @@ A `Formula` is a tree of these. Each node's name labels its contribution.
 |-|-|
 | `parse_values(pairs)` | `Values`, which is a `Map<Text, Fraction>`. It reads `12`, `-0.025`, `1.5e6` or `2/3`, and fails with `BadValue` for other text or a repeated name. |
 | `explain(formula, before, after)` | A tree of `Contribution`. Each has a `name`, `is_input`, its own values `before` and `after`, an `amount` in the units of the whole result, and `children`. |
-| `contribution.total_for(name)` | An input's total over all the places where it appears. If no input in the tree has that name, it's the total for the other nodes that do, or none if there aren't any. |
+| `contribution.total_for(name)` | The total of the rows for an input, another node, a segment or an effect, as in [Totals by name](#totals-by-name). |
 | `contribution.round(places)` | A tree of `Rounded`, which prints as a table. Each has a `name`, `units` (1250 for 12.50), `places`, `amount_text()` and `children`. |
 | `contribution.short_table(places, keep)` | A tree of `Rounded` with just the `keep` biggest movers in each list, and a row for the rest. |
 
@@ -117,6 +117,13 @@ Below, 0 means before and 1 after. R is the average and T its total weight. Over
 | `gone` | R0, C0 | (rate0 − C0) / T0 |
 
 A negative weight is a problem at its segment, and a total weight of zero is a division by zero at the average. A problem's `names` include the segment's, and its `path` has the segment's position, then 0 for the weight or 1 for the rate.
+
+## Totals by name
+`total_for(name)` follows these rules, so what a name means in a formula never depends on the values.
+- If the formula has an input of that name, the name means the input. Otherwise it means any of your other nodes and segments that have it. Only if there's none of those does it mean one of the four effects: `mix`, `rate`, `new` or `gone`.
+- That includes parts of the formula that get no row: a new or gone segment's rate, and a segment with no weight on either side, with all that's in them.
+- The total is that of the rows for what the name means, such as a staying segment's two. If it has no row, the total is none. A row inside another that's counted isn't counted again.
+- Asked of an inner row, only that row and what's under it are considered. A part with no row counts as directly under its weighted average.
 
 ## Showing just the biggest movers
 For that revenue, `exact.short_table(2, keep: 2)` prints:

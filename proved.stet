@@ -175,6 +175,21 @@ proof fn zero_in_total(
   rational.zero_and_one(whole(exact.children.size))
 }
 
+// What a name means to `total_for` depends on the formula alone, and never on the values.
+pub proof fn meaning_ignores_values(formula: Formula, before: Values, after: Values, name: Text) {
+  spec is_input = Label { name, kind: :input }.is_in(formula)
+  spec is_other = Label { name, kind: :other }.is_in(formula)
+  claim if explain(formula, before, after) returns exact {
+    contribution.meaning_of(exact, name).kind
+      == if is_input { :input } else if is_other { :other } else { :effect }
+  }
+
+  if explain(formula, before, after) returns exact {
+    contribution.keeps_labels(exact, :formula(formula), before, after, Label { name, kind: :input })
+    contribution.keeps_labels(exact, :formula(formula), before, after, Label { name, kind: :other })
+  }
+}
+
 // Each operand's share is its average effect over all the orders in which it and its siblings could
 // have changed. That holds inside a weighted average's weights and rates too.
 pub proof fn shares_are_averages(formula: Formula, before: Values, after: Values) {

@@ -77,7 +77,8 @@ fn pass_down(node: Node, worth: Fraction) -> Contribution {
 }
 
 // Adds up the rows for what a name means, in this row and under it. It means an input if there's
-// one of that name, even in a part of the formula that gets no row, and otherwise the other nodes.
+// one of that name, even in a part of the formula that gets no row, and otherwise any other nodes
+// and segments that have it. Only if there's none of those does it mean mix, rate, new or gone.
 //
 // A row inside another that's counted isn't counted again. Returns none if there's no row to count.
 pub fn Contribution.total_for(self, name: Str) -> Fraction? {
@@ -86,7 +87,10 @@ pub fn Contribution.total_for(self, name: Str) -> Fraction? {
   claim value_or_zero(result) == total_of(self, meant)
 
   inputs = @search(Label { name, kind: :input })
-  if inputs.is_found { inputs.total } else { @search(Label { name, kind: :other }).total }
+  if inputs.is_found { return inputs.total }
+  others = @search(Label { name, kind: :other })
+  if others.is_found { return others.total }
+  @search(Label { name, kind: :effect }).total
 }
 
 // A label that's only in parts with no row is found, and has no total.
@@ -149,8 +153,9 @@ pub spec fn amounts_of(nodes: [Contribution]) -> [Rational] {
 }
 
 pub spec fn meaning_of(row: Contribution, name: Text) -> Label {
-  input = Label { name, kind: :input }
-  if has_label(row, input) { input } else { Label { name, kind: :other } }
+  (input, other) = (Label { name, kind: :input }, Label { name, kind: :other })
+  if has_label(row, input) { return input }
+  if has_label(row, other) { other } else { Label { name, kind: :effect } }
 }
 
 // Whether this row or anything under it has the label, even a part that gets no row.
@@ -252,7 +257,7 @@ pub proof fn follows_formula(
   }
 }
 
-// The tree has all of its subject's labels, whichever parts got rows.
+// Apart from the effects, the tree has just its subject's labels, whichever parts got rows.
 pub proof fn keeps_labels(
   found: Contribution,
   subject: Subject,
@@ -260,7 +265,7 @@ pub proof fn keeps_labels(
   after: Values,
   label: Label,
 ) {
-  require describes(found, subject, before, after), label.kind is :input
+  require describes(found, subject, before, after), label.kind is not :effect
   claim has_label(found, label) == subject.has_label(label, before, after)
 
   inner = subject.children(before, after)

@@ -3,8 +3,8 @@
 import ./formula as formulas { Formula, Segment }
 import ./mix { Status }
 
-// `other` is any node but an input, or a segment.
-pub type Kind = input | other
+// `other` is for the caller's other nodes and segments, and `effect` for mix, rate, new and gone.
+pub type Kind = input | other | effect
 
 pub data Label { name: Text, kind: Kind }
 

@@ -164,7 +164,7 @@ fn effect_node(
   claim result.is_effect(effect, rows)
 
   proof effect_adds_up(effect, split, rows)
-  branch(effect.name, split, children)
+  Node { ..branch(effect.name, split, children), kind: :effect }
 }
 
 fn row(name: Str, take child: Node) -> Node {
@@ -266,7 +266,7 @@ spec fn Node.lists(self, name: Str, rows: [Rows]) -> Bool {
 spec fn Node.is_effect(self, effect: Effect, rows: [Rows]) -> Bool {
   (shifts, split) = (shifts_in(rows), Split { movement: @movement, weights: @weights })
   @name == effect.name
-    and @kind is :other
+    and @kind is :effect
     and @rowless.is_empty()
     and mix.is_split_of(split, effect, effects.figures_of(shifts), effect.rows(shifts))
     and identical(@children, nodes_under(effect, rows))

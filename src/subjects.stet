@@ -23,7 +23,11 @@ pub spec fn Subject.name(self) -> Text {
 }
 
 pub spec fn Subject.kind(self) -> Kind {
-  if self is :formula(formula) { labels.kind_of(formula) } else { :other }
+  match self {
+    :formula(formula) => labels.kind_of(formula)
+    :effect(_, _) => :effect
+    :row(_, _) => :other
+  }
 }
 
 // Whether `rowless` is just the labels in this node's own parts that get no row.
@@ -140,7 +144,7 @@ pub proof fn child_has_results(subject: Subject, at: Int, before: Values, after:
 }
 
 pub proof fn label_is_here_or_below(subject: Subject, label: Label, before: Values, after: Values) {
-  require label.kind is :input
+  require label.kind is not :effect
   claim subject.has_label(label, before, after)
     == (label.matches(subject.name(), subject.kind())
       or subject.hides(label, before, after)
