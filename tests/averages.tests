@@ -184,6 +184,35 @@ test "a segment with no weight still takes its name from the effect" {
   expect found.total_for("new") is none and found.total_for("trade") == number("20/3")
 }
 
+const regional_sales = [
+  ("west weight", "100", "100"),
+  ("west rate", "15", "15"),
+  ("east weight", "100", "100"),
+  ("a weight", "80", "20"),
+  ("a rate", "10", "10"),
+  ("b weight", "20", "80"),
+  ("b rate", "20", "20"),
+]
+
+test "an effect inside another isn't counted" {
+  regions: List<Segment> = [
+    Segment { name: "west", weight: :input("west weight"), rate: :input("west rate") },
+    Segment { name: "east", weight: :input("east weight"), rate: average("inner", ["a", "b"]) },
+  ]
+
+  found = explained(:weighted_average("outer", regions), regional_sales)
+  expect_totals(found, [("mix", "0"), ("rate", "3"), ("new", "0"), ("gone", "0")])
+  expect_totals(found, [("a", "3/2"), ("b", "3/2")])
+  expect_totals(found.children[1].children[1].children[0], [("mix", "3"), ("rate", "0")])
+  expect found.children[1].total_for("mix") is none
+}
+
+test "averages side by side each count, even if one has an effect's name" {
+  (name, rate) = each(("first", "0"), ("rate", "6"))
+  both: Formula = :sum("both", [average(name, ["a", "b"]), average("second", ["a", "b"])])
+  expect_totals(explained(both, regional_sales), [("both", "12"), ("mix", "12"), ("rate", rate)])
+}
+
 fn channels(web_before: Str, app_before: Str, app_after: Str) -> Contribution {
   segments = ["web", "app"].map(name => Segment {
     name,
