@@ -359,7 +359,7 @@ pub proof fn moves_reach_segments(name: Text, a: Text, b: Text) {
 }
 
 // If the staying weights all change by one factor, mix is exactly zero. `explain` claims
-// `describes` of every node, so this and the next hold wherever an average appears.
+// `describes` of every node, so this and the next two hold wherever an average appears.
 pub proof fn one_factor_is_no_mix(
   found: Contribution,
   name: Text,
@@ -410,6 +410,33 @@ pub proof fn one_step_is_all_rate(
 
   effects.one_step_is_all_rate(subjects.shifts_of(segments, before, after), step)
   prove describes(found.children[1], :effect(:rate, segments), before, after)
+}
+
+// An average's totals for the four effects add up to its amount, if it uses none of those names.
+pub proof fn effect_totals_add_up(
+  found: Contribution,
+  name: Text,
+  segments: List<Segment>,
+  before: Values,
+  after: Values,
+) {
+  spec average = Formula.weighted_average(name, segments)
+
+  require describes(found, :formula(average), before, after)
+  require every label: Label {
+    if label.is_in(average) { not ["mix", "rate", "new", "gone"].has(label.name) }
+  }
+
+  claim if found.total_for("mix") returns mix
+      and found.total_for("rate") returns rate
+      and found.total_for("new") returns new
+      and found.total_for("gone") returns gone {
+    mix is some(a)
+      and rate is some(b)
+      and new is some(c)
+      and gone is some(d)
+      and rational.sum_of([a.value(), b.value(), c.value(), d.value()]) == found.amount.value()
+  }
 }
 
 spec fn stays(segment: Segment, before: Values, after: Values) -> Bool {

@@ -59,6 +59,7 @@ fn Part.has(self, name: Str, role: Role) -> Bool {
 
 fn Part.amounts(self, found: Contribution, name: Str, role: Role) -> List<Fraction> {
   if @name == name and @role == role { return [found.amount] }
+  if role is :effect and @role is :effect { return [] }
   List.filled_by(@rows.size, at => @rows[at].amounts(found.children[at], name, role)).join([])
 }
 
@@ -107,4 +108,18 @@ test "all the inputs' totals add up to the whole change, and unchanged ones add 
       expect total.is_zero()
     }
   }
+}
+
+fn expect_effects_to_add_up(found: Contribution) {
+  if found.children.map(child => child.name) == effects {
+    expect model.total(effects.filter_map(name => found.total_for(name))) == found.amount
+  }
+
+  for child in found.children { expect_effects_to_add_up(child) }
+}
+
+test "each average's totals for the four effects add up to its amount" (seed: u64) {
+  case = random_case(seed, has_averages: true)
+  found = explain(case.formula, case.before, case.after) catch _ { return }
+  expect_effects_to_add_up(found)
 }
