@@ -16,6 +16,7 @@ None.
 10. If a short table leaves nothing out, it equals the full one.
 11. The totals of all of a formula's inputs add up to the whole change.
 12. What a name means in a formula never depends on the values.
+13. A weighted average's totals for the four effects add up to its amount, if the caller uses none of those names.
 
 ## Other rules
 - A share passes down a level by multiplying the children's shares by what one unit of their parent's change is worth in the result. That holds even if the parent didn't move. A unit of a denominator that didn't move is worth its slope, which is minus the average numerator over the denominator squared.

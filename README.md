@@ -123,6 +123,7 @@ A negative weight is a problem at its segment, and a total weight of zero is a d
 - If the formula has an input of that name, the name means the input. Otherwise it means any of your other nodes and segments that have it. Only if there's none of those does it mean one of the four effects: `mix`, `rate`, `new` or `gone`.
 - That includes parts of the formula that get no row: a new or gone segment's rate, and a segment with no weight on either side, with all that's in them.
 - The total is that of the rows for what the name means, such as a staying segment's two. If it has no row, the total is none. A row inside another that's counted isn't counted again.
+- An effect that's inside any other effect isn't counted. So a weighted average's four totals add up to its amount, if you use none of those names.
 - Asked of an inner row, only that row and what's under it are considered. A part with no row counts as directly under its weighted average.
 
 ## Showing just the biggest movers

@@ -437,6 +437,49 @@ pub proof fn effect_totals_add_up(
       and gone is some(d)
       and rational.sum_of([a.value(), b.value(), c.value(), d.value()]) == found.amount.value()
   }
+
+  effect_is_its_total(found, average, 0, Label { name: "mix", kind: :effect }, before, after)
+  effect_is_its_total(found, average, 1, Label { name: "rate", kind: :effect }, before, after)
+  effect_is_its_total(found, average, 2, Label { name: "new", kind: :effect }, before, after)
+  effect_is_its_total(found, average, 3, Label { name: "gone", kind: :effect }, before, after)
+  amounts = contribution.amounts_of(found.children)
+  prove amounts == [amounts[0], amounts[1], amounts[2], amounts[3]]
+}
+
+proof fn effect_is_its_total(
+  found: Contribution,
+  average: Formula,
+  at: Int,
+  label: Label,
+  before: Values,
+  after: Values,
+) {
+  require average is :weighted_average(_, _), describes(found, :formula(average), before, after)
+  require 0 <= at < 4, label.matches(["mix", "rate", "new", "gone"][at], :effect)
+  require not Label { ..label, kind: :input }.is_in(average),
+    not Label { ..label, kind: :other }.is_in(average)
+  claim found.children.size == 4 and contribution.meaning_of(found, label.name) == label
+  claim has_row(found, label) and total_of(found, label) == found.children[at].amount.value()
+
+  inner = Subject.formula(average).children(before, after)
+  contribution.keeps_labels(found, :formula(average), before, after, Label {
+    ..label,
+    kind: :input,
+  })
+
+  contribution.keeps_labels(found, :formula(average), before, after, Label {
+    ..label,
+    kind: :other,
+  })
+
+  prove every i, child in found.children {
+    has_row(child, label) == (i == at)
+      and total_of(child, label) == if i == at { child.amount.value() } else { whole(0) }
+  } by {
+    prove describes(child, inner[i], before, after)
+  }
+
+  rational.sum_one_term(found.children.map(child => total_of(child, label)), at)
 }
 
 spec fn stays(segment: Segment, before: Values, after: Values) -> Bool {

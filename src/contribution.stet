@@ -80,7 +80,8 @@ fn pass_down(node: Node, worth: Fraction) -> Contribution {
 // one of that name, even in a part of the formula that gets no row, and otherwise any other nodes
 // and segments that have it. Only if there's none of those does it mean mix, rate, new or gone.
 //
-// A row inside another that's counted isn't counted again. Returns none if there's no row to count.
+// A row inside another that's counted isn't counted again, and nor is an effect inside any other
+// effect. Returns none if there's no row to count.
 pub fn Contribution.total_for(self, name: Str) -> Fraction? {
   spec meant = meaning_of(self, name)
   claim (result is not none) == has_row(self, meant)
@@ -97,7 +98,7 @@ pub fn Contribution.total_for(self, name: Str) -> Fraction? {
 data Search { is_found: Bool, total: Fraction? }
 
 fn Contribution.search(self, label: Label) -> Search {
-  claim result.is_found == has_label(self, label)
+  claim if label.kind is not :effect { result.is_found == has_label(self, label) }
   claim (result.total is not none) == has_row(self, label)
   claim value_or_zero(result.total) == total_of(self, label)
 
@@ -105,11 +106,15 @@ fn Contribution.search(self, label: Label) -> Search {
     return Search { is_found: true, total: @amount }
   }
 
+  if @kind is :effect and label.kind is :effect { return Search { is_found: false, total: none } }
+
   spec totals = @children.map(child => total_of(child, label))
   var is_found = @rowless.has(label), total: Fraction? = none
   for at, child in @children {
-    invariant is_found
-      == (@rowless.has(label) or @children[..at].any(done => has_label(done, label)))
+    invariant if label.kind is not :effect {
+      is_found == (@rowless.has(label) or @children[..at].any(done => has_label(done, label)))
+    }
+
     invariant (total is not none) == @children[..at].any(done => has_row(done, label))
     invariant value_or_zero(total) == sum_of(totals[..at])
 
@@ -166,13 +171,19 @@ pub spec fn has_label(row: Contribution, label: Label) -> Bool {
 }
 
 pub spec fn has_row(row: Contribution, label: Label) -> Bool {
-  label.matches(row.name, row.kind) or row.children.any(child => has_row(child, label))
+  label.matches(row.name, row.kind)
+    or (counts_inside(row, label) and row.children.any(child => has_row(child, label)))
 }
 
 // The sum of the amounts of the outermost rows with this label.
 pub spec fn total_of(row: Contribution, label: Label) -> Rational {
   if label.matches(row.name, row.kind) { return row.amount.value() }
+  if not counts_inside(row, label) { return whole(0) }
   sum_of(row.children.map(child => total_of(child, label)))
+}
+
+spec fn counts_inside(row: Contribution, label: Label) -> Bool {
+  row.kind is not :effect or label.kind is not :effect
 }
 
 spec fn value_or_zero(number: Fraction?) -> Rational {
