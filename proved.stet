@@ -1,11 +1,13 @@
 // The promises of SPEC.md in a caller's own terms, proved of the real `explain` and `round`.
 
 import ./why_moved { Contribution, Formula, Rounded, Segment, Values, explain }
-import ./src/contribution { describes, has_row, is_weighted, total_of }
+import ./src/contribution {
+  describes, has_label, has_row, is_weighted, keeps_labels, meaning_of, total_of,
+}
 import ./src/effects { Effect }
 import ./src/formula as formulas { operands_of, result_of }
 import ./src/labels { Label }
-import ./src/rational { Rational, whole }
+import ./src/rational { Rational, sum_of, whole }
 import ./src/reordering { Explained, Moves }
 import ./src/shares
 import ./src/subjects { Subject }
@@ -97,7 +99,7 @@ pub proof fn unchanged_inputs_total_zero(
   }
 
   if explain(formula, before, after) returns exact {
-    contribution.keeps_labels(exact, :formula(formula), before, after, Label { name, kind: :input })
+    keeps_labels(exact, :formula(formula), before, after, Label { name, kind: :input })
     zero_in_total(:formula(formula), before, after, name, exact)
   }
 }
@@ -175,18 +177,90 @@ proof fn zero_in_total(
   rational.zero_and_one(whole(exact.children.size))
 }
 
+// The totals of all of a formula's inputs add up to the whole change. `total_for` claims to return
+// `total_of` what a name means, or none in place of zero if there's no row.
+pub proof fn input_totals_add_up(formula: Formula, before: Values, after: Values, inputs: [Label]) {
+  require inputs.all_distinct(input => input)
+  require every label: Label {
+    inputs.has(label) == (label.kind is :input and label.is_in(formula))
+  }
+
+  claim if explain(formula, before, after) returns exact {
+    sum_of(inputs.map(input => total_of(exact, meaning_of(exact, input.name))))
+      == exact.amount.value()
+  }
+
+  if explain(formula, before, after) returns exact {
+    prove every label: Label {
+      if label.kind is :input { has_label(exact, label) == inputs.has(label) }
+    } by {
+      if label.kind is :input { keeps_labels(exact, :formula(formula), before, after, label) }
+    }
+
+    prove inputs.map(input => total_of(exact, meaning_of(exact, input.name)))
+      == inputs.map(input => total_of(exact, input))
+    inputs_make_up_row(exact, inputs)
+  }
+}
+
+proof fn inputs_make_up_row(row: Contribution, inputs: [Label]) {
+  require inputs.all_distinct(input => input), every input in inputs { input.kind is :input }
+  require every label: Label {
+    if label.kind is :input and has_label(row, label) { inputs.has(label) }
+  }
+
+  claim sum_of(inputs.map(input => total_of(row, input))) == row.amount.value()
+
+  own = contribution.label_of(row)
+  if own.kind is :input {
+    prove has_label(row, own)
+    if inputs.find(own) is some(at) {
+      rational.sum_one_term(inputs.map(input => total_of(row, input)), at)
+    }
+  } else {
+    prove every child in row.children {
+      sum_of(inputs.map(input => total_of(child, input))) == child.amount.value()
+    } by {
+      inputs_make_up_row(child, inputs)
+    }
+
+    inputs_make_up_rows(row.children, inputs, inputs.map(input => total_of(row, input)))
+  }
+}
+
+proof fn inputs_make_up_rows(rows: [Contribution], inputs: [Label], totals: [Rational]) {
+  require every row in rows {
+    sum_of(inputs.map(input => total_of(row, input))) == row.amount.value()
+  }
+
+  require totals.size == inputs.size
+  require every at, input in inputs { totals[at] == sum_of(rows.map(row => total_of(row, input))) }
+  decreases rows.size
+  claim sum_of(totals) == sum_of(contribution.amounts_of(rows))
+
+  if rows.last() is some(last) {
+    rest = rows[..rows.size - 1]
+    earlier = inputs.map(input => sum_of(rest.map(row => total_of(row, input))))
+    inputs_make_up_rows(rest, inputs, earlier)
+    rational.sum_in_step(earlier, inputs.map(input => total_of(last, input)), totals)
+  } else {
+    rational.sum_equal_terms(totals, whole(0))
+    rational.zero_and_one(whole(totals.size))
+  }
+}
+
 // What a name means to `total_for` depends on the formula alone, and never on the values.
 pub proof fn meaning_ignores_values(formula: Formula, before: Values, after: Values, name: Text) {
   spec is_input = Label { name, kind: :input }.is_in(formula)
   spec is_other = Label { name, kind: :other }.is_in(formula)
   claim if explain(formula, before, after) returns exact {
-    contribution.meaning_of(exact, name).kind
+    meaning_of(exact, name).kind
       == if is_input { :input } else if is_other { :other } else { :effect }
   }
 
   if explain(formula, before, after) returns exact {
-    contribution.keeps_labels(exact, :formula(formula), before, after, Label { name, kind: :input })
-    contribution.keeps_labels(exact, :formula(formula), before, after, Label { name, kind: :other })
+    keeps_labels(exact, :formula(formula), before, after, Label { name, kind: :input })
+    keeps_labels(exact, :formula(formula), before, after, Label { name, kind: :other })
   }
 }
 
@@ -435,7 +509,7 @@ pub proof fn effect_totals_add_up(
       and rate is some(b)
       and new is some(c)
       and gone is some(d)
-      and rational.sum_of([a.value(), b.value(), c.value(), d.value()]) == found.amount.value()
+      and sum_of([a.value(), b.value(), c.value(), d.value()]) == found.amount.value()
   }
 
   effect_is_its_total(found, average, 0, Label { name: "mix", kind: :effect }, before, after)
@@ -458,19 +532,13 @@ proof fn effect_is_its_total(
   require 0 <= at < 4, label.matches(["mix", "rate", "new", "gone"][at], :effect)
   require not Label { ..label, kind: :input }.is_in(average),
     not Label { ..label, kind: :other }.is_in(average)
-  claim found.children.size == 4 and contribution.meaning_of(found, label.name) == label
+  claim found.children.size == 4 and meaning_of(found, label.name) == label
   claim has_row(found, label) and total_of(found, label) == found.children[at].amount.value()
 
   inner = Subject.formula(average).children(before, after)
-  contribution.keeps_labels(found, :formula(average), before, after, Label {
-    ..label,
-    kind: :input,
-  })
+  keeps_labels(found, :formula(average), before, after, Label { ..label, kind: :input })
 
-  contribution.keeps_labels(found, :formula(average), before, after, Label {
-    ..label,
-    kind: :other,
-  })
+  keeps_labels(found, :formula(average), before, after, Label { ..label, kind: :other })
 
   prove every i, child in found.children {
     has_row(child, label) == (i == at)

@@ -25,8 +25,12 @@ pub type Contribution {
   // For a weighted average, the labels in its parts that get no row.
   rowless: Set<Label>,
 }
-  // Children add up exactly to their parent.
-  claim @children.is_empty() or sum_of(amounts_of(@children)) == @amount.value()
+  // Children add up exactly to their parent, and only an input has an amount without them.
+  claim if @kind is :input {
+    @children.is_empty()
+  } else {
+    sum_of(amounts_of(@children)) == @amount.value()
+  }
   // What didn't change gets zero.
   claim if @before.value() == @after.value() { @amount.value() == whole(0) }
 
@@ -162,6 +166,8 @@ pub spec fn meaning_of(row: Contribution, name: Text) -> Label {
   if has_label(row, input) { return input }
   if has_label(row, other) { other } else { Label { name, kind: :effect } }
 }
+
+pub spec fn label_of(row: Contribution) -> Label { Label { name: row.name, kind: row.kind } }
 
 // Whether this row or anything under it has the label, even a part that gets no row.
 pub spec fn has_label(row: Contribution, label: Label) -> Bool {

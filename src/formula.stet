@@ -66,8 +66,11 @@ pub type Node {
   // For a weighted average, the labels in its parts that get no row.
   pub readonly rowless: Set<Label> = Set(),
 }
-  claim @children.is_empty()
-    or weights.adds_up(@movement, @weights, @children.map(child => child.movement))
+  claim if @kind is :input {
+    @children.is_empty()
+  } else {
+    weights.adds_up(@movement, @weights, @children.map(child => child.movement))
+  }
 
 pub fn evaluate(formula: Formula, before: Values, after: Values) -> Node fails Problem {
   claim succeeds == (has_result(formula, before) and has_result(formula, after))
@@ -81,8 +84,8 @@ pub fn evaluate(formula: Formula, before: Values, after: Values) -> Node fails P
   }
 
   match formula {
-    :input(name) => leaf(name, :input, look_up(name, before, :before), look_up(name, after, :after))
-    :constant(name, value) => leaf(name, :other, value, value)
+    :input(name) => input(name, look_up(name, before, :before), look_up(name, after, :after))
+    :constant(name, value) => constant(name, value)
     :sum(name, terms) => {
       children = evaluate_all(name, terms, before, after)
       branch(name, weights.of_sum(movements(children)), children)
@@ -185,8 +188,13 @@ fn look_up(name: Str, values: Values, side: Side) -> Fraction fails Problem {
   values.get(name) else fail Problem { reason: :missing_value, side, names: [name] }
 }
 
-fn leaf(name: Str, kind: Kind, take before: Fraction, take after: Fraction) -> Node {
-  Node { name, kind, movement: Movement { before, after }, weights: [], children: [] }
+fn input(name: Str, take before: Fraction, take after: Fraction) -> Node {
+  Node { name, kind: :input, movement: Movement { before, after }, weights: [], children: [] }
+}
+
+fn constant(name: Str, value: Fraction) -> Node {
+  proof rational.zero_and_one(value.value())
+  branch(name, Split { movement: Movement { before: value, after: value }, weights: [] }, [])
 }
 
 fn branch(name: Str, take split: Split, take children: List<Node>) -> Node {

@@ -76,7 +76,9 @@ fn evaluate_segment(segment: Segment, before: Values, after: Values) -> Rows fai
 
   first = rate_if_needed(segment, weight.movement.before, before, :before)
   last = rate_if_needed(segment, weight.movement.after, after, :after)
-  Rows { weight, rate: leaf(segment.name, :other, first, last) }
+
+  // This rate gets no row, so only its values matter.
+  Rows { weight, rate: input(segment.name, first, last) }
 }
 
 // Works out a rate on one side alone. With no weight it counts for nothing, so zero stands in.
