@@ -2,11 +2,14 @@
 
 import random
 import tasks
-import why_moved { Contribution, Formula, Fraction, Segment, Values, explain, parse_values }
+import why_moved {
+  Contribution, Formula, Fraction, Rounded, Segment, Values, explain, parse_values,
+}
 
 fn main() {
   check_wide_sum()
   check_wide_product()
+  check_fixed_interest()
   check_deep_formula()
   for largest_step in [1, 10, 100_000] { check_long_fractions(largest_step) }
   check_many_segments(has_ratios: false, limit: 3s)
@@ -40,6 +43,20 @@ fn check_wide_product() {
   for at in 1..1000 {
     check(shares[at - 1].compare(shares[at]) > 0, "a wide product's shares")
   }
+}
+
+fn check_fixed_interest() {
+  before = parse_values([("principal", "1000"), ("p", "1"), ("q", "1")])
+  after = parse_values([("principal", "1200"), ("p", "2"), ("q", "0")])
+  var factors =
+    [Formula.input("principal")] + List.filled(3650, Formula.constant("day", number("1.0001")))
+  (_, shown) = explain_within(5s, :product("balance", factors), before, after, "fixed interest")
+  check(figures_under(shown) == "288.10" + " 0.00".repeat(3650), "fixed interest")
+
+  factors.push(:sum("both", [:input("p"), :input("q")]))
+  (_, doubled) = explain_within(5s, :product("balance", factors), before, after, "doubled interest")
+  check(figures_under(doubled) == "576.20" + " 0.00".repeat(3651), "doubled interest")
+  check(figures_under(doubled.children[3651]) == "1584.54 -1584.54", "changes that cancel")
 }
 
 fn check_deep_formula() {
@@ -124,20 +141,35 @@ fn check_many_segments(has_ratios: Bool, limit: Duration) {
   }
 
   formula: Formula = :weighted_average("price", segments)
-  limits = tasks.Limits { cpu: :total(limit) }
-  (exact, shown) = tasks.isolated(limits: limits, () => {
-    found = explain(formula, before, after)
-    figures = found.round(2)
-    (found, figures)
-  }) catch tasks.StopReport(_) {
-    fail WrongAnswer { about: "the time for many segments" }
-  }
-
+  (exact, shown) = explain_within(limit, formula, before, after, "many segments")
   rows = shown.children.map(effect => effect.children.size)
   check(rows == [9000, 9000, 500, 500], "the rows of many segments")
   check(shown.children[1].amount_text() == "1.00", "the rate of many segments")
   check_short_table_time(exact, [5, 4500], "the short table of many segments")
 }
+
+// Explains a formula and rounds it to two places, with a limit on CPU time.
+fn explain_within(
+  limit: Duration,
+  formula: Formula,
+  before: Values,
+  after: Values,
+  about: Str,
+) -> (Contribution, Rounded) {
+  tasks.isolated(limits: tasks.Limits { cpu: :total(limit) }, () => {
+    exact = explain(formula, before, after)
+    shown = exact.round(2)
+    (exact, shown)
+  }) catch tasks.StopReport(_) {
+    fail WrongAnswer { about: "the time for {about}" }
+  }
+}
+
+fn figures_under(parent: Rounded) -> Text {
+  parent.children.map(child => child.amount_text()).join(" ")
+}
+
+fn number(text: Str) -> Fraction { Fraction.parse(text) else panic("not a number") }
 
 fn explain_doubling(formula: Formula) -> Contribution {
   explain(formula, parse_values([("x", "1/3")]), parse_values([("x", "2/3")]))
