@@ -10,6 +10,7 @@ fn main() {
   check_wide_sum()
   check_wide_product()
   check_fixed_interest()
+  for kind in Steady.all { check_steady_factors(kind) }
   check_deep_formula()
   for largest_step in [1, 10, 100_000] { check_long_fractions(largest_step) }
   check_many_segments(has_ratios: false, limit: 3s)
@@ -57,6 +58,52 @@ fn check_fixed_interest() {
   (_, doubled) = explain_within(5s, :product("balance", factors), before, after, "doubled interest")
   check(figures_under(doubled) == "576.20" + " 0.00".repeat(3651), "doubled interest")
   check(figures_under(doubled.children[3651]) == "1584.54 -1584.54", "changes that cancel")
+}
+
+// The kinds of factor that don't move. In the last two, changes cancel.
+type Steady = constant | input | ratio | average | canceling | zero
+
+// Ten years of unlike daily factors, wherever their product stands. The limit on CPU time is
+// about five times what the slowest takes.
+fn check_steady_factors(kind: Steady) {
+  var before = parse_values([("x", "1000"), ("weight", "0")])
+  var after = parse_values([("x", "1200"), ("weight", "1")])
+  var days = List<Formula>(), rng = random.new(1)
+  for day in 0..3650 {
+    // Changes that cancel each get a long amount of their own, so those have fewer digits.
+    growth = number((1.0 + rng.float() / 100.0).to_fixed(if kind is :canceling { 4 } else { 16 }))
+    before["{day}"] = growth
+    after["{day}"] = growth
+    days.push(steady_factor(kind, :input("{day}"), growth))
+  }
+
+  x: Formula = :input("x")
+  balance: Formula = :product("balance", [x] + days)
+  var formulas: List<Formula> = [
+    balance,
+    :product("several that moved", days + List.filled(30, x)),
+    :weighted_average("a new segment's rate", [
+      Segment { name: "old", weight: x, rate: x },
+      Segment { name: "fund", weight: :input("weight"), rate: balance },
+    ]),
+  ]
+
+  if kind is not :zero { formulas.push(:ratio("a denominator", x, balance)) }
+  for at, formula in formulas {
+    _ = explain_within(20s, formula, before, after, "{kind.name} factors in formula {at}")
+  }
+}
+
+fn steady_factor(kind: Steady, input: Formula, growth: Fraction) -> Formula {
+  x: Formula = :input("x")
+  match kind {
+    :constant => :constant("day", growth)
+    :input => input
+    :ratio => :ratio("day", input, :constant("fee", number("1.0001")))
+    :average => :weighted_average("day", [Segment { name: "all", weight: input, rate: input }])
+    :canceling => :difference("day", :sum("in", [input, x]), x)
+    :zero => :difference("day", x, x)
+  }
 }
 
 fn check_deep_formula() {
