@@ -69,6 +69,7 @@ pub fn explain(formula: Formula, before: Values, after: Values) -> Contribution 
     before,
     after,
     rational.whole(1),
+    rational.whole(1),
   )
   found
 }

@@ -89,6 +89,12 @@ fn check_steady_factors(kind: Steady) {
   ]
 
   if kind is not :zero { formulas.push(:ratio("a denominator", x, balance)) }
+  if kind is not :canceling {
+    var running = copy x
+    for day in days { running = :product("two at a time", [running, day]) }
+    formulas.push(running)
+  }
+
   for at, formula in formulas {
     _ = explain_within(20s, formula, before, after, "{kind.name} factors in formula {at}")
   }

@@ -2,7 +2,7 @@
 
 import ./formula { Node, Values }
 import ./fraction { Fraction }
-import ./labels { Kind, Label }
+import ./labels { Kind, Label, Rowless }
 import ./rational { Rational, sum_of, whole }
 import ./rounded { Rounded }
 import ./subjects { Subject }
@@ -22,8 +22,7 @@ pub type Contribution {
   pub readonly amount: Fraction,
   pub readonly children: List<Contribution>,
   kind: Kind,
-  // For a weighted average, the labels in its parts that get no row.
-  rowless: Set<Label>,
+  rowless: Rowless,
 }
   // Children add up exactly to their parent, and only an input has an amount without them.
   claim if @kind is :input {
@@ -41,17 +40,19 @@ pub fn of_root(root: Node) -> Contribution {
   claim result.amount.value() == root.movement.exact_change()
 
   proof rational.zero_and_one(root.movement.exact_change())
-  pass_down(root, Fraction.from_int(1))
+  pass_down(root, Fraction.from_int(1), root.movement.change())
 }
 
 // `worth` is what each unit of this node's change adds to the whole formula's result.
-fn pass_down(node: Node, worth: Fraction) -> Contribution {
+fn pass_down(node: Node, worth: Fraction, amount: Fraction) -> Contribution {
+  proved require amount.value() == worth.value().times(node.movement.exact_change())
   claim follows(result, node, worth.value())
   claim result.amount.value() == worth.value().times(node.movement.exact_change())
 
   proof rational.zero_and_one(worth.value())
   proof rational.zero_and_one(node.movement.after.value())
   spec operands = node.children.map(child => child.movement)
+  movers = node.children.count(child => child.movement.has_moved())
   var children = List<Contribution>()
   for at, child in node.children {
     spec done = weights.total_share(node.weights, operands[..at])
@@ -59,7 +60,14 @@ fn pass_down(node: Node, worth: Fraction) -> Contribution {
     invariant children.size == at and sum_of(amounts_of(children)) == worth.value().times(done)
 
     spec earlier = children
-    children.push(pass_down(child, worth.mul(node.weights[at])))
+    unit = worth.mul(node.weights[at])
+
+    // A child that moved alone gets the whole amount, which saves multiplying two long fractions.
+    is_alone = movers == 1 and child.movement.has_moved()
+    proof if is_alone { lone_mover_gets_all(node, at, worth.value()) }
+    children.push(
+      pass_down(child, unit, if is_alone { amount } else { unit.mul(child.movement.change()) })
+    )
     proof {
       (weight, change) = (node.weights[at].value(), child.movement.exact_change())
       prove amounts_of(children)[..at] == amounts_of(earlier)
@@ -73,7 +81,7 @@ fn pass_down(node: Node, worth: Fraction) -> Contribution {
     is_input: node.kind is :input,
     before: node.movement.before,
     after: node.movement.after,
-    amount: worth.mul(node.movement.change()),
+    amount,
     children,
     kind: node.kind,
     rowless: node.rowless,
@@ -246,6 +254,21 @@ pub spec fn follows(found: Contribution, node: Node, worth: Rational) -> Bool {
     }
 }
 
+proof fn lone_mover_gets_all(node: Node, at: Int, worth: Rational) {
+  require 0 <= at < node.children.size, node.children[at].movement.has_moved()
+  require node.children.count(child => child.movement.has_moved()) == 1
+  claim worth.times(node.movement.exact_change())
+    == worth.times(node.weights[at].value()).times(node.children[at].movement.exact_change())
+
+  weights.one_share_is_all(node.weights, node.children.map(child => child.movement), at)
+  rational.times_is_associative(
+    worth,
+    node.weights[at].value(),
+    node.children[at].movement.exact_change(),
+  )
+}
+
+// `used` is the worth that was passed down, which may differ from the true one if nothing moved.
 pub proof fn follows_formula(
   found: Contribution,
   node: Node,
@@ -253,15 +276,26 @@ pub proof fn follows_formula(
   before: Values,
   after: Values,
   worth: Rational,
+  used: Rational,
 ) {
-  require follows(found, node, worth), node.is_for(subject, before, after)
+  require follows(found, node, used), node.is_for(subject, before, after)
+  require node.is_fixed or used == worth
   claim describes(found, subject, before, after)
   claim is_weighted(found, subject, before, after, worth)
 
   inner = subject.children(before, after)
+  rational.zero_and_one(node.movement.before.value())
+  rational.zero_and_one(worth)
+  rational.zero_and_one(used)
   prove every at, child in found.children {
     describes(child, inner[at], before, after)
-      and is_weighted(child, inner[at], before, after, worth.times(node.weights[at].value()))
+      and is_weighted(
+        child,
+        inner[at],
+        before,
+        after,
+        worth.times(subject.weight(at, before, after)),
+      )
   } by {
     follows_formula(
       child,
@@ -269,7 +303,8 @@ pub proof fn follows_formula(
       inner[at],
       before,
       after,
-      worth.times(node.weights[at].value()),
+      worth.times(subject.weight(at, before, after)),
+      used.times(node.weights[at].value()),
     )
   }
 }

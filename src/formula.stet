@@ -1,11 +1,13 @@
 // Formulas, and working one out for two sets of values.
 
-part segments, proofs/segments
+part segments, proofs/formula, proofs/segments
 
+import hint
 import ./effects { Effect, Figures, Pair, Shift }
 import ./fraction { Fraction }
-import ./labels { Kind, Label }
+import ./labels { Kind, Label, Rowless }
 import ./mix { Breakdown, SegmentMovement }
+import ./products
 import ./rational { Rational, product_of, sum_of, whole }
 import ./shares { Change, Operation }
 import ./subjects { Subject }
@@ -61,10 +63,11 @@ pub type Node {
   pub readonly name: Text,
   pub readonly kind: Kind,
   pub readonly movement: Movement,
+  // Nothing in it moved, so its weight doesn't matter.
+  pub readonly is_fixed: Bool,
   pub readonly weights: List<Fraction>,
   pub readonly children: List<Node>,
-  // For a weighted average, the labels in its parts that get no row.
-  pub readonly rowless: Set<Label> = Set(),
+  pub readonly rowless: Rowless = Rowless {},
 }
   claim if @kind is :input {
     @children.is_empty()
@@ -72,9 +75,16 @@ pub type Node {
     weights.adds_up(@movement, @weights, @children.map(child => child.movement))
   }
 
+  claim if @is_fixed {
+    not @movement.has_moved() and @children.all(child => child.is_fixed)
+  }
+
 pub fn evaluate(formula: Formula, before: Values, after: Values) -> Node fails Problem {
   claim succeeds == (has_result(formula, before) and has_result(formula, after))
-  claim if succeeds { result.is_for(:formula(formula), before, after) }
+  claim if succeeds { result.is_for(:formula(formula), before, after) } by {
+    if formula is not :weighted_average(_, _) { operation_is_for(result, formula, before, after) }
+  }
+
   claim if fails Problem { reason, side, path, .. } {
     is_at_fault(formula, path, reason, side.pick(before, after))
   }
@@ -92,7 +102,7 @@ pub fn evaluate(formula: Formula, before: Values, after: Values) -> Node fails P
     }
     :product(name, factors) => {
       children = evaluate_all(name, factors, before, after)
-      branch(name, weights.of_product(movements(children)), children)
+      branch(name, split_product(children), children)
     }
     :difference(name, first, second) => {
       left = evaluate_child(name, 0, first, before, after)
@@ -189,7 +199,9 @@ fn look_up(name: Str, values: Values, side: Side) -> Fraction fails Problem {
 }
 
 fn input(name: Str, take before: Fraction, take after: Fraction) -> Node {
-  Node { name, kind: :input, movement: Movement { before, after }, weights: [], children: [] }
+  movement = Movement { before, after }
+  is_fixed = not movement.has_moved()
+  Node { name, kind: :input, movement, is_fixed, weights: [], children: [] }
 }
 
 fn constant(name: Str, value: Fraction) -> Node {
@@ -204,13 +216,29 @@ fn branch(name: Str, take split: Split, take children: List<Node>) -> Node {
     children.map(child => child.movement),
   )
 
-  Node { name, kind: :other, movement: split.movement, weights: split.weights, children }
+  is_fixed = not split.movement.has_moved() and children.all(child => child.is_fixed)
+  Node { name, kind: :other, movement: split.movement, is_fixed, weights: split.weights, children }
+}
+
+fn split_product(factors: [Node]) -> Split {
+  spec operands = factors.map(factor => factor.movement)
+  claim result.movement.goes(
+    product_of(weights.befores(operands)),
+    product_of(weights.afters(operands)),
+  )
+  claim weights.adds_up(result.movement, result.weights, operands)
+  claim every at, weight in result.weights {
+    factors[at].is_fixed or weight.value() == shares.weight(:product, weights.changes(operands), at)
+  }
+
+  hint.no_inline()  // Or each level of a deep formula would need the stack for this.
+  products.split(movements(factors), factors.map(factor => factor.is_fixed))
 }
 
 fn movements(nodes: [Node]) -> List<Movement> { nodes.map(node => node.movement) }
 
-// Whether the tree has the subject's shape and names, and each node has its own two values and its
-// children's weights.
+// Whether the tree has the subject's shape and names, and each node has its own two values and the
+// weights of its children that aren't fixed.
 pub spec fn Node.is_for(self, subject: Subject, before: Values, after: Values) -> Bool {
   inner = subject.children(before, after)
   @name == subject.name()
@@ -219,7 +247,9 @@ pub spec fn Node.is_for(self, subject: Subject, before: Values, after: Values) -
     and @movement.exact() == subject.change(before, after)
     and @weights.size == inner.size
     and @children.size == inner.size
-    and every at, weight in @weights { weight.value() == subject.weight(at, before, after) }
+    and every at, weight in @weights {
+      @children[at].is_fixed or weight.value() == subject.weight(at, before, after)
+    }
     and every at, child in @children { child.is_for(inner[at], before, after) }
 }
 

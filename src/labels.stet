@@ -8,6 +8,12 @@ pub type Kind = input | other | effect
 
 pub data Label { name: Text, kind: Kind }
 
+// The labels in a weighted average's parts that get no row. Every node has this field, so it's
+// boxed: the larger a node is, the fewer levels fit on the stack.
+pub data Rowless { labels: Box<Set<Label>>? = none }
+
+pub fn Rowless.has(self, label: Label) -> Bool { @labels is some(all) and all.value.has(label) }
+
 // Adds the labels in the parts of a segment that get no row.
 pub fn add_rowless(edit labels: Set<Label>, segment: Segment, status: Status) {
   claim every label: Label {

@@ -25,9 +25,21 @@ pub fn total_weights(factors: [Factor]) -> List<Integer> {
   claim result.size == factors.size
   claim every at, total in result { total.value() == over_orders(factors.without(at), 0, 0) }
 
-  counts = List.filled_by(factors.size, size => count(size))
-  tally = List.filled_by(factors.size, k => counts[k].mul(counts[factors.size - 1 - k]))
-  totals_from(tally, factors, proof_only([]))
+  totals_from(empty_tally(factors.size), factors, proof_only([]))
+}
+
+// The same for just one factor, given the others.
+pub fn total_product(others: [Factor]) -> Integer {
+  claim result.value() == over_orders(others, 0, 0)
+
+  take_in(empty_tally(others.size + 1), others, proof_only([]))[0]
+}
+
+fn empty_tally(factors: Size) -> List<Integer> {
+  claim result.size == factors and is_tally_of(result, [])
+
+  counts = List.filled_by(factors, size => count(size))
+  List.filled_by(factors, k => counts[k].mul(counts[factors - 1 - k]))
 }
 
 // All the factors in one half need the other half taken in, so they share that work. `outside`

@@ -107,7 +107,7 @@ fn rate_if_needed(segment: Segment, weight: Fraction, values: Values, side: Side
   rate.movement.before
 }
 
-fn rowless_labels(segments: [Segment], rows: [Rows]) -> Set<Label> {
+fn rowless_labels(segments: [Segment], rows: [Rows]) -> Rowless {
   proved require rows.size == segments.size
   claim are_rowless(result, segments, rows)
 
@@ -116,7 +116,7 @@ fn rowless_labels(segments: [Segment], rows: [Rows]) -> Set<Label> {
     labels.add_rowless(edit rowless, segment, mix.status_of(rows[at].weight.movement))
   }
 
-  rowless
+  Rowless { labels: Box.of(rowless) }
 }
 
 fn list_rows(name: Str, take breakdown: Breakdown, take rows: List<Rows>) -> Node {
@@ -170,7 +170,7 @@ fn effect_node(
 }
 
 fn row(name: Str, take child: Node) -> Node {
-  claim result.name == name and result.kind is :other and result.rowless.is_empty()
+  claim result.name == name and result.kind is :other and result.rowless.labels is none
   claim is_in_full(result.weights, 1)
   claim result.movement == (old child).movement and identical(result.children, [old child])
 
@@ -237,7 +237,7 @@ spec fn are_rows_for(rows: [Rows], segments: [Segment], before: Values, after: V
     and every at, each in rows { each.are_for(segments[at], before, after) }
 }
 
-spec fn are_rowless(rowless: Set<Label>, segments: [Segment], rows: [Rows]) -> Bool {
+spec fn are_rowless(rowless: Rowless, segments: [Segment], rows: [Rows]) -> Bool {
   rows.size == segments.size and every label: Label {
     rowless.has(label) == any at, segment in segments {
       label.is_rowless_in(segment, mix.exact_status(rows[at].exact()))
@@ -269,7 +269,7 @@ spec fn Node.is_effect(self, effect: Effect, rows: [Rows]) -> Bool {
   (shifts, split) = (shifts_in(rows), Split { movement: @movement, weights: @weights })
   @name == effect.name
     and @kind is :effect
-    and @rowless.is_empty()
+    and @rowless.labels is none
     and mix.is_split_of(split, effect, effects.figures_of(shifts), effect.rows(shifts))
     and identical(@children, nodes_under(effect, rows))
 }

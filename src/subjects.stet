@@ -4,7 +4,7 @@ import ./effects { Effect, Figures, Shift }
 import ./formula as formulas {
   Formula, Segment, Values, changes_of, operands_of, pair_of, result_of,
 }
-import ./labels { Kind, Label }
+import ./labels { Kind, Label, Rowless }
 import ./mix
 import ./rational { Rational, whole }
 import ./shares { Change }
@@ -31,7 +31,7 @@ pub spec fn Subject.kind(self) -> Kind {
 }
 
 // Whether `rowless` is just the labels in this node's own parts that get no row.
-pub spec fn Subject.has_rowless(self, rowless: Set<Label>, before: Values, after: Values) -> Bool {
+pub spec fn Subject.has_rowless(self, rowless: Rowless, before: Values, after: Values) -> Bool {
   every label: Label { rowless.has(label) == @hides(label, before, after) }
 }
 

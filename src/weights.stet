@@ -21,6 +21,8 @@ pub fn Movement.change(self) -> Fraction {
   @after.sub(@before)
 }
 
+pub fn Movement.has_moved(self) -> Bool { @before != @after }
+
 // How an operation's result moved, and the weight of each of its operands.
 pub data Split { movement: Movement, weights: List<Fraction> }
 
@@ -95,14 +97,12 @@ fn factor_weights(factors: [Movement]) -> List<Fraction> {
   claim total_share(result, factors)
     == product_of(afters(factors)).minus(product_of(befores(factors)))
 
-  var wholes = List<Factor>(), scales = Integer.from_int(1)
-  for at, factor in factors {
-    invariant are_wholes_of(wholes, factors[..at]) and scales.value() == all_scales(factors[..at])
-
-    wholes.push(as_whole(factor))
-    scales = scales.mul(scale_of(factor))
+  if factors.size == 1 {
+    proof lone_factor(factors)
+    return [Fraction.from_int(1)]
   }
 
+  (wholes, scales) = as_wholes(factors)
   divisor = orders.count(factors.size).mul(scales)
   var weights = List<Fraction>()
   for at, total in orders.total_weights(wholes) {
@@ -120,6 +120,32 @@ fn factor_weights(factors: [Movement]) -> List<Fraction> {
   proof product_adds_up(weights, wholes, factors)
   proof scales_cancel(weights, wholes, factors)
   weights
+}
+
+// The product of `others` at the moment that one more factor changes, averaged over all orders.
+pub fn average_product(others: [Movement]) -> Fraction {
+  claim result.value() == shares.average_product(changes(others))
+
+  (wholes, scales) = as_wholes(others)
+  (total, count) = (orders.total_product(wholes), orders.count(others.size + 1))
+  proof total_is_scaled(wholes, others, 0, 0)
+  proof rational.multiply_quotients(total.value(), scales.value(), 1, count.value())
+  Fraction.from_ratio(total, scales.mul(count)) else panic("scales are positive")
+}
+
+// Also returns the product of the factors' scales.
+fn as_wholes(factors: [Movement]) -> (List<Factor>, Integer) {
+  claim are_wholes_of(result.0, factors) and result.1.value() == all_scales(factors)
+
+  var wholes = List<Factor>(), scales = Integer.from_int(1)
+  for at, factor in factors {
+    invariant are_wholes_of(wholes, factors[..at]) and scales.value() == all_scales(factors[..at])
+
+    wholes.push(as_whole(factor))
+    scales = scales.mul(scale_of(factor))
+  }
+
+  (wholes, scales)
 }
 
 fn scale_of(factor: Movement) -> Integer { factor.before.denominator.mul(factor.after.denominator) }

@@ -14,6 +14,60 @@ pub proof fn listing_is_ignored(a: [Change], b: [Change], ahead: Int, behind: In
   }
 }
 
+// A factor that didn't move is the same in every order.
+pub proof fn steady_factor_scales(others: [Change], at: Int) {
+  require 0 <= at < others.size, others[at].before == others[at].after
+  claim average_product(others) == others[at].before.times(average_product(others.without(at)))
+
+  (rest, places) = (others.without(at), others.size + 1)
+  (total, each) = (total_product(rest, 0, 0), quotient(1, factorial(places)))
+  take_any_last(others, at, 0, 0)
+  late_or_early(rest, 0, 0)
+  rational.distributive(others[at].before, total_product(rest, 0, 1), total_product(rest, 1, 0))
+  prove whole(places).times(each) == quotient(1, factorial(others.size)) by {
+    rational.multiply_quotients(places, 1, 1, factorial(places))
+    rational.equal_quotients(places, factorial(places), 1, factorial(others.size))
+  }
+
+  rational.times_is_associative(others[at].before, whole(places).times(total), each)
+  rational.commutative(whole(places), total)
+  rational.times_is_associative(total, whole(places), each)
+}
+
+// One more factor can take any place in each order of the rest.
+proof fn late_or_early(others: [Change], ahead: Int, behind: Int) {
+  require ahead >= 0, behind >= 0
+  decreases others.size
+
+  spec places = others.size + ahead + behind + 2
+  claim total_product(others, ahead, behind + 1).plus(total_product(others, ahead + 1, behind))
+    == whole(places).times(total_product(others, ahead, behind))
+
+  if others.last() is some(last) {
+    rest = others[..others.size - 1]
+    middle = total_product(rest, ahead + 1, behind + 1)
+    late_or_early(rest, ahead, behind + 1)
+    late_or_early(rest, ahead + 1, behind)
+    mix_adds(
+      last,
+      total_product(rest, ahead, behind + 2),
+      middle,
+      middle,
+      total_product(rest, ahead + 2, behind),
+    )
+    mix_scales(
+      last,
+      whole(places),
+      total_product(rest, ahead, behind + 1),
+      total_product(rest, ahead + 1, behind),
+    )
+  } else {
+    (first, last) = (factorial(ahead), factorial(behind))
+    rational.same_bottom(first * factorial(behind + 1), factorial(ahead + 1) * last, 1)
+    rational.multiply_quotients(places, 1, first * last, 1)
+  }
+}
+
 proof fn take_any_last(others: [Change], at: Int, ahead: Int, behind: Int) {
   require 0 <= at < others.size
   decreases others.size

@@ -1,0 +1,182 @@
+part of products
+
+spec fn moved_of(factors: [Movement]) -> [Movement] { factors.filter(factor => factor.has_moved()) }
+
+spec fn steady_of(factors: [Movement]) -> Rational {
+  last = factors.last() else return whole(1)
+  earlier = steady_of(factors[..factors.size - 1])
+  if last.has_moved() { earlier } else { earlier.times(last.before.value()) }
+}
+
+spec fn exact_average(factors: [Movement]) -> Rational { shares.average_product(changes(factors)) }
+
+// Whether each factor that moved has the weight that it has without the steady ones, times `scale`.
+spec fn are_scaled(
+  found: [Fraction],
+  factors: [Movement],
+  alone: [Fraction],
+  scale: Rational,
+) -> Bool {
+  factors.size <= found.size and every at, factor in factors {
+    if factor.has_moved() {
+      alone.get(moved_of(factors[..at]).size) is some(own)
+        and found[at].value() == scale.times(own.value())
+    }
+  }
+}
+
+proof fn steady_factor_scales(factors: [Movement], at: Int) {
+  require 0 <= at < factors.size, factors[at].before.value() == factors[at].after.value()
+  claim exact_average(factors)
+    == factors[at].before.value().times(exact_average(factors.without(at)))
+
+  prove changes(factors).without(at) == changes(factors.without(at))
+
+  shares.steady_factor_scales(changes(factors), at)
+}
+
+proof fn steady_factors_scale(factors: [Movement], more: [Movement]) {
+  decreases factors.size
+  claim exact_average(factors + more)
+    == steady_of(factors).times(exact_average(moved_of(factors) + more))
+
+  rational.zero_and_one(exact_average(more))
+  if factors.last() is some(last) {
+    rest = factors[..factors.size - 1]
+    if last.has_moved() {
+      prove factors + more == rest + ([last] + more)
+      prove moved_of(factors) + more == moved_of(rest) + ([last] + more)
+      steady_factors_scale(rest, [last] + more)
+    } else {
+      prove (factors + more).without(rest.size) == rest + more
+      steady_factor_scales(factors + more, rest.size)
+      steady_factors_scale(rest, more)
+      rational.commutative(last.before.value(), steady_of(rest))
+      rational.times_is_associative(
+        last.before.value(),
+        steady_of(rest),
+        exact_average(moved_of(rest) + more),
+      )
+    }
+  }
+}
+
+proof fn weight_is_average(factors: [Movement], at: Int) {
+  require 0 <= at < factors.size
+  claim shares.weight(:product, changes(factors), at) == exact_average(factors.without(at))
+
+  prove changes(factors).without(at) == changes(factors.without(at))
+}
+
+proof fn weight_of_moved(factors: [Movement], at: Int) {
+  require 0 <= at < factors.size, factors[at].has_moved()
+
+  spec moved = moved_of(factors)
+  spec turn = moved_of(factors[..at]).size
+  claim turn < moved.size
+  claim shares.weight(:product, changes(factors), at)
+    == steady_of(factors).times(shares.weight(:product, changes(moved), turn))
+
+  without_moved(factors, at)
+  weight_is_average(factors, at)
+  weight_is_average(moved, turn)
+  steady_factors_scale(factors.without(at), [])
+}
+
+proof fn without_moved(factors: [Movement], at: Int) {
+  require 0 <= at < factors.size, factors[at].has_moved()
+  decreases factors.size
+
+  spec turn = moved_of(factors[..at]).size
+  claim turn < moved_of(factors).size
+  claim moved_of(factors.without(at)) == moved_of(factors).without(turn)
+  claim steady_of(factors.without(at)) == steady_of(factors)
+
+  rest = factors[..factors.size - 1]
+  if at < rest.size {
+    prove factors.without(at)[..rest.size - 1] == rest.without(at)
+    without_moved(rest, at)
+  }
+}
+
+proof fn weight_of_steady(factors: [Movement], at: Int, inverse: Rational) {
+  require 0 <= at < factors.size, not factors[at].has_moved()
+  require inverse.times(factors[at].before.value()) == whole(1)
+  claim shares.weight(:product, changes(factors), at) == inverse.times(exact_average(factors))
+
+  others = exact_average(factors.without(at))
+  weight_is_average(factors, at)
+  steady_factor_scales(factors, at)
+  rational.times_is_associative(inverse, factors[at].before.value(), others)
+  rational.zero_and_one(others)
+}
+
+proof fn zero_makes_zero(factors: [Movement]) {
+  require factors.any(factor => factor.goes(whole(0), whole(0)))
+  claim exact_average(factors) == whole(0)
+
+  if factors.find_where(factor => factor.goes(whole(0), whole(0))) is some(at) {
+    steady_factor_scales(factors, at)
+    rational.zero_and_one(exact_average(factors.without(at)))
+    rational.commutative(whole(0), exact_average(factors.without(at)))
+  }
+}
+
+proof fn values_are_scaled(factors: [Movement]) {
+  decreases factors.size
+
+  spec moved = moved_of(factors)
+  claim product_of(befores(factors)) == steady_of(factors).times(product_of(befores(moved)))
+  claim product_of(afters(factors)) == steady_of(factors).times(product_of(afters(moved)))
+
+  rational.zero_and_one(whole(1))
+  if factors.last() is some(last) {
+    rest = factors[..factors.size - 1]
+    (start, end) = (product_of(befores(moved_of(rest))), product_of(afters(moved_of(rest))))
+    values_are_scaled(rest)
+    one_more_factor(rest, last)
+    one_more_factor(moved_of(rest), last)
+    rational.times_is_associative(steady_of(rest), start, last.before.value())
+    rational.times_is_associative(steady_of(rest), end, last.after.value())
+    rational.swap_last_two(steady_of(rest), start, last.before.value())
+    rational.swap_last_two(steady_of(rest), end, last.after.value())
+  }
+}
+
+proof fn one_more_factor(factors: [Movement], last: Movement) {
+  claim product_of(befores(factors + [last]))
+    == product_of(befores(factors)).times(last.before.value())
+  claim product_of(afters(factors + [last]))
+    == product_of(afters(factors)).times(last.after.value())
+}
+
+proof fn shares_are_scaled(
+  found: [Fraction],
+  factors: [Movement],
+  alone: [Fraction],
+  scale: Rational,
+) {
+  require are_scaled(found, factors, alone, scale), moved_of(factors).size <= alone.size
+  decreases factors.size
+  claim weights.total_share(found, factors)
+    == scale.times(weights.total_share(alone, moved_of(factors)))
+
+  rational.zero_and_one(scale)
+  if factors.last() is some(last) {
+    rest = factors[..factors.size - 1]
+    shares_are_scaled(found, rest, alone, scale)
+    if last.has_moved() {
+      own = alone[moved_of(rest).size].value()
+      rational.times_is_associative(scale, own, last.exact_change())
+      rational.distributive(
+        scale,
+        weights.total_share(alone, moved_of(rest)),
+        own.times(last.exact_change()),
+      )
+    } else {
+      rational.zero_and_one(last.before.value())
+      rational.zero_and_one(found[rest.size].value())
+      rational.zero_and_one(weights.total_share(found, rest))
+    }
+  }
+}
