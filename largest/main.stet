@@ -15,6 +15,7 @@ fn main() {
   for largest_step in [1, 10, 100_000] { check_long_fractions(largest_step) }
   check_many_segments(has_ratios: false, limit: 3s)
   check_many_segments(has_ratios: true, limit: 30s)
+  check_float_shares()
 }
 
 // Each product goes from 1/9 to 4/9.
@@ -199,6 +200,50 @@ fn check_many_segments(has_ratios: Bool, limit: Duration) {
   check(rows == [9000, 9000, 500, 500], "the rows of many segments")
   check(shown.children[1].amount_text() == "1.00", "the rate of many segments")
   check_short_table_time(exact, [5, 4500], "the short table of many segments")
+}
+
+// If all the visits grow alike, their shares differ only in the floats' last digits.
+fn check_float_shares() {
+  moved = explain_shares(at => spread(at, 104_729))
+  check_as_quick(explain_shares(at => spread(at, 7919) * 1.1), moved, 5, "an unchanged mix")
+}
+
+fn explain_shares(visits_after: fn(Int) -> F64) -> Contribution {
+  (was, now) =
+    (List.filled_by(10_000, at => spread(at, 7919)), List.filled_by(10_000, at => visits_after(at)))
+  var total_before = 0.0, total_after = 0.0
+  for visits in was { total_before += visits }
+  for visits in now { total_after += visits }
+
+  var segments = List<Segment>(), before = Values(), after = Values()
+  for at in 0..10_000 {
+    (share, rate) = ("share {at}", "rate {at}")
+    before[share] = number("{was[at] / total_before}")
+    after[share] = number("{now[at] / total_after}")
+    before[rate] = number("{spread(at, 31_337)}/{spread(at, 12_347)}")
+    after[rate] = number("{spread(at, 27_191)}/{spread(at, 54_323)}")
+    segments.push(Segment { name: "{at}", weight: :input(share), rate: :input(rate) })
+  }
+
+  explain(:weighted_average("average", segments), before, after)
+}
+
+fn spread(at: Int, step: Int) -> F64 { F64(10_000 + at * step % 89_989) }
+
+// Each table of `tiny` may take three times as long as that of `ordinary`.
+fn check_as_quick(tiny: Contribution, ordinary: Contribution, keep: Size, about: Str) {
+  for rows in [none, some(keep)] {
+    start = Clock.monotonic()
+    _ = table_of(ordinary, rows)
+    limits = tasks.Limits { cpu: :total((Clock.monotonic() - start) * 3) }
+    _ = tasks.isolated(limits: limits, () => table_of(tiny, rows)) catch tasks.StopReport(_) {
+      fail WrongAnswer { about: "the time to round {about}" }
+    }
+  }
+}
+
+fn table_of(exact: Contribution, keep: Size?) -> Rounded {
+  if keep is some(rows) { exact.short_table(2, rows) } else { exact.round(2) }
 }
 
 // Explains a formula and rounds it to two places, with a limit on CPU time.
