@@ -16,6 +16,7 @@ fn main() {
   check_many_segments(has_ratios: false, limit: 3s)
   check_many_segments(has_ratios: true, limit: 30s)
   check_float_shares()
+  check_tiny_amounts()
 }
 
 // Each product goes from 1/9 to 4/9.
@@ -229,6 +230,41 @@ fn explain_shares(visits_after: fn(Int) -> F64) -> Contribution {
 }
 
 fn spread(at: Int, step: Int) -> F64 { F64(10_000 + at * step % 89_989) }
+
+// Amounts may be any distance below the last digit, whether they're all alike or not.
+fn check_tiny_amounts() {
+  ordinary = explain_scattered(0, 0)
+  for (least, most) in [(25, 25), (300, 300), (25, 300), (0, 300)] {
+    check_as_quick(
+      explain_scattered(least, most),
+      ordinary,
+      300,
+      "amounts {least} to {most} places down",
+    )
+  }
+}
+
+// A group has 4,000 changes of either sign, each with `least` to `most` more zeros after the point,
+// and a factor just above 1 makes them all long. The group's own figure differs in a short table
+// that keeps 300, so the sign of what it leaves out matters.
+fn explain_scattered(least: Size, most: Size) -> Contribution {
+  var before = Values(), after = Values(), rng = random.new(1)
+  var changes: List<Text> = ["0.00505"]
+  for _ in 0..4000 {
+    changes.push("{rng.below(200_001) - 100_000}e-{8 + least + rng.below(most - least + 1)}")
+  }
+
+  siblings = List<Text>.filled(299, "0.0051") + List<Text>.filled(300, "0.005")
+  for change in changes + siblings {
+    before[change] = Fraction.from_int(0)
+    after[change] = number(change)
+  }
+
+  group: Formula = :sum("group", changes.map(change => Formula.input(change)))
+  all: Formula = :sum("all", [group] + siblings.map(change => Formula.input(change)))
+  growth = List.filled(3000, Formula.constant("day", number("1000000009/1000000007")))
+  explain(:product("grown", [all] + growth), before, after)
+}
 
 // Each table of `tiny` may take three times as long as that of `ordinary`.
 fn check_as_quick(tiny: Contribution, ordinary: Contribution, keep: Size, about: Str) {
