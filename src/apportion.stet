@@ -50,7 +50,18 @@ pub fn apportion(total: Integer, parts: [Fraction]) -> List<Integer> {
 fn by_largest_remainder(parts: [Fraction]) -> List<Int> {
   claim every at in 0..parts.size { result.has(at) }
 
-  largest_first(parts.map(part => part.sub(Fraction.from_integer(part.round(:floor)))), 64)
+  // Tiny negative parts all have remainders just below 1, which are slow to tell apart. Their
+  // offsets are tiny instead, and are in the same order.
+  offsets = parts.map(offset_from_nearest)
+  order = largest_first(offsets, 64)
+  order.filter(at => offsets[at].is_negative()) + order.filter(at => not offsets[at].is_negative())
+}
+
+// The part's remainder, less 1 if that's a half or more.
+fn offset_from_nearest(part: Fraction) -> Fraction {
+  part.sub(
+    Fraction.from_integer(part.round(if part.is_negative() { :half_down } else { :half_up }))
+  )
 }
 
 pub spec fn are_near(parts: [Fraction], wholes: [Integer]) -> Bool {

@@ -9,6 +9,7 @@ test "the largest remainders are rounded up, and a tie goes to the earlier part"
   expect rounded(6, ["1.3", "2.4", "2.3"]) == "1 3 2"
   expect rounded(1, ["1/3", "1/3", "1/3"]) == "1 0 0"
   expect rounded(-1, ["-1/3", "-1/3", "-1/3"]) == "0 0 -1"
+  expect rounded(0, ["1/2", "-1/2"]) == "1 -1" and rounded(0, ["-1/2", "1/2"]) == "0 0"
 }
 
 test "a zero never takes up the slack" {

@@ -157,6 +157,11 @@ pub fn Fraction.round(self, rounding: Round) -> Integer {
 // Returns the nearest float, or none if that would be infinite.
 pub fn Fraction.to_float(self) -> F64? { @numerator.divide_to_float(@denominator) }
 
+// About how many zeros follow the binary point. An estimate has to look past them.
+pub fn leading_zeros(number: Fraction) -> Size {
+  max(number.denominator.magnitude.bit_length() - number.numerator.magnitude.bit_length(), 0)
+}
+
 // The greatest common divisor of two numbers, and what's left of each without it.
 data Canceled { common: Integer, left: Integer, right: Integer }
 

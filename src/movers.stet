@@ -27,7 +27,7 @@ pub fn choose(amounts: [Fraction], keep: Size) -> Choice {
   }
 
   sizes = amounts.map(without_sign)
-  order = largest_first(sizes, 64 + most_leading_zeros(sizes))
+  order = largest_first(sizes, 64)
   prove every a in 0..amounts.size {
     every b in 0..amounts.size { ranking.beats(sizes, a, b) == beats(amounts, a, b) }
   }
@@ -43,18 +43,6 @@ fn without_sign(amount: Fraction) -> Fraction {
   claim result.top() == amount.top().abs() and result.bottom() == amount.bottom()
 
   if amount.is_negative() { amount.neg() } else { amount }
-}
-
-// About how many zeros follow the binary point in the smallest size that isn't zero. Ranking has to
-// look past them, or tiny amounts would all be compared the slow way.
-fn most_leading_zeros(sizes: [Fraction]) -> Size {
-  var most = 0
-  for size in sizes {
-    most =
-      max(most, size.denominator.magnitude.bit_length() - size.numerator.magnitude.bit_length())
-  }
-
-  most
 }
 
 // Whether each of `count` rows is in just one of the two lists.

@@ -1,20 +1,23 @@
 // Puts fractions in order, quickly even if they're long.
 
 import big { Integer }
-import ./fraction { Fraction }
+import ./fraction { Fraction, leading_zeros }
 
 // Returns the numbers' positions, from the largest to the smallest. A tie goes to the earlier one.
 //
 // Comparing two fractions multiplies them out, which is slow if they're long. So this only does
-// that if they agree to `bits` binary places. The result is the same for any `bits`.
+// that if they agree to at least `bits` binary places past their leading zeros. The result is the
+// same for any `bits`.
 pub fn largest_first(numbers: [Fraction], bits: Size) -> List<Int> {
   claim every at in 0..numbers.size { result.has(at) }
   claim is_permutation(result, range_list(0, numbers.size))
   claim is_in_order(numbers, result)
 
-  estimates = numbers.map(number => estimate(number, bits))
+  // Numbers of about one size get the same places, so their estimates compare without a shift.
+  estimates =
+    numbers.map(number => estimate(number, bits + (leading_zeros(number) + 1).round_up(64)))
   var positions = List.filled_by(numbers.size, at => at)
-  prove every at, known in estimates { known.exact == numbers[at] and known.bits == bits }
+  prove every at, known in estimates { known.exact == numbers[at] }
   positions.sort_with((a, b) => estimates[a].exceeds(estimates[b]))
 
   // The sort's own claim needs a comparison that's proved to return, and big's multiplication could
@@ -46,8 +49,25 @@ fn estimate(exact: Fraction, bits: Size) -> Estimate {
   Estimate { exact, bits, first_bits }
 }
 
+fn Estimate.cut_to(self, bits: Size) -> Estimate {
+  proved require bits <= @bits
+  claim result.exact == @exact and result.bits == bits
+
+  proof big.exponents_add(2, bits, @bits - bits)
+  Estimate { exact: @exact, bits, first_bits: @first_bits.shr(@bits - bits) }
+}
+
 fn Estimate.exceeds(self, other: Estimate) -> Bool {
-  claim if @bits == other.bits { result == @exact.is_above(other.exact) }
+  claim result == @exact.is_above(other.exact)
+
+  if @bits == other.bits { return @exceeds_peer(other) }
+  bits = min(@bits, other.bits)
+  @cut_to(bits).exceeds_peer(other.cut_to(bits))
+}
+
+fn Estimate.exceeds_peer(self, other: Estimate) -> Bool {
+  proved require @bits == other.bits
+  claim result == @exact.is_above(other.exact)
 
   order = @first_bits.compare(other.first_bits)
   if order != 0 { return order > 0 }
