@@ -3,7 +3,7 @@
 part proofs/totals
 
 import big { Integer }
-import ./fraction { Fraction }
+import ./fraction { Fraction, leading_zeros }
 import ./rational { Rational, quotient, sum_of }
 
 // Rounds the sum of `left_out` down or up, whichever is closer to `wanted`. `both` is the sum of
@@ -20,7 +20,8 @@ pub fn round_left_out(
   proved require both.value() == total_of(kept).plus(total_of(left_out))
   claim result.value() == toward(total_of(left_out), wanted.value())
 
-  (low, high) = estimate_sum(left_out)
+  zeros = left_out.filter_map(part => if part.is_zero() { none } else { some(leading_zeros(part)) })
+  (low, high) = estimate_sum(left_out, 64 + (zeros.min() else 0))
   figure = round_toward(low, wanted)
   if figure == round_toward(high, wanted) { return figure }
 
@@ -36,19 +37,20 @@ fn round_toward(exact: Fraction, wanted: Integer) -> Integer {
   if wanted.compare(floor) <= 0 { floor } else { exact.round(:ceiling) }
 }
 
-// Adds up the parts to 64 binary places, once with each rounded down and once with each rounded up.
-fn estimate_sum(parts: [Fraction]) -> (Fraction, Fraction) {
+// Adds up the parts to `bits` binary places, once with each rounded down and once with each rounded
+// up.
+fn estimate_sum(parts: [Fraction], bits: Size) -> (Fraction, Fraction) {
   claim rounds_no_higher(result.0.value(), total_of(parts))
   claim rounds_no_higher(total_of(parts), result.1.value())
 
-  spec one = big.power(2, 64)
+  spec one = big.power(2, bits)
   proof quotient_is_between(0, 1, 0, 0, one)
   var low = Integer.from_int(0), high = Integer.from_int(0)
   for at, part in parts {
     invariant is_between(total_of(parts[..at]), low.value(), high.value(), one)
 
-    shifted =
-      part.numerator.shl(64).div_rem_floor(part.denominator) else panic("a denominator is positive")
+    shifted = part.numerator.shl(bits).div_rem_floor(part.denominator)
+      else panic("a denominator is positive")
     proof {
       (down, up) =
         (shifted.quotient.value(), shifted.quotient.value() + shifted.remainder.value().sign())
@@ -68,13 +70,13 @@ fn estimate_sum(parts: [Fraction]) -> (Fraction, Fraction) {
   }
 
   proof rounds_between(total_of(parts), low.value(), high.value(), one)
-  (unshifted(low), unshifted(high))
+  (unshifted(low, bits), unshifted(high, bits))
 }
 
-fn unshifted(number: Integer) -> Fraction {
-  claim result.value() == quotient(number.value(), big.power(2, 64))
+fn unshifted(number: Integer, bits: Size) -> Fraction {
+  claim result.value() == quotient(number.value(), big.power(2, bits))
 
-  Fraction.from_ratio(number, Integer.from_int(1).shl(64)) else panic("a power of two isn't zero")
+  Fraction.from_ratio(number, Integer.from_int(1).shl(bits)) else panic("a power of two isn't zero")
 }
 
 fn add_up(parts: [Fraction]) -> Fraction {

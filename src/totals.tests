@@ -25,3 +25,11 @@ test "a whole total is told from one that's too close for the estimates" {
     expect rounded(left_out, kept, 1) == 1
   }
 }
+
+test "a tiny total keeps its sign" (zeros: u8) {
+  tiny = number("1e-{Int(zeros) + 1}")
+  for (last, down, up) in [("1/3", 0, 0), ("1/2", 0, 1), ("1/4", -1, 0)] {
+    left_out = ["0", "-1/3", last].map(part => number(part).mul(tiny))
+    expect rounded(left_out, [], -9) == down and rounded(left_out, [], 9) == up
+  }
+}
