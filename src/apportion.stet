@@ -24,6 +24,7 @@ pub fn apportion(total: Integer, parts: [Fraction]) -> List<Integer> {
     missing = missing.sub(floor)
   }
 
+  if missing.is_zero() { return wholes }
   order = by_largest_remainder(parts)
   for turn, at in order {
     invariant are_near(parts, wholes) and missing.value() >= 0

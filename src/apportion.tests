@@ -18,7 +18,7 @@ test "a zero never takes up the slack" {
 }
 
 test "the larger remainder goes up, however little larger it is" (zeros: u8) {
-  smaller = number(each("0", "1/3", "1/2", "-2/3"))
+  smaller = number(each("0", "1/3", "1/2", "-2/3", "-1e-100"))
   larger = smaller.add(number("1e-{Int(zeros) + 1}"))
   (down, up) = (smaller.round(:floor), smaller.round(:floor).add_int(1))
   expect apportion(down.add(up), [smaller, larger]) == [down, up]
