@@ -1,4 +1,4 @@
-// Checks the largest formulas that README.md names. test/largest.sh builds and runs it.
+// Checks the largest formulas that README.md names. The scripts in test/ each run one group.
 
 import random
 import tasks
@@ -7,16 +7,28 @@ import why_moved {
 }
 
 fn main() {
+  [group] = Env.args() else panic("name one group of checks")
+  match "{group}" {
+    "sizes" => check_sizes()
+    "steady" => {
+      check_fixed_interest()
+      for kind in Steady.all { check_steady_factors(kind) }
+    }
+    "tiny" => {
+      check_float_shares()
+      check_tiny_amounts()
+    }
+    else => panic("no such group of checks")
+  }
+}
+
+fn check_sizes() {
   check_wide_sum()
   check_wide_product()
-  check_fixed_interest()
-  for kind in Steady.all { check_steady_factors(kind) }
   check_deep_formula()
   for largest_step in [1, 10, 100_000] { check_long_fractions(largest_step) }
   check_many_segments(has_ratios: false, limit: 3s)
   check_many_segments(has_ratios: true, limit: 30s)
-  check_float_shares()
-  check_tiny_amounts()
 }
 
 // Each product goes from 1/9 to 4/9.

@@ -4,4 +4,4 @@ set -e
 folder=$(mktemp -d)
 trap 'rm -rf "$folder"' EXIT
 stet build largest/main.stet -o "$folder/largest"
-"$folder/largest"
+"$folder/largest" "${1:-sizes}"
