@@ -84,8 +84,7 @@ fn check_steady_factors(kind: Steady) {
   var after = parse_values([("x", "1200"), ("weight", "1")])
   var days = List<Formula>(), rng = random.new(1)
   for day in 0..3650 {
-    // Changes that cancel each get a long amount of their own, so those have fewer digits.
-    growth = number((1.0 + rng.float() / 100.0).to_fixed(if kind is :canceling { 4 } else { 16 }))
+    growth = number("{1.0 + rng.float() / 100.0}")
     before["{day}"] = growth
     after["{day}"] = growth
     days.push(steady_factor(kind, :input("{day}"), growth))
@@ -96,6 +95,10 @@ fn check_steady_factors(kind: Steady) {
   var formulas: List<Formula> = [
     balance,
     :product("several that moved", days + List.filled(30, x)),
+    :product("times a long number", [
+      balance,
+      :product("fees", List.filled(7000, Formula.constant("fee", number("10003/10007")))),
+    ]),
     :weighted_average("a new segment's rate", [
       Segment { name: "old", weight: x, rate: x },
       Segment { name: "fund", weight: :input("weight"), rate: balance },

@@ -53,14 +53,15 @@ fn pass_down(node: Node, worth: Fraction, amount: Fraction) -> Contribution {
   proof rational.zero_and_one(node.movement.after.value())
   spec operands = node.children.map(child => child.movement)
   movers = node.children.count(child => child.movement.has_moved())
-  var children = List<Contribution>()
+  var children = List<Contribution>(), last: Scaled? = none
   for at, child in node.children {
     spec done = weights.total_share(node.weights, operands[..at])
 
     invariant children.size == at and sum_of(amounts_of(children)) == worth.value().times(done)
+    invariant is_scaled_by(last, worth)
 
     spec earlier = children
-    unit = worth.mul(node.weights[at])
+    unit = worth_of(child, node.weights[at], worth, edit last)
 
     // A child that moved alone gets the whole amount, which saves multiplying two long fractions.
     is_alone = movers == 1 and child.movement.has_moved()
@@ -86,6 +87,41 @@ fn pass_down(node: Node, worth: Fraction, amount: Fraction) -> Contribution {
     kind: node.kind,
     rowless: node.rowless,
   }
+}
+
+// A number, and that times a node's worth.
+data Scaled { plain: Fraction, scaled: Fraction }
+
+// Multiplies a child's weight by its parent's worth, which is slow if both are long. In a product,
+// the factors that didn't move all have the same weight times value, so `last` lets them share
+// that.
+fn worth_of(child: Node, weight: Fraction, worth: Fraction, edit last: Scaled?) -> Fraction {
+  proved require is_scaled_by(last, worth)
+  claim is_scaled_by(last, worth) and result.value() == worth.value().times(weight.value())
+
+  if child.is_fixed or child.movement.has_moved() { return worth.mul(weight) }
+  own = child.movement.before
+  inverse = own.reciprocal() else return worth.mul(weight)
+  plain = own.mul(weight)
+  scaled = if last is some(known) and known.plain == plain {
+    known.scaled
+  } else {
+    worth.mul(plain)
+  }
+
+  proof {
+    rational.swap_factors(inverse.value(), worth.value(), plain.value())
+    rational.times_is_associative(inverse.value(), own.value(), weight.value())
+    rational.zero_and_one(weight.value())
+  }
+
+  last = Scaled { plain, scaled }
+  inverse.mul(scaled)
+}
+
+spec fn is_scaled_by(last: Scaled?, worth: Fraction) -> Bool {
+  known = last else return true
+  known.scaled.value() == worth.value().times(known.plain.value())
 }
 
 // Adds up the rows for what a name means, in this row and under it. It means an input if there's
