@@ -259,6 +259,7 @@ pub proof fn meaning_ignores_values(formula: Formula, before: Values, after: Val
   }
 
   if explain(formula, before, after) returns exact {
+    // The tree has each of these two labels just if the formula does.
     keeps_labels(exact, :formula(formula), before, after, Label { name, kind: :input })
     keeps_labels(exact, :formula(formula), before, after, Label { name, kind: :other })
   }

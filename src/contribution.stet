@@ -58,7 +58,6 @@ fn pass_down(node: Node, worth: Fraction, amount: Fraction) -> Contribution {
     spec done = weights.total_share(node.weights, operands[..at])
 
     invariant children.size == at and sum_of(amounts_of(children)) == worth.value().times(done)
-    invariant is_scaled_by(last, worth)
 
     spec earlier = children
     unit = worth_of(child, node.weights[at], worth, edit last)
@@ -322,7 +321,6 @@ pub proof fn follows_formula(
   inner = subject.children(before, after)
   rational.zero_and_one(node.movement.before.value())
   rational.zero_and_one(worth)
-  rational.zero_and_one(used)
   prove every at, child in found.children {
     describes(child, inner[at], before, after)
       and is_weighted(

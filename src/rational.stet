@@ -346,9 +346,6 @@ pub proof fn sum_one_term(terms: [Rational], at: Int) {
   require 0 <= at < terms.size, every i, term in terms { i == at or term == whole(0) }
   claim sum_of(terms) == terms[at]
 
-  take_any_last(terms, at)
-  sum_equal_terms(terms.without(at), whole(0))
-  zero_and_one(whole(terms.size - 1))
   zero_and_one(terms[at])
 }
 

@@ -56,7 +56,6 @@ fn pass_down(exact: Contribution, take units: Integer, places: Size, scale: Frac
   shares = apportion(units, parts)
   var children = List<Rounded>()
   for at, child in exact.children {
-    invariant children.size == at
     invariant children.sum(done => done.units.value()) == shares[..at].sum(share => share.value())
 
     children.push(pass_down(child, shares[at], places, scale))

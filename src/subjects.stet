@@ -149,13 +149,6 @@ pub proof fn label_is_here_or_below(subject: Subject, label: Label, before: Valu
     == (label.matches(subject.name(), subject.kind())
       or subject.hides(label, before, after)
       or subject.children(before, after).any(child => child.has_label(label, before, after)))
-
-  if subject is :effect(effect, segments) {
-    prove subject.has_label(label, before, after)
-      == (label.matches(effect.name, subject.kind())
-        or listed(effect, segments, before, after)
-          .any(segment => row_of(effect, segment).has_label(label, before, after)))
-  }
 }
 
 pub proof fn listed_shifts(effect: Effect, segments: [Segment], before: Values, after: Values) {

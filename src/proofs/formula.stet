@@ -17,11 +17,4 @@ proof fn operation_is_for(node: Node, formula: Formula, before: Values, after: V
   }
 
   claim node.is_for(:formula(formula), before, after)
-
-  subject: Subject = :formula(formula)
-  prove every at, weight in node.weights {
-    node.children[at].is_fixed or weight.value() == subject.weight(at, before, after)
-  } by {
-    unfold subject.weight(at, before, after)
-  }
 }

@@ -67,7 +67,6 @@ proof fn effects_telescope(factors: [Factor], ahead: Int, behind: Int) {
       - ahead * over_orders(factors, ahead - 1, behind)
       + behind * over_orders(factors, ahead, behind - 1)
 
-  unfold over_orders(factors, ahead, behind - 1)
   if factors.size > 0 {
     rest = factors[..factors.size - 1]
     prove factors.without(rest.size) == rest

@@ -44,11 +44,8 @@ proof fn steady_factors_scale(factors: [Movement], more: [Movement]) {
   if factors.last() is some(last) {
     rest = factors[..factors.size - 1]
     if last.has_moved() {
-      prove factors + more == rest + ([last] + more)
-      prove moved_of(factors) + more == moved_of(rest) + ([last] + more)
       steady_factors_scale(rest, [last] + more)
     } else {
-      prove (factors + more).without(rest.size) == rest + more
       steady_factor_scales(factors + more, rest.size)
       steady_factors_scale(rest, more)
       rational.commutative(last.before.value(), steady_of(rest))
@@ -64,8 +61,6 @@ proof fn steady_factors_scale(factors: [Movement], more: [Movement]) {
 proof fn weight_is_average(factors: [Movement], at: Int) {
   require 0 <= at < factors.size
   claim shares.weight(:product, changes(factors), at) == exact_average(factors.without(at))
-
-  prove changes(factors).without(at) == changes(factors.without(at))
 }
 
 proof fn weight_of_moved(factors: [Movement], at: Int) {
@@ -79,7 +74,6 @@ proof fn weight_of_moved(factors: [Movement], at: Int) {
 
   without_moved(factors, at)
   weight_is_average(factors, at)
-  weight_is_average(moved, turn)
   steady_factors_scale(factors.without(at), [])
 }
 
@@ -93,10 +87,7 @@ proof fn without_moved(factors: [Movement], at: Int) {
   claim steady_of(factors.without(at)) == steady_of(factors)
 
   rest = factors[..factors.size - 1]
-  if at < rest.size {
-    prove factors.without(at)[..rest.size - 1] == rest.without(at)
-    without_moved(rest, at)
-  }
+  if at < rest.size { without_moved(rest, at) }
 }
 
 proof fn weight_of_steady(factors: [Movement], at: Int, inverse: Rational) {

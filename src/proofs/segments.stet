@@ -139,11 +139,7 @@ proof fn effect_is_for(
   subject: Subject = :effect(effect, segments)
   nodes_are_for_rows(effect, rows, segments, before, after)
   subjects.listed_shifts(effect, segments, before, after)
-  prove every at, weight in node.weights {
-    weight.value() == subject.weight(at, before, after)
-  } by {
-    unfold subject.weight(at, before, after)
-  }
+  prove every at, weight in node.weights { weight.value() == subject.weight(at, before, after) }
 }
 
 proof fn nodes_are_for_rows(

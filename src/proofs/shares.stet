@@ -30,7 +30,6 @@ pub proof fn steady_factor_scales(others: [Change], at: Int) {
   }
 
   rational.times_is_associative(others[at].before, whole(places).times(total), each)
-  rational.commutative(whole(places), total)
   rational.times_is_associative(total, whole(places), each)
 }
 
