@@ -26,6 +26,7 @@ fn check_sizes() {
   check_wide_sum()
   check_wide_product()
   check_deep_formula()
+  check_deep_averages()
   for largest_step in [1, 10, 100_000] { check_long_fractions(largest_step) }
   check_many_segments(has_ratios: false, limit: 3s)
   check_many_segments(has_ratios: true, limit: 30s)
@@ -139,6 +140,19 @@ fn check_deep_formula() {
   check(exact.total_for("x") == Fraction.parse("1/3"), "the input of a deep formula")
   check(exact.round(2).amount_text() == "0.33", "the total of a deep formula")
   check(exact.short_table(2, 1).amount_text() == "0.33", "the short table of a deep formula")
+}
+
+fn check_deep_averages() {
+  var formula: Formula = :input("x")
+  for _ in 0..20_000 {
+    formula = :weighted_average("all", [
+      Segment { name: "only", weight: :constant("one", number("1")), rate: formula },
+    ])
+  }
+
+  exact = explain_doubling(formula)
+  check(exact.total_for("rate") == number("1/3"), "the rate of deep averages")
+  check(exact.round(2).amount_text() == "0.33", "the total of deep averages")
 }
 
 // Rates with unlike denominators give many shares thousands of digits, whether they're above the

@@ -1,5 +1,6 @@
 // Passes the change in a formula's result down its tree.
 
+import hint
 import ./formula { Node, Values }
 import ./fraction { Fraction }
 import ./labels { Kind, Label, Rowless }
@@ -76,6 +77,16 @@ fn pass_down(node: Node, worth: Fraction, amount: Fraction) -> Contribution {
     }
   }
 
+  of_node(node, amount, children)
+}
+
+fn of_node(node: Node, amount: Fraction, take children: List<Contribution>) -> Contribution {
+  proved require children.size == node.children.size
+  proved require node.kind is :input or sum_of(amounts_of(children)) == amount.value()
+  proved require node.movement.before.value() != node.movement.after.value()
+    or amount.value() == whole(0)
+
+  hint.no_inline()  // Or each level of a deep formula would need the stack for this.
   Contribution {
     name: node.name,
     is_input: node.kind is :input,
@@ -98,6 +109,7 @@ fn worth_of(child: Node, weight: Fraction, worth: Fraction, edit last: Scaled?) 
   proved require is_scaled_by(last, worth)
   claim is_scaled_by(last, worth) and result.value() == worth.value().times(weight.value())
 
+  hint.no_inline()  // Or each level of a deep formula would need the stack for this.
   if child.is_fixed or child.movement.has_moved() { return worth.mul(weight) }
   own = child.movement.before
   inverse = own.reciprocal() else return worth.mul(weight)
