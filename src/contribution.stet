@@ -1,6 +1,5 @@
 // Passes the change in a formula's result down its tree.
 
-import hint
 import ./formula { Node, Values }
 import ./fraction { Fraction }
 import ./labels { Kind, Label, Rowless }
@@ -41,34 +40,29 @@ pub fn of_root(root: Node) -> Contribution {
   claim result.amount.value() == root.movement.exact_change()
 
   proof rational.zero_and_one(root.movement.exact_change())
-  pass_down(root, Fraction.from_int(1), root.movement.change())
+  pass_down(root, Fraction.from_int(1))
 }
 
 // `worth` is what each unit of this node's change adds to the whole formula's result.
-fn pass_down(node: Node, worth: Fraction, amount: Fraction) -> Contribution {
-  proved require amount.value() == worth.value().times(node.movement.exact_change())
+fn pass_down(node: Node, worth: Fraction) -> Contribution {
   claim follows(result, node, worth.value())
   claim result.amount.value() == worth.value().times(node.movement.exact_change())
 
   proof rational.zero_and_one(worth.value())
   proof rational.zero_and_one(node.movement.after.value())
+
+  // With two callers, `of_node` stays out of this stack frame, so more levels fit.
+  if node.children.is_empty() { return of_node(node, worth, []) }
+
   spec operands = node.children.map(child => child.movement)
-  movers = node.children.count(child => child.movement.has_moved())
-  var children = List<Contribution>(), last: Scaled? = none
+  var children = List<Contribution>(), last: Box<Scaled>? = none
   for at, child in node.children {
     spec done = weights.total_share(node.weights, operands[..at])
 
     invariant children.size == at and sum_of(amounts_of(children)) == worth.value().times(done)
 
     spec earlier = children
-    unit = worth_of(child, node.weights[at], worth, edit last)
-
-    // A child that moved alone gets the whole amount, which saves multiplying two long fractions.
-    is_alone = movers == 1 and child.movement.has_moved()
-    proof if is_alone { lone_mover_gets_all(node, at, worth.value()) }
-    children.push(
-      pass_down(child, unit, if is_alone { amount } else { unit.mul(child.movement.change()) })
-    )
+    children.push(pass_down(child, worth_of(child, node.weights[at], worth, edit last)))
     proof {
       (weight, change) = (node.weights[at].value(), child.movement.exact_change())
       prove amounts_of(children)[..at] == amounts_of(earlier)
@@ -77,16 +71,28 @@ fn pass_down(node: Node, worth: Fraction, amount: Fraction) -> Contribution {
     }
   }
 
-  of_node(node, amount, children)
+  of_node(node, worth, children)
 }
 
-fn of_node(node: Node, amount: Fraction, take children: List<Contribution>) -> Contribution {
+fn of_node(node: Node, worth: Fraction, take children: List<Contribution>) -> Contribution {
+  spec share = worth.value().times(node.movement.exact_change())
   proved require children.size == node.children.size
-  proved require node.kind is :input or sum_of(amounts_of(children)) == amount.value()
-  proved require node.movement.before.value() != node.movement.after.value()
-    or amount.value() == whole(0)
+  proved require node.kind is :input or sum_of(amounts_of(children)) == share
+  claim result.amount.value() == share
 
-  hint.no_inline()  // Or each level of a deep formula would need the stack for this.
+  proof rational.zero_and_one(worth.value())
+  proof rational.zero_and_one(node.movement.after.value())
+
+  // If just one child has an amount, taking that saves multiplying two long fractions.
+  first = children.find_where(child => not child.amount.is_zero())
+  last = children.find_last_where(child => not child.amount.is_zero())
+  amount = if first is some(at) and last == first {
+    proof rational.sum_one_term(amounts_of(children), at)
+    children[at].amount
+  } else {
+    worth.mul(node.movement.change())
+  }
+
   Contribution {
     name: node.name,
     is_input: node.kind is :input,
@@ -99,17 +105,16 @@ fn of_node(node: Node, amount: Fraction, take children: List<Contribution>) -> C
   }
 }
 
-// A number, and that times a node's worth.
+// A number, and that times a node's worth. It's boxed to save stack in a deep formula.
 data Scaled { plain: Fraction, scaled: Fraction }
 
 // Multiplies a child's weight by its parent's worth, which is slow if both are long. In a product,
 // the factors that didn't move all have the same weight times value, so `last` lets them share
 // that.
-fn worth_of(child: Node, weight: Fraction, worth: Fraction, edit last: Scaled?) -> Fraction {
+fn worth_of(child: Node, weight: Fraction, worth: Fraction, edit last: Box<Scaled>?) -> Fraction {
   proved require is_scaled_by(last, worth)
   claim is_scaled_by(last, worth) and result.value() == worth.value().times(weight.value())
 
-  hint.no_inline()  // Or each level of a deep formula would need the stack for this.
   if child.is_fixed or child.movement.has_moved() { return worth.mul(weight) }
   own = child.movement.before
   inverse = own.reciprocal() else return worth.mul(weight)
@@ -126,11 +131,11 @@ fn worth_of(child: Node, weight: Fraction, worth: Fraction, edit last: Scaled?) 
     rational.zero_and_one(weight.value())
   }
 
-  last = Scaled { plain, scaled }
+  last = Box.of(Scaled { plain, scaled })
   inverse.mul(scaled)
 }
 
-spec fn is_scaled_by(last: Scaled?, worth: Fraction) -> Bool {
+spec fn is_scaled_by(last: Box<Scaled>?, worth: Fraction) -> Bool {
   known = last else return true
   known.scaled.value() == worth.value().times(known.plain.value())
 }
@@ -299,20 +304,6 @@ pub spec fn follows(found: Contribution, node: Node, worth: Rational) -> Bool {
     and every at, child in found.children {
       follows(child, node.children[at], worth.times(node.weights[at].value()))
     }
-}
-
-proof fn lone_mover_gets_all(node: Node, at: Int, worth: Rational) {
-  require 0 <= at < node.children.size, node.children[at].movement.has_moved()
-  require node.children.count(child => child.movement.has_moved()) == 1
-  claim worth.times(node.movement.exact_change())
-    == worth.times(node.weights[at].value()).times(node.children[at].movement.exact_change())
-
-  weights.one_share_is_all(node.weights, node.children.map(child => child.movement), at)
-  rational.times_is_associative(
-    worth,
-    node.weights[at].value(),
-    node.children[at].movement.exact_change(),
-  )
 }
 
 // `used` is the worth that was passed down, which may differ from the true one if nothing moved.

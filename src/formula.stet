@@ -2,7 +2,6 @@
 
 part segments, proofs/formula, proofs/segments
 
-import hint
 import ./effects { Effect, Figures, Pair, Shift }
 import ./fraction { Fraction }
 import ./labels { Kind, Label, Rowless }
@@ -96,35 +95,38 @@ pub fn evaluate(formula: Formula, before: Values, after: Values) -> Node fails P
   match formula {
     :input(name) => input(name, look_up(name, before, :before), look_up(name, after, :after))
     :constant(name, value) => constant(name, value)
-    :sum(name, terms) => {
-      children = evaluate_all(name, terms, before, after)
-      branch(name, weights.of_sum(movements(children)), children)
+    :sum(name, operands) | :product(name, operands) => {
+      children = evaluate_all(name, operands, before, after)
+      combine(name, if formula is :sum(_, _) { :sum } else { :product }, children)
     }
-    :product(name, factors) => {
-      children = evaluate_all(name, factors, before, after)
-      branch(name, split_product(children), children)
-    }
-    :difference(name, first, second) => {
-      left = evaluate_child(name, 0, first, before, after)
-      right = evaluate_child(name, 1, second, before, after)
-      prove weights.changes([left.movement, right.movement])
+    :difference(name, first, second) | :ratio(name, first, second) => {
+      children: List<Node> = [
+        evaluate_child(name, 0, first, before, after),
+        evaluate_child(name, 1, second, before, after),
+      ]
+      prove weights.changes(children.map(child => child.movement))
         == changes_of(operands_of(formula), before, after)
-      branch(name, weights.of_difference(left.movement, right.movement), [left, right])
-    }
-    :ratio(name, numerator, denominator) => {
-      top = evaluate_child(name, 0, numerator, before, after)
-      bottom = evaluate_child(name, 1, denominator, before, after)
-      split = weights.of_ratio(top.movement, bottom.movement) else {
-        side: Side = if bottom.movement.before.is_zero() { :before } else { :after }
-        fail Problem { reason: :division_by_zero, side, names: [name] }
-      }
-
-      prove weights.changes([top.movement, bottom.movement])
-        == changes_of(operands_of(formula), before, after)
-      branch(name, split, [top, bottom])
+      combine(name, if formula is :ratio(_, _, _) { :ratio } else { :difference }, children)
     }
     :weighted_average(name, segments) => evaluate_average(name, segments, before, after)
   }
+}
+
+// This is apart from `evaluate` so that each level of a deep formula doesn't need the stack for it.
+fn combine(name: Str, operation: Operation, take children: List<Node>) -> Node fails Problem {
+  proved require operation is :sum | :product or children.size == 2
+
+  split = match operation {
+    :sum => weights.of_sum(movements(children))
+    :product => split_product(children)
+    :difference => weights.of_difference(children[0].movement, children[1].movement)
+    :ratio => weights.of_ratio(children[0].movement, children[1].movement) else {
+      side: Side = if children[1].movement.before.is_zero() { :before } else { :after }
+      fail Problem { reason: :division_by_zero, side, names: [name] }
+    }
+  }
+
+  branch(name, split, children)
 }
 
 fn evaluate_all(parent: Str, operands: [Formula], before: Values, after: Values) -> List<Node>
@@ -231,7 +233,6 @@ fn split_product(factors: [Node]) -> Split {
     factors[at].is_fixed or weight.value() == shares.weight(:product, weights.changes(operands), at)
   }
 
-  hint.no_inline()  // Or each level of a deep formula would need the stack for this.
   products.split(movements(factors), factors.map(factor => factor.is_fixed))
 }
 

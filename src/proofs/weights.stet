@@ -21,27 +21,6 @@ proof fn sum_adds_up(weights: [Fraction], terms: [Movement]) {
   }
 }
 
-pub proof fn one_share_is_all(weights: [Fraction], operands: [Movement], at: Int) {
-  require operands.size <= weights.size, 0 <= at
-  require every i, operand in operands { i == at or not operand.has_moved() }
-  decreases operands.size
-  claim total_share(weights, operands)
-    == if at < operands.size {
-      weights[at].value().times(operands[at].exact_change())
-    } else {
-      whole(0)
-    }
-
-  if operands.last() is some(last) {
-    rest = operands[..operands.size - 1]
-    one_share_is_all(weights, rest, at)
-    rational.zero_and_one(last.before.value())
-    rational.zero_and_one(weights[rest.size].value())
-    rational.zero_and_one(weights[rest.size].value().times(last.exact_change()))
-    rational.zero_and_one(total_share(weights, rest))
-  }
-}
-
 proof fn lone_factor(factors: [Movement]) {
   require factors.size == 1
   claim shares.weight(:product, changes(factors), 0) == whole(1)
