@@ -157,16 +157,21 @@ Time depends on how long the exact fractions get, and they grow with each factor
 | A sum of 100,000 products | 1 s |
 | A sum of 100,000 ratios of five-digit numbers | 5 s |
 | An average of 10,000 such ratios, written as a ratio of sums | 1 s |
-| A product of 1,000 factors with five digits | 1 s, and eight times that for twice as many |
+| A product of 1,000 factors with five digits, which all moved | 1.5 s, and eight times that for twice as many |
 | The same with 17 digits, as floats have | 12 s |
-| 3,000 five-digit factors, nested two at a time | 5 s |
+| 3,000 five-digit factors that moved, nested two at a time | 5 s |
+| One factor that moved, times 3,650 five-digit ones that didn't | 0.04 s, or 0.15 s with 17 digits, and 3 s for 36,500 |
+| The same, if changes cancel inside each of the 3,650 | 1 s, or 3 s with 17 digits |
+| Those two, nested two at a time | 0.3 s and 8 s |
+| 1,000 five-digit factors that moved, times 3,650 that didn't | 2.5 s |
 | A weighted average of 10,000 segments, with whole weights and two-decimal rates | 0.2 s, and 2 s for 100,000 |
 | 10,000 segments whose rates are ratios of five-digit numbers | 3 s and 500 MB, but 0.1 s for 1,000 |
+| That average with shares in floats as its weights, whether or not the mix moved | 3.5 s, of which 1 s is rounding |
 | That average times its total weight, as in revenue | 4 s and 700 MB |
 | That average as a denominator | 30 s and 1.5 GB, but 0.4 s for 1,000 |
 | 10,000 segments whose weights are such ratios | 1 minute and 1.5 GB, but 0.4 s for 1,000 |
 
-A short table takes up to about one and a half times as long to round as the full one, however many rows it keeps: 1.3 s against 1 s for 10,000 segments whose rates are ratios. On very simple amounts it's up to three times, as in 0.12 s against 0.04 s for a sum of 100,000 inputs. Either table is slow if thousands of long amounts are all far below the last digit: those segments times 1e-40 take 25 s.
+A short table takes up to about one and a half times as long to round as the full one, however many rows it keeps: 1.3 s against 1 s for 10,000 segments whose rates are ratios. On very simple amounts it's up to three times, as in 0.12 s against 0.04 s for a sum of 100,000 inputs. Amounts that are far below the last digit take no longer: those segments times 1e-40 round in 1 s too.
 
 `total_for` is slow if thousands of uses all have long amounts. An input that's in each of 10,000 ratios, whose sum is a denominator, can take half a minute.
 
@@ -178,7 +183,9 @@ The stack limits depth: 60,000 levels work in an optimized build, and 80,000 pan
 - The top contribution is the formula's new result minus its old one.
 - Children add up exactly to their parent, both before and after rounding.
 - An input that you gave equal values gets zero wherever it appears, and so does any other node that didn't move, both before and after rounding.
-- If an input appears among the contributions, `total_for` is the sum of its amounts there, and so is zero if it didn't change. If it doesn't appear, as with a new segment's rate, you may get the total of another node that has its name.
+- `total_for` follows the rules in [Totals by name](#totals-by-name), and what a name means in a formula doesn't depend on the values.
+- The totals of all of a formula's inputs add up to the whole change. An input that you gave equal values has a total of zero, or none if it has no row.
+- A weighted average's totals for the four effects add up to its amount, if nothing in it has one of those names.
 - In a sum, a product, a difference or a ratio, each child's share is its effect on its parent, averaged over all orders, times what one unit of the parent's change is worth in the result.
 - A weighted average has the children, rows, values and shares that are given in [Telling mix from rate](#telling-mix-from-rate).
 - If the staying weights all change by one factor, `mix` is exactly zero. If any segments stay, and their rates all change by one amount, `rate`'s `after` minus its `before` is exactly that amount.
@@ -198,15 +205,17 @@ The claims are on `explain`, `total_for`, `round` and `short_table`, on the two 
 - They don't say that a call ends, or that it has enough stack and memory.
 
 **Only tested:**
-- On random formulas: that the top figure is the nearest one, which way each other figure is rounded in the full table, that a short table changes no more of a list's figures than it has to, that the totals of the inputs that appear add up to the whole change, and `total_for` of any other name.
+- On random formulas: that the top figure is the nearest one, which way each other figure is rounded in the full table, and that a short table changes no more of a list's figures than it has to.
 - On examples: which kept rows a short table rounds the other way.
 - That fractions are in lowest terms, and their `div` and `to_float`, which way `round` goes other than to the floor or the ceiling, and `from_ratio` with a negative denominator.
 - All reading and printing of text, including the limit on digits.
-- That a sum of 100,000 products, a product of 1,000 factors and 60,000 levels can be explained and rounded.
+- That a sum of 100,000 products, a product of 1,000 factors, 60,000 levels and 20,000 nested averages can be explained and rounded.
 - That 10,000 segments are explained and rounded in 3 s of CPU time, or 30 s if their rates have unlike denominators.
-- That nine wide formulas with long fractions are rounded in at most eight times as long as they're explained, and that their short tables, and those of 10,000 segments, take at most four times as long as the full ones, plus 0.2 s. The times above were measured by hand, and [REVIEWS.md](REVIEWS.md) has two cases that round more slowly.
+- That a principal times 3,650 constants takes at most 5 s of CPU time, and that 3,650 factors that didn't move, of six kinds and with up to 17 digits, take at most 20 s.
+- That either table takes at most three times as long if thousands of long amounts are far below the last digit.
+- That nine wide formulas with long fractions are rounded in at most eight times as long as they're explained, and that their short tables, and those of 10,000 segments, take at most four times as long as the full ones, plus 0.2 s. The times above were measured by hand, and [REVIEWS.md](REVIEWS.md) has a slower short table, which keeps thousands of rows while the rest cancel exactly.
 
-The tests also compare the exact shares with a separate model that tries every order, on whole formulas and on products of up to seven factors, and with an integral on up to 33. Weighted averages have a separate model too.
+The tests also compare the exact shares with a separate model that tries every order, on whole formulas and on products of up to seven factors, and with an integral on up to 33. Weighted averages and totals by name have separate models too.
 
 **Checked on every call,** with a panic if it's wrong:
 - Each sorted list of amounts or remainders is in order, and a tie goes to the earlier one.
