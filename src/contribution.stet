@@ -49,7 +49,6 @@ fn pass_down(node: Node, worth: Fraction) -> Contribution {
   claim result.amount.value() == worth.value().times(node.movement.exact_change())
 
   proof rational.zero_and_one(worth.value())
-  proof rational.zero_and_one(node.movement.after.value())
 
   // With two callers, `of_node` stays out of this stack frame, so more levels fit.
   if node.children.is_empty() { return of_node(node, worth, []) }
