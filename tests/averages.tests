@@ -1,28 +1,8 @@
 // Weighted averages whose answers were worked out by hand.
 
-import why_moved { Contribution, Formula, Problem, Segment, Values, explain }
+import why_moved { Contribution, Formula, Problem, Segment }
 import /src/samples { number }
-
-// An input's name and its two values. An empty text is a missing value.
-type Given = (Str, Str, Str)
-
-fn explained(formula: Formula, inputs: [Given]) -> Contribution {
-  var before = Values(), after = Values()
-  for (name, was, now) in inputs {
-    if was != "" { before[name] = number(was) }
-    if now != "" { after[name] = number(now) }
-  }
-
-  explain(formula, before, after)
-}
-
-fn average(name: Str, segments: [Str]) -> Formula {
-  :weighted_average(name, segments.map(own => Segment {
-    name: own,
-    weight: :input("{own} weight"),
-    rate: :input("{own} rate"),
-  }))
-}
+import ./by_hand { average, explained }
 
 fn goes(found: Contribution, before: Str, after: Str) -> Bool {
   found.before == number(before) and found.after == number(after)

@@ -1,29 +1,15 @@
 // Short tables whose answers were worked out by hand.
 
-import why_moved { Contribution, Formula, Rounded, Segment, Values, explain }
-import /src/samples { number }
-
-fn sum(name: Str, inputs: [Str]) -> Formula { :sum(name, inputs.map(own => Formula.input(own))) }
+import why_moved { Contribution, Formula, Rounded }
+import ./by_hand { average, explained, outline, sum }
 
 // Each input starts at zero.
 fn explain_changes(formula: Formula, changes: [(Str, Str)]) -> Contribution {
-  var before = Values(), after = Values()
-  for (name, change) in changes {
-    before[name] = number("0")
-    after[name] = number(change)
-  }
-
-  explain(formula, before, after)
+  explained(formula, changes.map(change => (change.0, "0", change.1)))
 }
 
 fn summed(changes: [(Str, Str)]) -> Contribution {
   explain_changes(sum("total", changes.map(change => change.0)), changes)
-}
-
-// The tree on one line, with each row's children in brackets.
-fn outline(row: Rounded) -> Text {
-  own = "{row.name} {row.amount_text()}"
-  if row.children.is_empty() { own } else { "{own} [{row.children.map(outline).join(", ")}]" }
 }
 
 fn regions() -> Contribution {
@@ -99,22 +85,18 @@ test "a row that's called other is treated like any row" {
 
 // README.md's revenue from four plans. The demo's test has all of its short table.
 fn revenue() -> Contribution {
-  var plans = List<Segment>(), before = Values(), after = Values()
-  for (name, units, prices) in [
-    ("basic", ("60", "90"), ("10", "11")),
-    ("plus", ("20", "10"), ("20", "21")),
-    ("legacy", ("20", "0"), ("7.50", "")),
-    ("pro", ("0", "20"), ("", "24")),
-  ] {
-    plans.push(Segment { name, weight: :input("{name} units"), rate: :input("{name} price") })
-    before["{name} units"] = number(units.0)
-    after["{name} units"] = number(units.1)
-    if prices.0 != "" { before["{name} price"] = number(prices.0) }
-    if prices.1 != "" { after["{name} price"] = number(prices.1) }
-  }
-
-  volume: Formula = :sum("volume", plans.map(plan => plan.weight))
-  explain(:product("revenue", [volume, :weighted_average("average price", plans)]), before, after)
+  plans = ["basic", "plus", "legacy", "pro"]
+  volume: Formula = :sum("volume", plans.map(plan => Formula.input("{plan} weight")))
+  explained(:product("revenue", [volume, average("average price", plans)]), [
+    ("basic weight", "60", "90"),
+    ("basic rate", "10", "11"),
+    ("plus weight", "20", "10"),
+    ("plus rate", "20", "21"),
+    ("legacy weight", "20", "0"),
+    ("legacy rate", "7.50", ""),
+    ("pro weight", "0", "20"),
+    ("pro rate", "", "24"),
+  ])
 }
 
 test "a weighted average's four children are cut like any others" {
