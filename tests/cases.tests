@@ -4,7 +4,7 @@
 import random
 import why_moved { Formula, Fraction, Segment, Values }
 import /src/samples { over }
-import ./plain { joined, name_of, operands_of }
+import ./plain { joined, name_of, operands_of, rebuilt }
 
 const input_names: List<Text> = ["a", "b", "c", "d", "e"]
 pub const labels: List<Text> = input_names + ["f", "g", "h"]
@@ -45,21 +45,10 @@ fn rename_in(edit formula: Formula, from: Str, to: Str) {
   name: Text = if name_of(formula) == from { to } else { name_of(formula) }
   var inner = operands_of(formula)
   for edit operand in inner { rename_in(edit operand, from, to) }
-  formula = match formula {
-    :input(_) => :input(name)
-    :constant(_, value) => :constant(name, value)
-    :sum(_, _) => :sum(name, inner)
-    :product(_, _) => :product(name, inner)
-    :difference(_, _, _) => :difference(name, inner[0], inner[1])
-    :ratio(_, _, _) => :ratio(name, inner[0], inner[1])
-    :weighted_average(_, segments) => :weighted_average(
-      name,
-      List.filled_by(segments.size, at => Segment {
-        name: if segments[at].name == from { to } else { segments[at].name },
-        weight: inner[2 * at],
-        rate: inner[2 * at + 1],
-      }),
-    )
+  formula = rebuilt(formula, name, inner)
+  :weighted_average(_, segments) = edit formula else return
+  for edit segment in segments {
+    if segment.name == from { segment.name = to }
   }
 }
 

@@ -8,7 +8,7 @@ import /src/mix_model { Numbers }
 import /src/model
 import /src/samples { number, over }
 import ./cases { Case, random_case }
-import ./plain { joined, name_of, operands_of, operation_of, value_of }
+import ./plain { joined, name_of, operands_of, operation_of, rebuilt, value_of }
 
 // `worth` is what each unit of this node's change adds to the whole result.
 fn expect_as_in_model(found: Contribution, formula: Formula, case: Case, worth: Fraction) {
@@ -140,23 +140,9 @@ fn shuffled(formula: Formula, edit rng: random.Rng) -> Formula {
   for operand in operands_of(formula) { operands.push(shuffled(operand, edit rng)) }
   if formula is :sum(_, _) | :product(_, _) { rng.shuffle(edit operands) }
 
-  match formula {
-    :input(_) | :constant(_, _) => formula
-    :sum(name, _) => :sum(name, operands)
-    :product(name, _) => :product(name, operands)
-    :difference(name, _, _) => :difference(name, operands[0], operands[1])
-    :ratio(name, _, _) => :ratio(name, operands[0], operands[1])
-    :weighted_average(name, segments) => {
-      var moved = List.filled_by(segments.size, at => Segment {
-        name: segments[at].name,
-        weight: operands[2 * at],
-        rate: operands[2 * at + 1],
-      })
-
-      rng.shuffle(edit moved)
-      :weighted_average(name, moved)
-    }
-  }
+  var moved = rebuilt(formula, name_of(formula), operands)
+  if edit moved is :weighted_average(_, segments) { rng.shuffle(edit segments) }
+  moved
 }
 
 data Share { name: Text, amount: Fraction, children: List<Share> }

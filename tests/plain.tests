@@ -1,6 +1,6 @@
 // Plain ways to build a formula, take it apart and work it out, without the package's help.
 
-import why_moved { Formula, Fraction, Values }
+import why_moved { Formula, Fraction, Segment, Values }
 import /src/model
 
 pub fn operands_of(formula: Formula) -> List<Formula> {
@@ -9,6 +9,26 @@ pub fn operands_of(formula: Formula) -> List<Formula> {
     :sum(_, operands) | :product(_, operands) => operands
     :difference(_, left, right) | :ratio(_, left, right) => [left, right]
     :weighted_average(_, segments) => segments.flat_map(each => [each.weight, each.rate])
+  }
+}
+
+// The same kind of node with another name, and other operands in the order of `operands_of`.
+pub fn rebuilt(formula: Formula, name: Str, operands: [Formula]) -> Formula {
+  match formula {
+    :input(_) => :input(name)
+    :constant(_, value) => :constant(name, value)
+    :sum(_, _) => :sum(name, operands)
+    :product(_, _) => :product(name, operands)
+    :difference(_, _, _) => :difference(name, operands[0], operands[1])
+    :ratio(_, _, _) => :ratio(name, operands[0], operands[1])
+    :weighted_average(_, segments) => :weighted_average(
+      name,
+      List.filled_by(segments.size, at => Segment {
+        name: segments[at].name,
+        weight: operands[2 * at],
+        rate: operands[2 * at + 1],
+      }),
+    )
   }
 }
 
