@@ -32,11 +32,6 @@ fn expect_as_in_model(found: Contribution, formula: Formula, case: Case, worth: 
   for at, child in found.children {
     expect child.amount == worth.mul(effects[at])
 
-    // Siblings' amounts are in the same proportions as their average effects.
-    for other, sibling in found.children {
-      expect child.amount.mul(effects[other]) == sibling.amount.mul(effects[at])
-    }
-
     weight = model.weight(operation, before, after, at)
     expect_as_in_model(child, operands[at], case, worth.mul(weight))
   }
