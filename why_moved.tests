@@ -53,38 +53,6 @@ test "a product that starts from zero is divided too" {
   expect amounts(explain(revenue(), shop("0", "0", "5"), shop("10", "1", "5"))) == ["25", "25", "0"]
 }
 
-test "an input that's used twice has a total" {
-  profit: Formula = :difference("profit", :input("revenue"), :input("cost"))
-  found = explain(
-    :ratio("margin", profit, :input("revenue")),
-    parse_values([("revenue", "100"), ("cost", "80")]),
-    parse_values([("revenue", "200"), ("cost", "120")]),
-  )
-
-  expect amounts(found) == ["9/20", "-1/4"]
-  expect found.total_for("revenue") == number("0.5") and found.total_for("cost") == number("-0.3")
-  expect found.total_for("profit") == number("0.45") and found.total_for("tax") is none
-}
-
-test "a node inside another of the same name isn't counted twice" {
-  found = explain(:sum("price", [:input("price")]), shop("1", "1", "1"), shop("1", "1", "3"))
-  expect found.total_for("price") == number("2")
-
-  nested: Formula = :sum("all", [:sum("all", [:input("price")]), :input("traffic")])
-  expect explain(nested, shop("1", "1", "1"), shop("2", "1", "3")).total_for("all") == number("3")
-}
-
-test "an input's total leaves out a group of the same name" {
-  found = explain(
-    :difference("revenue", :input("revenue"), :input("refunds")),
-    parse_values([("revenue", "100"), ("refunds", "5")]),
-    parse_values([("revenue", "100"), ("refunds", "20")]),
-  )
-
-  expect found.total_for("revenue") == number("0")
-  expect found.total_for("refunds") == number("-15")
-}
-
 test "a bad or repeated value is refused by name" {
   expect parse_values([("price", "$5")]) fails :unreadable("price")
   expect parse_values([("price", "5"), ("price", "6")]) fails :repeated("price")

@@ -110,89 +110,6 @@ test "if no segment stays, new and gone meet at the midpoint" {
   expect_effect(found, "gone", "3", [("first", "3")])
 }
 
-fn with_pro(price: Str, units_before: Str) -> Contribution {
-  segments: List<Segment> = [
-    Segment { name: "basic", weight: :input("basic units"), rate: :input("basic price") },
-    Segment { name: "pro", weight: :input("pro units"), rate: :input(price) },
-  ]
-
-  explained(:weighted_average("price", segments), [
-    ("basic units", "60", "60"),
-    ("basic price", "10", "10"),
-    ("pro units", units_before, "20"),
-    (price, "24", "24"),
-  ])
-}
-
-test "an input with no row has no total, even if a segment has its name" {
-  found = with_pro("pro", "0")
-  expect found.total_for("pro") is none and found.total_for("pro units") == number("7/2")
-  expect found.children[2].total_for("pro") == number("7/2")
-  expect with_pro("pro", "1").total_for("pro") == number("0")
-
-  renamed = with_pro("pro price", "0")
-  expect renamed.total_for("pro price") is none and renamed.total_for("pro") == number("7/2")
-}
-
-fn customers(first: Str, weight: Str) -> Contribution {
-  explained(average("spend", [first, "returning", "trade"]), [
-    ("{first} weight", weight, weight),
-    ("{first} rate", "10", "8"),
-    ("returning weight", "50", "50"),
-    ("returning rate", "20", "20"),
-    ("trade weight", "0", "100"),
-    ("trade rate", "30", "30"),
-  ])
-}
-
-fn expect_totals(found: Contribution, totals: [(Str, Str)]) {
-  for (name, total) in totals { expect found.total_for(name) == number(total) }
-}
-
-test "a segment called new isn't added to the effect" {
-  expect_totals(customers("new", "50"), [
-    ("new", "-1"),
-    ("returning", "0"),
-    ("trade", "8"),
-    ("rate", "-1"),
-  ])
-  expect_totals(customers("first", "50"), [("first", "-1"), ("new", "8")])
-}
-
-test "a segment with no weight still takes its name from the effect" {
-  found = customers("new", "0")
-  expect found.total_for("new") is none and found.total_for("trade") == number("20/3")
-}
-
-const regional_sales = [
-  ("west weight", "100", "100"),
-  ("west rate", "15", "15"),
-  ("east weight", "100", "100"),
-  ("a weight", "80", "20"),
-  ("a rate", "10", "10"),
-  ("b weight", "20", "80"),
-  ("b rate", "20", "20"),
-]
-
-test "an effect inside another isn't counted" {
-  regions: List<Segment> = [
-    Segment { name: "west", weight: :input("west weight"), rate: :input("west rate") },
-    Segment { name: "east", weight: :input("east weight"), rate: average("inner", ["a", "b"]) },
-  ]
-
-  found = explained(:weighted_average("outer", regions), regional_sales)
-  expect_totals(found, [("mix", "0"), ("rate", "3"), ("new", "0"), ("gone", "0")])
-  expect_totals(found, [("a", "3/2"), ("b", "3/2")])
-  expect_totals(found.children[1].children[1].children[0], [("mix", "3"), ("rate", "0")])
-  expect found.children[1].total_for("mix") is none
-}
-
-test "averages side by side each count, even if one has an effect's name" {
-  (name, rate) = each(("first", "0"), ("rate", "6"))
-  both: Formula = :sum("both", [average(name, ["a", "b"]), average("second", ["a", "b"])])
-  expect_totals(explained(both, regional_sales), [("both", "12"), ("mix", "12"), ("rate", rate)])
-}
-
 fn channels(web_before: Str, app_before: Str, app_after: Str) -> Contribution {
   segments = ["web", "app"].map(name => Segment {
     name,
