@@ -110,6 +110,39 @@ test "if no segment stays, new and gone meet at the midpoint" {
   expect_effect(found, "gone", "3", [("first", "3")])
 }
 
+test "segments that share a name keep their own rows" {
+  shops = ["a", "b"].map(own => Segment {
+    name: "shop",
+    weight: :input("{own} weight"),
+    rate: :input("{own} rate"),
+  })
+
+  found = explained(:weighted_average("price", shops), [
+    ("a weight", "1", "3"),
+    ("a rate", "10", "12"),
+    ("b weight", "3", "1"),
+    ("b rate", "20", "20"),
+  ])
+
+  expect_effect(found, "mix", "-9/2", [("shop", "-9/4"), ("shop", "-9/4")])
+  expect_effect(found, "rate", "1", [("shop", "1"), ("shop", "0")])
+  expect found.amount == number("-7/2") and found.total_for("shop") == found.amount
+}
+
+test "a tiny staying segment can give huge effects that offset each other" {
+  shown = explained(average("price", ["old", "fresh", "rare"]), [
+    ("old weight", "1000", "0"),
+    ("old rate", "10", ""),
+    ("fresh weight", "0", "1000"),
+    ("fresh rate", "", "11"),
+    ("rare weight", "1", "1"),
+    ("rare rate", "500", "600"),
+  ]).round(2)
+
+  expect shown.amount_text() == "1.10"
+  expect shown.children.map(row => row.amount_text()) == ["0.00", "100.00", "-588.41", "489.51"]
+}
+
 fn channels(web_before: Str, app_before: Str, app_after: Str) -> Contribution {
   segments = ["web", "app"].map(name => Segment {
     name,

@@ -34,3 +34,9 @@ pub fn outline(row: Rounded) -> Text {
   own = "{row.name} {row.amount_text()}"
   if row.children.is_empty() { own } else { "{own} [{row.children.map(outline).join(", ")}]" }
 }
+
+// The same with exact amounts.
+pub fn exactly(row: Contribution) -> Text {
+  own = "{row.name} {row.amount}"
+  if row.children.is_empty() { own } else { "{own} [{row.children.map(exactly).join(", ")}]" }
+}

@@ -1,6 +1,8 @@
 // Which of a formula's several problems is reported.
 
 import why_moved { Formula, Problem, Segment, Side, Values, explain, parse_values }
+import /src/samples { number }
+import ./by_hand { exactly, explained }
 import ./cases { random_case }
 import ./plain { joined, name_of, operands_of, value_of }
 
@@ -42,6 +44,13 @@ test "a child's problem comes ahead of its parent's" {
 test "a division by zero comes ahead of a missing value to its right" {
   expect message(:sum("top", [rate("rose", "fell"), :input("unknown")]))
     == "division by zero at top > rate, after the change"
+}
+
+test "a denominator that passes through zero is no problem" {
+  gap: Formula = :difference("gap", :input("p"), :input("q"))
+  formula: Formula = :ratio("all", :constant("top", number("100")), gap)
+  expect exactly(explained(formula, [("p", "3", "2"), ("q", "2", "3")]))
+    == "all -200 [top 0, gap -200 [p -100, q -100]]"
 }
 
 test "every small formula reports the first of its problems" {

@@ -90,6 +90,20 @@ test "a segment with no weight still takes its name from the effect" {
   expect found.total_for("new") is none and found.total_for("trade") == number("20/3")
 }
 
+fn with_idle(name: Str) -> Contribution {
+  explained(average("price", ["basic", name]), [
+    ("basic weight", "1", "1"),
+    ("basic rate", "10", "12"),
+    ("{name} weight", "0", "0"),
+  ])
+}
+
+test "results differ if a name with no row does, though their tables don't" {
+  (spare, rate) = (with_idle("spare"), with_idle("rate"))
+  expect spare.total_for("rate") == number("2") and rate.total_for("rate") is none
+  expect spare != rate and spare.round(2) == rate.round(2)
+}
+
 const regional_sales = [
   ("west weight", "100", "100"),
   ("west rate", "15", "15"),
