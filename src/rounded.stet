@@ -9,7 +9,7 @@ import ./contribution { Contribution }
 import ./fraction { Fraction }
 import ./movers { Choice }
 import ./rational { Rational, sum_of, whole }
-import ./totals { round_left_out, total_of }
+import ./other_total { round_left_out, sum_of_parts }
 
 // A contribution with a fixed number of decimal places. The tree has the exact one's shape, unless
 // it's a short table.

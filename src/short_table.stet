@@ -109,7 +109,7 @@ fn in_units(exact: Contribution, rows: [Int], scale: Fraction) -> List<Fraction>
     result[turn].value() == exact.children[at].amount.value().times(scale.value())
   }
 
-  claim total_of(result) == exact_total(exact, rows).times(scale.value()) by {
+  claim sum_of_parts(result) == exact_total(exact, rows).times(scale.value()) by {
     rational.scale_sum(
       rows.map(at => amount_at(exact, at)),
       result.map(part => part.value()),

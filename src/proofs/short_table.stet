@@ -27,14 +27,14 @@ proof fn parts_add_up(exact: Contribution, full: Rounded, choice: Choice) {
 // Once `other` is as near to what remains as it may be, the kept rows can reach the rest of
 // `units`.
 proof fn kept_rows_can_make_up(kept: [Fraction], figures: [Integer], rest: Rational, units: Int) {
-  require are_near(kept, figures), total_of(kept).plus(rest).is_near(units)
+  require are_near(kept, figures), sum_of_parts(kept).plus(rest).is_near(units)
 
   spec exact = kept.map(part => part.value())
-  spec other = totals.toward(rest, units - figures.sum(figure => figure.value()))
+  spec other = other_total.toward(rest, units - figures.sum(figure => figure.value()))
   claim exact.sum(part => part.floor()) <= units - other <= exact.sum(part => part.ceiling())
 
   rational.round_sum(exact)
-  rational.round_plus(total_of(kept), rest)
+  rational.round_plus(sum_of_parts(kept), rest)
   prove exact.sum(part => part.floor()) <= figures.sum(figure => figure.value())
   prove figures.sum(figure => figure.value()) <= exact.sum(part => part.ceiling())
 }

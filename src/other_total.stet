@@ -1,6 +1,6 @@
 // Rounds the total of the rows that a short table leaves out.
 
-part proofs/totals
+part proofs/other_total
 
 import big { Integer }
 import ./fraction { Fraction, leading_zeros }
@@ -17,15 +17,15 @@ pub fn round_left_out(
   both: Fraction,
   wanted: Integer,
 ) -> Integer {
-  proved require both.value() == total_of(kept).plus(total_of(left_out))
-  claim result.value() == toward(total_of(left_out), wanted.value())
+  proved require both.value() == sum_of_parts(kept).plus(sum_of_parts(left_out))
+  claim result.value() == toward(sum_of_parts(left_out), wanted.value())
 
   zeros = left_out.filter_map(part => if part.is_zero() { none } else { some(leading_zeros(part)) })
   (low, high) = estimate_sum(left_out, 64 + (zeros.min() else 0))
   figure = round_toward(low, wanted)
   if figure == round_toward(high, wanted) { return figure }
 
-  proof rational.minus_undoes_plus(total_of(left_out), total_of(kept))
+  proof rational.minus_undoes_plus(sum_of_parts(left_out), sum_of_parts(kept))
   exact = if kept.size < left_out.size { both.sub(add_up(kept)) } else { add_up(left_out) }
   round_toward(exact, wanted)
 }
@@ -40,14 +40,14 @@ fn round_toward(exact: Fraction, wanted: Integer) -> Integer {
 // Adds up the parts to `bits` binary places, once with each rounded down and once with each rounded
 // up.
 fn estimate_sum(parts: [Fraction], bits: Size) -> (Fraction, Fraction) {
-  claim rounds_no_higher(result.0.value(), total_of(parts))
-  claim rounds_no_higher(total_of(parts), result.1.value())
+  claim rounds_no_higher(result.0.value(), sum_of_parts(parts))
+  claim rounds_no_higher(sum_of_parts(parts), result.1.value())
 
   spec one = big.power(2, bits)
   proof quotient_is_between(0, 1, 0, 0, one)
   var low = Integer.from_int(0), high = Integer.from_int(0)
   for at, part in parts {
-    invariant is_between(total_of(parts[..at]), low.value(), high.value(), one)
+    invariant is_between(sum_of_parts(parts[..at]), low.value(), high.value(), one)
 
     shifted = part.numerator.shl(bits).div_rem_floor(part.denominator)
       else panic("a denominator is positive")
@@ -56,7 +56,7 @@ fn estimate_sum(parts: [Fraction], bits: Size) -> (Fraction, Fraction) {
         (shifted.quotient.value(), shifted.quotient.value() + shifted.remainder.value().sign())
       quotient_is_between(part.top(), part.bottom(), down, up, one)
       sum_is_between(
-        total_of(parts[..at]),
+        sum_of_parts(parts[..at]),
         part.value(),
         (low.value(), high.value()),
         (down, up),
@@ -69,7 +69,7 @@ fn estimate_sum(parts: [Fraction], bits: Size) -> (Fraction, Fraction) {
     high = high.add(shifted.quotient).add_int(shifted.remainder.sign())
   }
 
-  proof rounds_between(total_of(parts), low.value(), high.value(), one)
+  proof rounds_between(sum_of_parts(parts), low.value(), high.value(), one)
   (unshifted(low, bits), unshifted(high, bits))
 }
 
@@ -80,11 +80,11 @@ fn unshifted(number: Integer, bits: Size) -> Fraction {
 }
 
 fn add_up(parts: [Fraction]) -> Fraction {
-  claim result.value() == total_of(parts)
+  claim result.value() == sum_of_parts(parts)
 
   var total = Fraction.from_int(0)
   for at, part in parts {
-    invariant total.value() == total_of(parts[..at])
+    invariant total.value() == sum_of_parts(parts[..at])
 
     proof one_more_part(parts, at)
     total = total.add(part)
@@ -93,7 +93,7 @@ fn add_up(parts: [Fraction]) -> Fraction {
   total
 }
 
-pub spec fn total_of(parts: [Fraction]) -> Rational { sum_of(parts.map(part => part.value())) }
+pub spec fn sum_of_parts(parts: [Fraction]) -> Rational { sum_of(parts.map(part => part.value())) }
 
 pub spec fn toward(exact: Rational, wanted: Int) -> Int {
   min(max(wanted, exact.floor()), exact.ceiling())

@@ -1,4 +1,4 @@
-part of totals
+part of other_total
 
 // Whether x is between `low / one` and `high / one`.
 spec fn is_between(x: Rational, low: Int, high: Int, one: Int) -> Bool {
@@ -44,5 +44,5 @@ proof fn rounding_keeps_order(a: Int, b: Int, c: Int, d: Int) {
 
 proof fn one_more_part(parts: [Fraction], at: Int) {
   require 0 <= at < parts.size
-  claim total_of(parts[..at + 1]) == total_of(parts[..at]).plus(parts[at].value())
+  claim sum_of_parts(parts[..at + 1]) == sum_of_parts(parts[..at]).plus(parts[at].value())
 }
