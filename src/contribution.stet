@@ -1,5 +1,7 @@
 // Passes the change in a formula's result down its tree.
 
+part totals, proofs/contribution
+
 import ./formula { Node, Values }
 import ./fraction { Fraction }
 import ./labels { Kind, Label, Rowless }
@@ -139,59 +141,6 @@ spec fn is_scaled_by(last: Box<Scaled>?, worth: Fraction) -> Bool {
   known.scaled.value() == worth.value().times(known.plain.value())
 }
 
-// Adds up the rows for what a name means, in this row and under it. It means an input if there's
-// one of that name, even in a part of the formula that gets no row, and otherwise any other nodes
-// and segments that have it. Only if there's none of those does it mean mix, rate, new or gone.
-//
-// A row inside another that's counted isn't counted again, and nor is an effect inside any other
-// effect. Returns none if there's no row to count.
-pub fn Contribution.total_for(self, name: Str) -> Fraction? {
-  spec meant = meaning_of(self, name)
-  claim (result is not none) == has_row(self, meant)
-  claim value_or_zero(result) == total_of(self, meant)
-
-  inputs = @search(Label { name, kind: :input })
-  if inputs.is_found { return inputs.total }
-  others = @search(Label { name, kind: :other })
-  if others.is_found { return others.total }
-  @search(Label { name, kind: :effect }).total
-}
-
-// A label that's only in parts with no row is found, and has no total.
-data Search { is_found: Bool, total: Fraction? }
-
-fn Contribution.search(self, label: Label) -> Search {
-  claim if label.kind is not :effect { result.is_found == has_label(self, label) }
-  claim (result.total is not none) == has_row(self, label)
-  claim value_or_zero(result.total) == total_of(self, label)
-
-  if @kind == label.kind and @name == label.name {
-    return Search { is_found: true, total: @amount }
-  }
-
-  if @kind is :effect and label.kind is :effect { return Search { is_found: false, total: none } }
-
-  spec totals = @children.map(child => total_of(child, label))
-  var is_found = @rowless.has(label), total: Fraction? = none
-  for at, child in @children {
-    invariant if label.kind is not :effect {
-      is_found == (@rowless.has(label) or @children[..at].any(done => has_label(done, label)))
-    }
-
-    invariant (total is not none) == @children[..at].any(done => has_row(done, label))
-    invariant value_or_zero(total) == sum_of(totals[..at])
-
-    inner = child.search(label)
-    if inner.is_found { is_found = true }
-    proof rational.zero_and_one(value_or_zero(total))
-    amount = inner.total else continue
-    proof rational.zero_and_one(amount.value())
-    total = if total is some(so_far) { so_far.add(amount) } else { amount }
-  }
-
-  Search { is_found, total }
-}
-
 // Rounds the tree to a number of decimal places. This node goes to the nearest figure, with a half
 // going away from zero. Each one below is rounded down or up, so that children still add up.
 pub fn Contribution.round(self, places: Size) -> Rounded {
@@ -218,41 +167,6 @@ pub fn Contribution.short_table(self, places: Size, keep: Size) -> Rounded {
 
 pub spec fn amounts_of(nodes: [Contribution]) -> [Rational] {
   nodes.map(node => node.amount.value())
-}
-
-pub spec fn meaning_of(row: Contribution, name: Text) -> Label {
-  (input, other) = (Label { name, kind: :input }, Label { name, kind: :other })
-  if has_label(row, input) { return input }
-  if has_label(row, other) { other } else { Label { name, kind: :effect } }
-}
-
-pub spec fn label_of(row: Contribution) -> Label { Label { name: row.name, kind: row.kind } }
-
-// Whether this row or anything under it has the label, even a part that gets no row.
-pub spec fn has_label(row: Contribution, label: Label) -> Bool {
-  label.matches(row.name, row.kind)
-    or row.rowless.has(label)
-    or row.children.any(child => has_label(child, label))
-}
-
-pub spec fn has_row(row: Contribution, label: Label) -> Bool {
-  label.matches(row.name, row.kind)
-    or (counts_inside(row, label) and row.children.any(child => has_row(child, label)))
-}
-
-// The sum of the amounts of the outermost rows with this label.
-pub spec fn total_of(row: Contribution, label: Label) -> Rational {
-  if label.matches(row.name, row.kind) { return row.amount.value() }
-  if not counts_inside(row, label) { return whole(0) }
-  sum_of(row.children.map(child => total_of(child, label)))
-}
-
-spec fn counts_inside(row: Contribution, label: Label) -> Bool {
-  row.kind is not :effect or label.kind is not :effect
-}
-
-spec fn value_or_zero(number: Fraction?) -> Rational {
-  if number is some(found) { found.value() } else { whole(0) }
 }
 
 // Whether the tree has the subject's shape and names, and each node's `before` and `after` are its
@@ -303,64 +217,4 @@ pub spec fn follows(found: Contribution, node: Node, worth: Rational) -> Bool {
     and every at, child in found.children {
       follows(child, node.children[at], worth.times(node.weights[at].value()))
     }
-}
-
-// `used` is the worth that was passed down, which may differ from the true one if nothing moved.
-pub proof fn follows_formula(
-  found: Contribution,
-  node: Node,
-  subject: Subject,
-  before: Values,
-  after: Values,
-  worth: Rational,
-  used: Rational,
-) {
-  require follows(found, node, used), node.is_for(subject, before, after)
-  require node.is_fixed or used == worth
-  claim describes(found, subject, before, after)
-  claim is_weighted(found, subject, before, after, worth)
-
-  inner = subject.children(before, after)
-  rational.zero_and_one(node.movement.before.value())
-  rational.zero_and_one(worth)
-  prove every at, child in found.children {
-    describes(child, inner[at], before, after)
-      and is_weighted(
-        child,
-        inner[at],
-        before,
-        after,
-        worth.times(subject.weight(at, before, after)),
-      )
-  } by {
-    follows_formula(
-      child,
-      node.children[at],
-      inner[at],
-      before,
-      after,
-      worth.times(subject.weight(at, before, after)),
-      used.times(node.weights[at].value()),
-    )
-  }
-}
-
-// Apart from the effects, the tree has just its subject's labels, whichever parts got rows.
-pub proof fn keeps_labels(
-  found: Contribution,
-  subject: Subject,
-  before: Values,
-  after: Values,
-  label: Label,
-) {
-  require describes(found, subject, before, after), label.kind is not :effect
-  claim has_label(found, label) == subject.has_label(label, before, after)
-
-  inner = subject.children(before, after)
-  subjects.label_is_here_or_below(subject, label, before, after)
-  prove every at, child in found.children {
-    has_label(child, label) == inner[at].has_label(label, before, after)
-  } by {
-    keeps_labels(child, inner[at], before, after, label)
-  }
 }
