@@ -1,4 +1,7 @@
-// The promises of SPEC.md in a caller's own terms, proved of the real `explain` and `round`.
+// The promises of SPEC.md in a caller's own terms, proved of the real `explain` and `round`. The
+// terms that they use come after them, and their lemmas are in src/proofs/.
+
+part src/proofs/unchanged_inputs, src/proofs/totals, src/proofs/average_shares
 
 import ./why_moved { Contribution, Formula, Rounded, Segment, Values, explain }
 import ./src/contribution {
@@ -33,51 +36,6 @@ pub proof fn unchanged_inputs_get_zero(
   }
 }
 
-// Whether each use of the input has a node of that name in both trees, whose amount is zero.
-spec fn gets_zero(
-  name: Text,
-  subject: Subject,
-  before: Values,
-  after: Values,
-  exact: Contribution,
-  shown: Rounded,
-) -> Bool {
-  if subject is :formula(:input(own)) and own == name {
-    return exact.name == name
-      and exact.amount.value() == whole(0)
-      and shown.name == name
-      and shown.units.value() == 0
-  }
-
-  inner = subject.children(before, after)
-  exact.children.size == inner.size
-    and shown.children.size == inner.size
-    and every at, child in exact.children {
-      gets_zero(name, inner[at], before, after, child, shown.children[at])
-    }
-}
-
-proof fn zero_at_each_use(
-  subject: Subject,
-  before: Values,
-  after: Values,
-  name: Text,
-  places: Size,
-  exact: Contribution,
-  shown: Rounded,
-) {
-  require result_of(:input(name), before) == result_of(:input(name), after)
-  require describes(exact, subject, before, after), shown.is_rounding_of(exact, places)
-  claim gets_zero(name, subject, before, after, exact, shown)
-
-  inner = subject.children(before, after)
-  prove every at, child in exact.children {
-    gets_zero(name, inner[at], before, after, child, shown.children[at])
-  } by {
-    zero_at_each_use(inner[at], before, after, name, places, child, shown.children[at])
-  }
-}
-
 // Its total is zero if it has a row, and otherwise it has none, whatever the other nodes are
 // called.
 pub proof fn unchanged_inputs_total_zero(
@@ -102,79 +60,6 @@ pub proof fn unchanged_inputs_total_zero(
     keeps_labels(exact, :formula(formula), before, after, Label { name, kind: :input })
     zero_in_total(:formula(formula), before, after, name, exact)
   }
-}
-
-// Whether the formula uses the input, other than in an idle segment or a new or gone one's rate.
-spec fn shows_input(formula: Formula, name: Text, before: Values, after: Values) -> Bool {
-  if formula is :weighted_average(_, segments) {
-    return segments.any(segment => {
-      (had, has) = (has_weight(segment, before), has_weight(segment, after))
-      ((had or has) and shows_input(segment.weight, name, before, after))
-        or (had and has and shows_input(segment.rate, name, before, after))
-    })
-  }
-
-  (formula is :input(own) and own == name)
-    or operands_of(formula).any(operand => shows_input(operand, name, before, after))
-}
-
-spec fn has_weight(segment: Segment, values: Values) -> Bool {
-  result_of(segment.weight, values) != whole(0)
-}
-
-spec fn is_under(subject: Subject, name: Text, before: Values, after: Values) -> Bool {
-  match subject {
-    :formula(formula) | :row(_, formula) => shows_input(formula, name, before, after)
-    :effect(effect, segments) => segments.any(
-      segment => effect.lists(subjects.shift_of(segment, before, after))
-        and shows_input(
-          if effect is :rate { segment.rate } else { segment.weight },
-          name,
-          before,
-          after,
-        )
-    )
-  }
-}
-
-proof fn is_under_a_child(subject: Subject, name: Text, before: Values, after: Values) {
-  spec inner = subject.children(before, after)
-  claim is_under(subject, name, before, after)
-    == ((subject is :formula(:input(own)) and own == name)
-      or inner.any(child => is_under(child, name, before, after)))
-
-  if subject is :effect(effect, segments) {
-    prove is_under(subject, name, before, after)
-      == subjects.listed(effect, segments, before, after)
-        .any(segment => is_under(subjects.row_of(effect, segment), name, before, after))
-  }
-}
-
-proof fn zero_in_total(
-  subject: Subject,
-  before: Values,
-  after: Values,
-  name: Text,
-  exact: Contribution,
-) {
-  require result_of(:input(name), before) == result_of(:input(name), after)
-  require describes(exact, subject, before, after)
-
-  spec input = Label { name, kind: :input }
-  claim has_row(exact, input) == is_under(subject, name, before, after)
-  claim total_of(exact, input) == whole(0)
-
-  inner = subject.children(before, after)
-  is_under_a_child(subject, name, before, after)
-  prove every at, child in exact.children {
-    has_row(child, input) == is_under(inner[at], name, before, after)
-      and total_of(child, input) == whole(0)
-  } by {
-    zero_in_total(inner[at], before, after, name, child)
-  }
-
-  rational.sum_equal_terms(exact.children.map(child => total_of(child, input)), whole(0))
-  rational.zero_and_one(whole(exact.children.size))
 }
 
 // The totals of all of a formula's inputs add up to the whole change. `total_for` claims to return
@@ -203,52 +88,6 @@ pub proof fn input_totals_add_up(formula: Formula, before: Values, after: Values
   }
 }
 
-proof fn inputs_make_up_row(row: Contribution, inputs: [Label]) {
-  require inputs.all_distinct(input => input), every input in inputs { input.kind is :input }
-  require every label: Label {
-    if label.kind is :input and has_label(row, label) { inputs.has(label) }
-  }
-
-  claim sum_of(inputs.map(input => total_of(row, input))) == row.amount.value()
-
-  own = contribution.label_of(row)
-  if own.kind is :input {
-    prove has_label(row, own)
-    if inputs.find(own) is some(at) {
-      rational.sum_one_term(inputs.map(input => total_of(row, input)), at)
-    }
-  } else {
-    prove every child in row.children {
-      sum_of(inputs.map(input => total_of(child, input))) == child.amount.value()
-    } by {
-      inputs_make_up_row(child, inputs)
-    }
-
-    inputs_make_up_rows(row.children, inputs, inputs.map(input => total_of(row, input)))
-  }
-}
-
-proof fn inputs_make_up_rows(rows: [Contribution], inputs: [Label], totals: [Rational]) {
-  require every row in rows {
-    sum_of(inputs.map(input => total_of(row, input))) == row.amount.value()
-  }
-
-  require totals.size == inputs.size
-  require every at, input in inputs { totals[at] == sum_of(rows.map(row => total_of(row, input))) }
-  decreases rows.size
-  claim sum_of(totals) == sum_of(contribution.amounts_of(rows))
-
-  if rows.last() is some(last) {
-    rest = rows[..rows.size - 1]
-    earlier = inputs.map(input => sum_of(rest.map(row => total_of(row, input))))
-    inputs_make_up_rows(rest, inputs, earlier)
-    rational.sum_in_step(earlier, inputs.map(input => total_of(last, input)), totals)
-  } else {
-    rational.sum_equal_terms(totals, whole(0))
-    rational.zero_and_one(whole(totals.size))
-  }
-}
-
 // What a name means to `total_for` depends on the formula alone, and never on the values.
 pub proof fn meaning_ignores_values(formula: Formula, before: Values, after: Values, name: Text) {
   spec is_input = Label { name, kind: :input }.is_in(formula)
@@ -265,6 +104,40 @@ pub proof fn meaning_ignores_values(formula: Formula, before: Values, after: Val
   }
 }
 
+// An average's totals for the four effects add up to its amount, if it uses none of those names.
+pub proof fn effect_totals_add_up(
+  found: Contribution,
+  name: Text,
+  segments: List<Segment>,
+  before: Values,
+  after: Values,
+) {
+  spec average = Formula.weighted_average(name, segments)
+
+  require describes(found, :formula(average), before, after)
+  require every label: Label {
+    if label.is_in(average) { not ["mix", "rate", "new", "gone"].has(label.name) }
+  }
+
+  claim if found.total_for("mix") returns mix
+      and found.total_for("rate") returns rate
+      and found.total_for("new") returns new
+      and found.total_for("gone") returns gone {
+    mix is some(a)
+      and rate is some(b)
+      and new is some(c)
+      and gone is some(d)
+      and sum_of([a.value(), b.value(), c.value(), d.value()]) == found.amount.value()
+  }
+
+  effect_is_its_total(found, average, 0, Label { name: "mix", kind: :effect }, before, after)
+  effect_is_its_total(found, average, 1, Label { name: "rate", kind: :effect }, before, after)
+  effect_is_its_total(found, average, 2, Label { name: "new", kind: :effect }, before, after)
+  effect_is_its_total(found, average, 3, Label { name: "gone", kind: :effect }, before, after)
+  amounts = contribution.amounts_of(found.children)
+  prove amounts == [amounts[0], amounts[1], amounts[2], amounts[3]]
+}
+
 // Each operand's share is its average effect over all the orders in which it and its siblings could
 // have changed. That holds inside a weighted average's weights and rates too.
 pub proof fn shares_are_averages(formula: Formula, before: Values, after: Values) {
@@ -274,100 +147,6 @@ pub proof fn shares_are_averages(formula: Formula, before: Values, after: Values
 
   if explain(formula, before, after) returns found {
     averages_at_each_level(found, :formula(formula), before, after, whole(1))
-  }
-}
-
-// `worth` turns this node's units into the whole result's, for the node and its children alike.
-spec fn has_average_shares(
-  found: Contribution,
-  subject: Subject,
-  before: Values,
-  after: Values,
-  worth: Rational,
-) -> Bool {
-  inner = subject.children(before, after)
-  found.amount.value() == worth.times(found.after.value().minus(found.before.value()))
-    and found.children.size == inner.size
-    and every at, child in found.children {
-      is_average_share(child, at, subject, before, after, worth)
-        and has_average_shares(
-          child,
-          inner[at],
-          before,
-          after,
-          worth.times(subject.weight(at, before, after)),
-        )
-    }
-}
-
-// A weighted average, its effects and their rows follow README.md's table instead.
-spec fn is_average_share(
-  child: Contribution,
-  at: Int,
-  parent: Subject,
-  before: Values,
-  after: Values,
-  worth: Rational,
-) -> Bool {
-  :formula(formula) = parent else return true
-  if formula is :weighted_average(_, _) { return true }
-  changes = formulas.changes_of(operands_of(formula), before, after)
-  child.amount.value()
-    == worth.times(shares.average_effect(formulas.operation_of(formula), changes, at))
-}
-
-proof fn averages_at_each_level(
-  found: Contribution,
-  subject: Subject,
-  before: Values,
-  after: Values,
-  worth: Rational,
-) {
-  require subject.has_result(before), subject.has_result(after)
-  require describes(found, subject, before, after),
-    is_weighted(found, subject, before, after, worth)
-  claim has_average_shares(found, subject, before, after, worth)
-
-  inner = subject.children(before, after)
-  prove every at, child in found.children {
-    is_average_share(child, at, subject, before, after, worth)
-      and has_average_shares(
-        child,
-        inner[at],
-        before,
-        after,
-        worth.times(subject.weight(at, before, after)),
-      )
-  } by {
-    weight = subject.weight(at, before, after)
-    weight_gives_share(child, at, subject, before, after, worth)
-    subjects.child_has_results(subject, at, before, after)
-    averages_at_each_level(child, inner[at], before, after, worth.times(weight))
-  }
-}
-
-proof fn weight_gives_share(
-  child: Contribution,
-  at: Int,
-  parent: Subject,
-  before: Values,
-  after: Values,
-  worth: Rational,
-) {
-  spec inner = parent.children(before, after)
-
-  require parent.has_result(before), parent.has_result(after), 0 <= at < inner.size
-
-  spec weight = parent.weight(at, before, after)
-
-  require is_weighted(child, inner[at], before, after, worth.times(weight))
-
-  claim is_average_share(child, at, parent, before, after, worth)
-
-  if parent is :formula(formula) and formula is not :weighted_average(_, _) {
-    changes = formulas.changes_of(operands_of(formula), before, after)
-    shares.weight_gives_average(formulas.operation_of(formula), changes, at)
-    rational.times_is_associative(worth, weight, changes[at].amount())
   }
 }
 
@@ -487,70 +266,87 @@ pub proof fn one_step_is_all_rate(
   prove describes(found.children[1], :effect(:rate, segments), before, after)
 }
 
-// An average's totals for the four effects add up to its amount, if it uses none of those names.
-pub proof fn effect_totals_add_up(
-  found: Contribution,
+// Whether each use of the input has a node of that name in both trees, whose amount is zero.
+spec fn gets_zero(
   name: Text,
-  segments: List<Segment>,
+  subject: Subject,
   before: Values,
   after: Values,
-) {
-  spec average = Formula.weighted_average(name, segments)
-
-  require describes(found, :formula(average), before, after)
-  require every label: Label {
-    if label.is_in(average) { not ["mix", "rate", "new", "gone"].has(label.name) }
+  exact: Contribution,
+  shown: Rounded,
+) -> Bool {
+  if subject is :formula(:input(own)) and own == name {
+    return exact.name == name
+      and exact.amount.value() == whole(0)
+      and shown.name == name
+      and shown.units.value() == 0
   }
 
-  claim if found.total_for("mix") returns mix
-      and found.total_for("rate") returns rate
-      and found.total_for("new") returns new
-      and found.total_for("gone") returns gone {
-    mix is some(a)
-      and rate is some(b)
-      and new is some(c)
-      and gone is some(d)
-      and sum_of([a.value(), b.value(), c.value(), d.value()]) == found.amount.value()
-  }
-
-  effect_is_its_total(found, average, 0, Label { name: "mix", kind: :effect }, before, after)
-  effect_is_its_total(found, average, 1, Label { name: "rate", kind: :effect }, before, after)
-  effect_is_its_total(found, average, 2, Label { name: "new", kind: :effect }, before, after)
-  effect_is_its_total(found, average, 3, Label { name: "gone", kind: :effect }, before, after)
-  amounts = contribution.amounts_of(found.children)
-  prove amounts == [amounts[0], amounts[1], amounts[2], amounts[3]]
+  inner = subject.children(before, after)
+  exact.children.size == inner.size
+    and shown.children.size == inner.size
+    and every at, child in exact.children {
+      gets_zero(name, inner[at], before, after, child, shown.children[at])
+    }
 }
 
-proof fn effect_is_its_total(
-  found: Contribution,
-  average: Formula,
-  at: Int,
-  label: Label,
-  before: Values,
-  after: Values,
-) {
-  require average is :weighted_average(_, _), describes(found, :formula(average), before, after)
-  require 0 <= at < 4, label.matches(["mix", "rate", "new", "gone"][at], :effect)
-  require not Label { ..label, kind: :input }.is_in(average),
-    not Label { ..label, kind: :other }.is_in(average)
-  claim found.children.size == 4 and meaning_of(found, label.name) == label
-  claim has_row(found, label) and total_of(found, label) == found.children[at].amount.value()
-
-  inner = Subject.formula(average).children(before, after)
-  keeps_labels(found, :formula(average), before, after, Label { ..label, kind: :input })
-
-  keeps_labels(found, :formula(average), before, after, Label { ..label, kind: :other })
-
-  prove every i, child in found.children {
-    has_row(child, label) == (i == at)
-      and total_of(child, label) == if i == at { child.amount.value() } else { whole(0) }
-  } by {
-    prove describes(child, inner[i], before, after)
+// Whether the formula uses the input, other than in an idle segment or a new or gone one's rate.
+spec fn shows_input(formula: Formula, name: Text, before: Values, after: Values) -> Bool {
+  if formula is :weighted_average(_, segments) {
+    return segments.any(segment => {
+      (had, has) = (has_weight(segment, before), has_weight(segment, after))
+      ((had or has) and shows_input(segment.weight, name, before, after))
+        or (had and has and shows_input(segment.rate, name, before, after))
+    })
   }
 
-  rational.sum_one_term(found.children.map(child => total_of(child, label)), at)
+  (formula is :input(own) and own == name)
+    or operands_of(formula).any(operand => shows_input(operand, name, before, after))
+}
+
+spec fn has_weight(segment: Segment, values: Values) -> Bool {
+  result_of(segment.weight, values) != whole(0)
 }
 
 spec fn stays(segment: Segment, before: Values, after: Values) -> Bool {
   has_weight(segment, before) and has_weight(segment, after)
+}
+
+// `worth` turns this node's units into the whole result's, for the node and its children alike.
+spec fn has_average_shares(
+  found: Contribution,
+  subject: Subject,
+  before: Values,
+  after: Values,
+  worth: Rational,
+) -> Bool {
+  inner = subject.children(before, after)
+  found.amount.value() == worth.times(found.after.value().minus(found.before.value()))
+    and found.children.size == inner.size
+    and every at, child in found.children {
+      is_average_share(child, at, subject, before, after, worth)
+        and has_average_shares(
+          child,
+          inner[at],
+          before,
+          after,
+          worth.times(subject.weight(at, before, after)),
+        )
+    }
+}
+
+// A weighted average, its effects and their rows follow README.md's table instead.
+spec fn is_average_share(
+  child: Contribution,
+  at: Int,
+  parent: Subject,
+  before: Values,
+  after: Values,
+  worth: Rational,
+) -> Bool {
+  :formula(formula) = parent else return true
+  if formula is :weighted_average(_, _) { return true }
+  changes = formulas.changes_of(operands_of(formula), before, after)
+  child.amount.value()
+    == worth.times(shares.average_effect(formulas.operation_of(formula), changes, at))
 }
