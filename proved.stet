@@ -5,7 +5,7 @@ part src/proofs/unchanged_inputs, src/proofs/totals, src/proofs/average_shares
 
 import ./why_moved { Contribution, Formula, Rounded, Segment, Values, explain }
 import ./src/contribution {
-  describes, has_label, has_row, is_weighted, keeps_labels, meaning_of, total_of,
+  describes, has_label, has_row, has_worth, keeps_labels, meaning_of, total_of,
 }
 import ./src/effects { Effect }
 import ./src/formula as formulas { operands_of, result_of }
@@ -330,7 +330,7 @@ spec fn has_average_shares(
           inner[at],
           before,
           after,
-          worth.times(subject.weight(at, before, after)),
+          worth.times(subject.multiplier(at, before, after)),
         )
     }
 }

@@ -54,10 +54,10 @@ pub fn explain(formula: Formula, before: Values, after: Values) -> Contribution 
     contribution.describes(result, :formula(formula), before, after)
   }
 
-  // Each amount is its node's change times the weights above it, even under a node that didn't
+  // Each amount is its node's change times the multipliers above it, even under a node that didn't
   // move.
   claim if succeeds {
-    contribution.is_weighted(result, :formula(formula), before, after, rational.whole(1))
+    contribution.has_worth(result, :formula(formula), before, after, rational.whole(1))
   }
 
   root = formulas.evaluate(formula, before, after)

@@ -8,7 +8,7 @@ import ./labels { Kind, Label, Rowless }
 import ./rational { Rational, sum_of, whole }
 import ./rounded { Rounded }
 import ./subjects { Subject }
-import ./weights
+import ./splits
 
 // What one node of a formula added to the change in the whole formula's result. The tree has the
 // formula's shape and order, except that a weighted average has the children mix, rate, new and
@@ -58,17 +58,17 @@ fn pass_down(node: Node, worth: Fraction) -> Contribution {
   spec operands = node.children.map(child => child.movement)
   var children = List<Contribution>(), last: Box<Scaled>? = none
   for at, child in node.children {
-    spec done = weights.total_share(node.weights, operands[..at])
+    spec done = splits.total_share(node.multipliers, operands[..at])
 
     invariant children.size == at and sum_of(amounts_of(children)) == worth.value().times(done)
 
     spec earlier = children
-    children.push(pass_down(child, worth_of(child, node.weights[at], worth, edit last)))
+    children.push(pass_down(child, worth_of(child, node.multipliers[at], worth, edit last)))
     proof {
-      (weight, change) = (node.weights[at].value(), child.movement.exact_change())
+      (multiplier, change) = (node.multipliers[at].value(), child.movement.exact_change())
       prove amounts_of(children)[..at] == amounts_of(earlier)
-      rational.times_is_associative(worth.value(), weight, change)
-      rational.distributive(worth.value(), done, weight.times(change))
+      rational.times_is_associative(worth.value(), multiplier, change)
+      rational.distributive(worth.value(), done, multiplier.times(change))
     }
   }
 
@@ -109,17 +109,22 @@ fn of_node(node: Node, worth: Fraction, take children: List<Contribution>) -> Co
 // A number, and that times a node's worth. It's boxed to save stack in a deep formula.
 data Scaled { plain: Fraction, scaled: Fraction }
 
-// Multiplies a child's weight by its parent's worth, which is slow if both are long. In a product,
-// the factors that didn't move all have the same weight times value, so `last` lets them share
-// that.
-fn worth_of(child: Node, weight: Fraction, worth: Fraction, edit last: Box<Scaled>?) -> Fraction {
+// Multiplies a child's multiplier by its parent's worth, which is slow if both are long. In a
+// product, the factors that didn't move all have the same multiplier times value, so `last` lets
+// them share that.
+fn worth_of(
+  child: Node,
+  multiplier: Fraction,
+  worth: Fraction,
+  edit last: Box<Scaled>?,
+) -> Fraction {
   proved require is_scaled_by(last, worth)
-  claim is_scaled_by(last, worth) and result.value() == worth.value().times(weight.value())
+  claim is_scaled_by(last, worth) and result.value() == worth.value().times(multiplier.value())
 
-  if child.is_fixed or child.movement.has_moved() { return worth.mul(weight) }
+  if child.is_fixed or child.movement.has_moved() { return worth.mul(multiplier) }
   own = child.movement.before
-  inverse = own.reciprocal() else return worth.mul(weight)
-  plain = own.mul(weight)
+  inverse = own.reciprocal() else return worth.mul(multiplier)
+  plain = own.mul(multiplier)
   scaled = if last is some(known) and known.plain == plain {
     known.scaled
   } else {
@@ -128,8 +133,8 @@ fn worth_of(child: Node, weight: Fraction, worth: Fraction, edit last: Box<Scale
 
   proof {
     rational.swap_factors(inverse.value(), worth.value(), plain.value())
-    rational.times_is_associative(inverse.value(), own.value(), weight.value())
-    rational.zero_and_one(weight.value())
+    rational.times_is_associative(inverse.value(), own.value(), multiplier.value())
+    rational.zero_and_one(multiplier.value())
   }
 
   last = Box.of(Scaled { plain, scaled })
@@ -188,9 +193,9 @@ pub spec fn describes(
     and every at, child in found.children { describes(child, inner[at], before, after) }
 }
 
-// Whether each amount is its node's change, times the weights on the way down to it. `worth` is the
-// product of the weights above this node.
-pub spec fn is_weighted(
+// Whether each amount is its node's change, times the multipliers on the way down to it. `worth` is
+// the product of the multipliers above this node.
+pub spec fn has_worth(
   found: Contribution,
   subject: Subject,
   before: Values,
@@ -201,11 +206,11 @@ pub spec fn is_weighted(
   found.amount.value() == worth.times(subject.change(before, after).amount())
     and found.children.size == inner.size
     and every at, child in found.children {
-      is_weighted(child, inner[at], before, after, worth.times(subject.weight(at, before, after)))
+      has_worth(child, inner[at], before, after, worth.times(subject.multiplier(at, before, after)))
     }
 }
 
-// Whether `found` is `node`'s tree, with each change multiplied by the weights above it.
+// Whether `found` is `node`'s tree, with each change multiplied by the multipliers above it.
 pub spec fn follows(found: Contribution, node: Node, worth: Rational) -> Bool {
   found.name == node.name
     and found.is_input == (node.kind is :input)
@@ -215,6 +220,6 @@ pub spec fn follows(found: Contribution, node: Node, worth: Rational) -> Bool {
     and found.amount.value() == worth.times(node.movement.exact_change())
     and found.children.size == node.children.size
     and every at, child in found.children {
-      follows(child, node.children[at], worth.times(node.weights[at].value()))
+      follows(child, node.children[at], worth.times(node.multipliers[at].value()))
     }
 }

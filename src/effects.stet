@@ -86,25 +86,25 @@ pub spec fn without_mix(staying: Change, held: Change) -> Change {
   Change { before: staying.before.plus(half_mix), after: staying.after.minus(half_mix) }
 }
 
-// What a unit of change in a segment's row is worth.
-pub spec fn Effect.unit(self, figures: Figures, shift: Shift) -> Rational {
+// What each unit of change in a segment's row adds to the effect.
+pub spec fn Effect.multiplier(self, figures: Figures, shift: Shift) -> Rational {
   (staying, portion) = (figures.staying_average, figures.staying_total.inverse())
   match self {
-    :mix => mix_unit(midpoint(shift.rate()), figures.held_average, portion)
-    :rate => rate_unit(shift, portion)
+    :mix => mix_multiplier(midpoint(shift.rate()), figures.held_average, portion)
+    :rate => rate_multiplier(shift, portion)
     :new => shift.after.rate.minus(staying.after).times(figures.total.after.inverse())
     :gone => shift.before.rate.minus(staying.before).times(figures.total.before.inverse())
   }
 }
 
-pub spec fn mix_unit(rate: Rational, held: Change, portion: Change) -> Rational {
+pub spec fn mix_multiplier(rate: Rational, held: Change, portion: Change) -> Rational {
   rate.minus(held.before)
     .times(portion.after)
     .plus(rate.minus(held.after).times(portion.before))
     .half()
 }
 
-pub spec fn rate_unit(shift: Shift, portion: Change) -> Rational {
+pub spec fn rate_multiplier(shift: Shift, portion: Change) -> Rational {
   shift.before.weight.times(portion.before).plus(shift.after.weight.times(portion.after)).half()
 }
 

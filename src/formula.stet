@@ -10,7 +10,7 @@ import ./products
 import ./rational { Rational, product_of, sum_of, whole }
 import ./shares { Change, Operation }
 import ./subjects { Subject }
-import ./weights { Movement, Split }
+import ./splits { Movement, Split }
 
 // Every node starts with a name, which labels its contribution. An input's name is also its key in
 // the values.
@@ -57,21 +57,21 @@ pub Problem is Shown {
   }
 }
 
-// A formula that has been worked out. An input or a constant has no children and no weights.
+// A formula that has been worked out. An input or a constant has no children and no multipliers.
 pub type Node {
   pub readonly name: Text,
   pub readonly kind: Kind,
   pub readonly movement: Movement,
-  // Nothing in it moved, so its weight doesn't matter.
+  // Nothing in it moved, so its multiplier doesn't matter.
   pub readonly is_fixed: Bool,
-  pub readonly weights: List<Fraction>,
+  pub readonly multipliers: List<Fraction>,
   pub readonly children: List<Node>,
   pub readonly rowless: Rowless = Rowless {},
 }
   claim if @kind is :input {
     @children.is_empty()
   } else {
-    weights.adds_up(@movement, @weights, @children.map(child => child.movement))
+    splits.adds_up(@movement, @multipliers, @children.map(child => child.movement))
   }
 
   claim if @is_fixed {
@@ -104,7 +104,7 @@ pub fn evaluate(formula: Formula, before: Values, after: Values) -> Node fails P
         evaluate_child(name, 0, first, before, after),
         evaluate_child(name, 1, second, before, after),
       ]
-      prove weights.changes(children.map(child => child.movement))
+      prove splits.changes(children.map(child => child.movement))
         == changes_of(operands_of(formula), before, after)
       combine(name, if formula is :ratio(_, _, _) { :ratio } else { :difference }, children)
     }
@@ -117,10 +117,10 @@ fn combine(name: Str, operation: Operation, take children: List<Node>) -> Node f
   proved require operation is :sum | :product or children.size == 2
 
   split = match operation {
-    :sum => weights.of_sum(movements(children))
+    :sum => splits.of_sum(movements(children))
     :product => split_product(children)
-    :difference => weights.of_difference(children[0].movement, children[1].movement)
-    :ratio => weights.of_ratio(children[0].movement, children[1].movement) else {
+    :difference => splits.of_difference(children[0].movement, children[1].movement)
+    :ratio => splits.of_ratio(children[0].movement, children[1].movement) else {
       side: Side = if children[1].movement.before.is_zero() { :before } else { :after }
       fail Problem { reason: :division_by_zero, side, names: [name] }
     }
@@ -139,13 +139,13 @@ fn evaluate_all(parent: Str, operands: [Formula], before: Values, after: Values)
   }
 
   claim if succeeds {
-    weights.changes(result.map(child => child.movement)) == changes_of(operands, before, after)
+    splits.changes(result.map(child => child.movement)) == changes_of(operands, before, after)
   }
 
   claim if succeeds {
-    weights.befores(result.map(child => child.movement))
+    splits.befores(result.map(child => child.movement))
         == operands.map(operand => result_of(operand, before))
-      and weights.afters(result.map(child => child.movement))
+      and splits.afters(result.map(child => child.movement))
         == operands.map(operand => result_of(operand, after))
   }
 
@@ -203,34 +203,42 @@ fn look_up(name: Str, values: Values, side: Side) -> Fraction fails Problem {
 fn input(name: Str, take before: Fraction, take after: Fraction) -> Node {
   movement = Movement { before, after }
   is_fixed = not movement.has_moved()
-  Node { name, kind: :input, movement, is_fixed, weights: [], children: [] }
+  Node { name, kind: :input, movement, is_fixed, multipliers: [], children: [] }
 }
 
 fn constant(name: Str, value: Fraction) -> Node {
   proof rational.zero_and_one(value.value())
-  branch(name, Split { movement: Movement { before: value, after: value }, weights: [] }, [])
+  branch(name, Split { movement: Movement { before: value, after: value }, multipliers: [] }, [])
 }
 
 fn branch(name: Str, take split: Split, take children: List<Node>) -> Node {
-  proved require weights.adds_up(
+  proved require splits.adds_up(
     split.movement,
-    split.weights,
+    split.multipliers,
     children.map(child => child.movement),
   )
 
   is_fixed = not split.movement.has_moved() and children.all(child => child.is_fixed)
-  Node { name, kind: :other, movement: split.movement, is_fixed, weights: split.weights, children }
+  Node {
+    name,
+    kind: :other,
+    movement: split.movement,
+    is_fixed,
+    multipliers: split.multipliers,
+    children,
+  }
 }
 
 fn split_product(factors: [Node]) -> Split {
   spec operands = factors.map(factor => factor.movement)
   claim result.movement.goes(
-    product_of(weights.befores(operands)),
-    product_of(weights.afters(operands)),
+    product_of(splits.befores(operands)),
+    product_of(splits.afters(operands)),
   )
-  claim weights.adds_up(result.movement, result.weights, operands)
-  claim every at, weight in result.weights {
-    factors[at].is_fixed or weight.value() == shares.weight(:product, weights.changes(operands), at)
+  claim splits.adds_up(result.movement, result.multipliers, operands)
+  claim every at, multiplier in result.multipliers {
+    factors[at].is_fixed
+      or multiplier.value() == shares.multiplier(:product, splits.changes(operands), at)
   }
 
   products.split(movements(factors), factors.map(factor => factor.is_fixed))
@@ -239,17 +247,17 @@ fn split_product(factors: [Node]) -> Split {
 fn movements(nodes: [Node]) -> List<Movement> { nodes.map(node => node.movement) }
 
 // Whether the tree has the subject's shape and names, and each node has its own two values and the
-// weights of its children that aren't fixed.
+// multipliers of its children that aren't fixed.
 pub spec fn Node.is_for(self, subject: Subject, before: Values, after: Values) -> Bool {
   inner = subject.children(before, after)
   @name == subject.name()
     and @kind == subject.kind()
     and subject.has_rowless(@rowless, before, after)
     and @movement.exact() == subject.change(before, after)
-    and @weights.size == inner.size
+    and @multipliers.size == inner.size
     and @children.size == inner.size
-    and every at, weight in @weights {
-      @children[at].is_fixed or weight.value() == subject.weight(at, before, after)
+    and every at, multiplier in @multipliers {
+      @children[at].is_fixed or multiplier.value() == subject.multiplier(at, before, after)
     }
     and every at, child in @children { child.is_for(inner[at], before, after) }
 }

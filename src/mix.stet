@@ -4,7 +4,7 @@ import ./effects { Effect, Figures, Pair, Shift }
 import ./formula { Side }
 import ./fraction { Fraction }
 import ./rational { sum_of, whole }
-import ./weights { Movement, Split }
+import ./splits { Movement, Split }
 
 // The values of one segment. Where its weight is zero, any rate will do.
 pub data SegmentMovement { weight: Movement, rate: Movement }
@@ -21,8 +21,8 @@ pub fn status_of(weight: Movement) -> Status {
   }
 }
 
-// How an average moved, and its four effects. Each of those has its own two values, and what a unit
-// of change is worth in each of its rows.
+// How an average moved, and its four effects. Each of those has its own two values, and the
+// multiplier of each of its rows.
 pub data Breakdown { movement: Movement, mix: Split, rate: Split, new: Split, gone: Split }
 
 // The total weight is zero on this side.
@@ -78,7 +78,10 @@ fn measure(segments: [SegmentMovement]) -> Measures fails NoWeight {
 fn Measures.split(self, effect: Effect, segments: [SegmentMovement]) -> Split {
   claim is_split_of(result, effect, @exact(), effect.rows(shifts_of(segments)))
 
-  Split { movement: @movement(effect), weights: @units(effect, listed_under(effect, segments)) }
+  Split {
+    movement: @movement(effect),
+    multipliers: @multipliers(effect, listed_under(effect, segments)),
+  }
 }
 
 fn Measures.movement(self, effect: Effect) -> Movement {
@@ -96,14 +99,15 @@ fn Measures.movement(self, effect: Effect) -> Movement {
   }
 }
 
-// What a unit of change is worth in each of an effect's rows.
-fn Measures.units(self, effect: Effect, rows: [SegmentMovement]) -> List<Fraction> {
+fn Measures.multipliers(self, effect: Effect, rows: [SegmentMovement]) -> List<Fraction> {
   claim result.size == rows.size
-  claim every at, row in rows { result[at].value() == effect.unit(@exact(), row.exact()) }
+  claim every at, row in rows {
+    result[at].value() == effect.multiplier(@exact(), row.exact())
+  }
 
   (total, staying) = (@all.total, @staying.average)
   match effect {
-    :mix => mix_units(rows, @held, @staying.total)
+    :mix => mix_multipliers(rows, @held, @staying.total)
     :rate => rows.map(row => midpoint(divide(row.weight, @staying.total)))
     :new => rows.map(row => row.rate.after.sub(staying.after).mul(inverse(total.after)))
     :gone => rows.map(row => row.rate.before.sub(staying.before).mul(inverse(total.before)))
@@ -112,12 +116,12 @@ fn Measures.units(self, effect: Effect, rows: [SegmentMovement]) -> List<Fractio
 
 // This is ((m - M0) / W1 + (m - M1) / W0) / 2, multiplied out. If the rates are ratios, M0 and M1
 // are very long, and adding two long fractions is slow. This way does it once, and not in each row.
-fn mix_units(rows: [SegmentMovement], held: Movement, total: Movement) -> List<Fraction> {
+fn mix_multipliers(rows: [SegmentMovement], held: Movement, total: Movement) -> List<Fraction> {
   spec portions = total.exact().inverse()
   claim result.size == rows.size
   claim every at, row in rows {
     result[at].value()
-      == effects.mix_unit(effects.midpoint(row.rate.exact()), held.exact(), portions)
+      == effects.mix_multiplier(effects.midpoint(row.rate.exact()), held.exact(), portions)
   } by {
     effects.mix_is_line(effects.midpoint(row.rate.exact()), held.exact(), portions)
   }
@@ -167,9 +171,9 @@ fn total_weight(segments: [SegmentMovement]) -> Movement {
   claim result.exact() == effects.totals(shifts)
 
   terms = segments.map(each => each.weight)
-  prove weights.befores(terms) == effects.starts(shifts).map(pair => pair.weight)
-  prove weights.afters(terms) == effects.ends(shifts).map(pair => pair.weight)
-  weights.of_sum(terms).movement
+  prove splits.befores(terms) == effects.starts(shifts).map(pair => pair.weight)
+  prove splits.afters(terms) == effects.ends(shifts).map(pair => pair.weight)
+  splits.of_sum(terms).movement
 }
 
 fn weighted_sum(segments: [SegmentMovement]) -> Movement {
@@ -178,9 +182,9 @@ fn weighted_sum(segments: [SegmentMovement]) -> Movement {
   claim result.goes(effects.weighted_sum(starts), effects.weighted_sum(ends))
 
   terms = segments.map(each => multiply(each.weight, each.rate))
-  prove weights.befores(terms) == starts.map(pair => pair.weight.times(pair.rate))
-  prove weights.afters(terms) == ends.map(pair => pair.weight.times(pair.rate))
-  weights.of_sum(terms).movement
+  prove splits.befores(terms) == starts.map(pair => pair.weight.times(pair.rate))
+  prove splits.afters(terms) == ends.map(pair => pair.weight.times(pair.rate))
+  splits.of_sum(terms).movement
 }
 
 fn multiply(a: Movement, b: Movement) -> Movement {
@@ -242,8 +246,10 @@ pub spec fn Breakdown.follows_table(self, shifts: [Shift]) -> Bool {
 
 pub spec fn is_split_of(split: Split, effect: Effect, figures: Figures, rows: [Shift]) -> Bool {
   split.movement.exact() == effect.change(figures)
-    and split.weights.size == rows.size
-    and every at, shift in rows { split.weights[at].value() == effect.unit(figures, shift) }
+    and split.multipliers.size == rows.size
+    and every at, shift in rows {
+      split.multipliers[at].value() == effect.multiplier(figures, shift)
+    }
 }
 
 spec fn Measures.exact(self) -> Figures {

@@ -27,7 +27,7 @@ test "an average is broken down as in the model, unless a side has no weight" (d
     found = break_down(segments)
     expected = mix_model.lines_of(all).map(line => Split {
       movement: Movement { before: line.before, after: line.after },
-      weights: line.rows.map(row => row.1),
+      multipliers: line.rows.map(row => row.1),
     })
 
     expect expected == [found.mix, found.rate, found.new, found.gone]

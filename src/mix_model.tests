@@ -6,7 +6,7 @@ import ./samples { over }
 
 pub data Numbers { weight0: Fraction, weight1: Fraction, rate0: Fraction, rate1: Fraction }
 
-// A line of the table. Each row has its segment's position, and what a unit of its change is worth.
+// A line of the table. Each row has its segment's position, and its multiplier.
 pub data Line { name: Text, before: Fraction, after: Fraction, rows: List<(Int, Fraction)> = [] }
 
 pub fn lines_of(all: [Numbers]) -> List<Line> {

@@ -48,11 +48,14 @@ pub fn average_effects(
 }
 
 // What each unit of one operand's change adds to the result, even if it didn't change.
-pub fn weight(operation: Operation, before: [Fraction], after: [Fraction], at: Int) -> Fraction {
+pub fn multiplier(
+  operation: Operation,
+  before: [Fraction],
+  after: [Fraction],
+  at: Int,
+) -> Fraction {
   change = after[at].sub(before[at])
-  if average_effects(operation, before, after)[at].div(change) is some(each_unit) {
-    return each_unit
-  }
+  if average_effects(operation, before, after)[at].div(change) is some(found) { return found }
 
   // The slope of x / y is -x / y², and x has changed already in one of the two orders.
   if operation is :ratio and at == 1 {
@@ -74,8 +77,8 @@ fn all_orders(size: Int) -> List<List<Int>> {
 
 // A product's average effects, for when there are too many orders to try. It's a different method
 // from the package's. If each factor changes at a random time from 0 to 1, every order is equally
-// likely, and a factor's expected value at time t is before + t × change. So a factor's weight is
-// the integral of the product of those lines for the others (Owen, 1972).
+// likely, and a factor's expected value at time t is before + t × change. So a factor's multiplier
+// is the integral of the product of those lines for the others (Owen, 1972).
 pub fn integrated_effects(before: [Fraction], after: [Fraction]) -> List<Fraction> {
   changes = List.filled_by(before.size, at => after[at].sub(before[at]))
   List.filled_by(before.size, at => {

@@ -21,7 +21,7 @@ pub fn count(size: Size) -> Integer {
 }
 
 // For each factor, returns the product of the others as it changes, added up over all the orders.
-pub fn total_weights(factors: [Factor]) -> List<Integer> {
+pub fn total_multipliers(factors: [Factor]) -> List<Integer> {
   claim result.size == factors.size
   claim every at, total in result { total.value() == over_orders(factors.without(at), 0, 0) }
 

@@ -9,13 +9,13 @@ fn Sample.movement(self) -> Movement {
   }
 }
 
-test "setting the steady factors aside alters no weight that's needed" (drawn: List<Sample>) {
+test "setting the steady factors aside alters no multiplier that's needed" (drawn: List<Sample>) {
   samples = drawn.first_items(12)
   factors = samples.map(sample => sample.movement())
   (found, plain) =
-    (split(factors, samples.map(sample => sample is :fixed(_))), weights.of_product(factors))
-  expect found.movement == plain.movement and found.weights.size == samples.size
+    (split(factors, samples.map(sample => sample is :fixed(_))), splits.of_product(factors))
+  expect found.movement == plain.movement and found.multipliers.size == samples.size
   for at, sample in samples {
-    if sample is not :fixed(_) { expect found.weights[at] == plain.weights[at] }
+    if sample is not :fixed(_) { expect found.multipliers[at] == plain.multipliers[at] }
   }
 }

@@ -3,7 +3,7 @@
 part proofs/reordering
 
 import ./all_orders
-import ./contribution { Contribution, is_weighted }
+import ./contribution { Contribution, has_worth }
 import ./effects { Effect }
 import ./formula as formulas {
   Formula, Segment, Values, changes_of, has_pair, has_result, operands_of, operation_of, pair_of,

@@ -171,7 +171,7 @@ fn effect_node(
 
 fn row(name: Str, take child: Node) -> Node {
   claim result.name == name and result.kind is :other and result.rowless.labels is none
-  claim is_in_full(result.weights, 1)
+  claim is_in_full(result.multipliers, 1)
   claim result.movement == (old child).movement and identical(result.children, [old child])
 
   proof rational.zero_and_one(child.movement.exact_change())
@@ -180,9 +180,9 @@ fn row(name: Str, take child: Node) -> Node {
 
 // Gives each child its own change as its share.
 fn in_full(take movement: Movement, children: Size) -> Split {
-  claim result.movement == old movement and is_in_full(result.weights, children)
+  claim result.movement == old movement and is_in_full(result.multipliers, children)
 
-  Split { movement, weights: List.filled(children, Fraction.from_int(1)) }
+  Split { movement, multipliers: List.filled(children, Fraction.from_int(1)) }
 }
 
 fn movements_in(rows: [Rows]) -> List<SegmentMovement> {
@@ -257,7 +257,7 @@ spec fn Node.lists(self, name: Str, rows: [Rows]) -> Bool {
   @name == name
     and @kind is :other
     and @movement.exact() == effects.averages(shifts_in(rows))
-    and is_in_full(@weights, 4)
+    and is_in_full(@multipliers, 4)
     and @children.size == 4
     and @children[0].is_effect(:mix, rows)
     and @children[1].is_effect(:rate, rows)
@@ -266,7 +266,7 @@ spec fn Node.lists(self, name: Str, rows: [Rows]) -> Bool {
 }
 
 spec fn Node.is_effect(self, effect: Effect, rows: [Rows]) -> Bool {
-  (shifts, split) = (shifts_in(rows), Split { movement: @movement, weights: @weights })
+  (shifts, split) = (shifts_in(rows), Split { movement: @movement, multipliers: @multipliers })
   @name == effect.name
     and @kind is :effect
     and @rowless.labels is none
@@ -281,8 +281,8 @@ spec fn nodes_under(effect: Effect, rows: [Rows]) -> [Node] {
   earlier + [if effect is :rate { last.rate } else { last.weight }]
 }
 
-spec fn is_in_full(units: [Fraction], size: Int) -> Bool {
-  units.size == size and every unit in units { unit.value() == whole(1) }
+spec fn is_in_full(multipliers: [Fraction], size: Int) -> Bool {
+  multipliers.size == size and every multiplier in multipliers { multiplier.value() == whole(1) }
 }
 
 spec fn shifts_in(rows: [Rows]) -> [Shift] { rows.map(each => each.exact()) }

@@ -61,8 +61,8 @@ pub spec fn Operation.accepts(self, operands: [Change]) -> Bool {
 }
 
 // What each unit of change in the operand at `at` adds to the operation's result. Times that
-// change, it's the `average_effect`, as `weight_gives_average` proves.
-pub spec fn weight(operation: Operation, operands: [Change], at: Int) -> Rational {
+// change, it's the `average_effect`, as `multiplier_gives_average` proves.
+pub spec fn multiplier(operation: Operation, operands: [Change], at: Int) -> Rational {
   require 0 <= at < operands.size
 
   others = operands.without(at)

@@ -87,21 +87,21 @@ pub spec fn Subject.children(self, before: Values, after: Values) -> [Subject] {
 }
 
 // What a unit of change in the child at `at` adds to this node.
-pub spec fn Subject.weight(self, at: Int, before: Values, after: Values) -> Rational {
+pub spec fn Subject.multiplier(self, at: Int, before: Values, after: Values) -> Rational {
   opaque
 
   require 0 <= at < @children(before, after).size
 
   match self {
     :formula(:weighted_average(_, _)) | :row(_, _) => whole(1)
-    :formula(formula) => shares.weight(
+    :formula(formula) => shares.multiplier(
       formulas.operation_of(formula),
       changes_of(operands_of(formula), before, after),
       at,
     )
     :effect(effect, segments) => {
       segment = listed(effect, segments, before, after)[at]
-      effect.unit(figures_of(segments, before, after), shift_of(segment, before, after))
+      effect.multiplier(figures_of(segments, before, after), shift_of(segment, before, after))
     }
   }
 }

@@ -32,8 +32,8 @@ fn expect_as_in_model(found: Contribution, formula: Formula, case: Case, worth: 
   for at, child in found.children {
     expect child.amount == worth.mul(effects[at])
 
-    weight = model.weight(operation, before, after, at)
-    expect_as_in_model(child, operands[at], case, worth.mul(weight))
+    multiplier = model.multiplier(operation, before, after, at)
+    expect_as_in_model(child, operands[at], case, worth.mul(multiplier))
   }
 }
 
@@ -48,11 +48,11 @@ fn expect_as_in_table(found: Contribution, segments: [Segment], case: Case, wort
     expect effect.children.size == line.rows.size
     expect model.total(effect.children.map(row => row.amount)) == effect.amount
     for i, row in effect.children {
-      (source, unit) = line.rows[i]
+      (source, multiplier) = line.rows[i]
 
       // A row is just like a sum of one term.
       alone: Formula = :sum(segments[source].name, [listed_under(line.name, segments[source])])
-      expect_as_in_model(row, alone, case, worth.mul(unit))
+      expect_as_in_model(row, alone, case, worth.mul(multiplier))
     }
   }
 }

@@ -10,8 +10,7 @@ proof fn averages_at_each_level(
   worth: Rational,
 ) {
   require subject.has_result(before), subject.has_result(after)
-  require describes(found, subject, before, after),
-    is_weighted(found, subject, before, after, worth)
+  require describes(found, subject, before, after), has_worth(found, subject, before, after, worth)
   claim has_average_shares(found, subject, before, after, worth)
 
   inner = subject.children(before, after)
@@ -22,17 +21,17 @@ proof fn averages_at_each_level(
         inner[at],
         before,
         after,
-        worth.times(subject.weight(at, before, after)),
+        worth.times(subject.multiplier(at, before, after)),
       )
   } by {
-    weight = subject.weight(at, before, after)
-    weight_gives_share(child, at, subject, before, after, worth)
+    multiplier = subject.multiplier(at, before, after)
+    multiplier_gives_share(child, at, subject, before, after, worth)
     subjects.child_has_results(subject, at, before, after)
-    averages_at_each_level(child, inner[at], before, after, worth.times(weight))
+    averages_at_each_level(child, inner[at], before, after, worth.times(multiplier))
   }
 }
 
-proof fn weight_gives_share(
+proof fn multiplier_gives_share(
   child: Contribution,
   at: Int,
   parent: Subject,
@@ -44,15 +43,15 @@ proof fn weight_gives_share(
 
   require parent.has_result(before), parent.has_result(after), 0 <= at < inner.size
 
-  spec weight = parent.weight(at, before, after)
+  spec multiplier = parent.multiplier(at, before, after)
 
-  require is_weighted(child, inner[at], before, after, worth.times(weight))
+  require has_worth(child, inner[at], before, after, worth.times(multiplier))
 
   claim is_average_share(child, at, parent, before, after, worth)
 
   if parent is :formula(formula) and formula is not :weighted_average(_, _) {
     changes = formulas.changes_of(operands_of(formula), before, after)
-    shares.weight_gives_average(formulas.operation_of(formula), changes, at)
-    rational.times_is_associative(worth, weight, changes[at].amount())
+    shares.multiplier_gives_average(formulas.operation_of(formula), changes, at)
+    rational.times_is_associative(worth, multiplier, changes[at].amount())
   }
 }

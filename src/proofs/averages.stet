@@ -1,10 +1,10 @@
-// An operand's weight, times its change, is its average effect over all orders.
+// An operand's multiplier, times its change, is its average effect over all orders.
 
 part of shares
 
-pub proof fn weight_gives_average(operation: Operation, operands: [Change], at: Int) {
+pub proof fn multiplier_gives_average(operation: Operation, operands: [Change], at: Int) {
   require 0 <= at < operands.size, operation.accepts(operands)
-  claim weight(operation, operands, at).times(operands[at].amount())
+  claim multiplier(operation, operands, at).times(operands[at].amount())
     == average_effect(operation, operands, at)
 
   match operation {
@@ -122,7 +122,7 @@ proof fn multiply_in_order(factors: [Change], order: [Int], turn: Int, values: [
 proof fn average_in_difference(operands: [Change], at: Int) {
   require 0 <= at < operands.size, operands.size == 2
   claim average_effect(:difference, operands, at)
-    == weight(:difference, operands, at).times(operands[at].amount())
+    == multiplier(:difference, operands, at).times(operands[at].amount())
 
   (left, right) = (operands[0], operands[1])
   negated = Change { before: whole(-1).times(right.before), after: whole(-1).times(right.after) }
@@ -145,7 +145,7 @@ proof fn average_in_difference(operands: [Change], at: Int) {
 proof fn average_in_ratio(operands: [Change], at: Int) {
   require 0 <= at < operands.size, Operation.ratio.accepts(operands)
   claim average_effect(:ratio, operands, at)
-    == weight(:ratio, operands, at).times(operands[at].amount())
+    == multiplier(:ratio, operands, at).times(operands[at].amount())
 
   (top, bottom) = (operands[0], operands[1])
   inverse = bottom.inverse()

@@ -13,19 +13,19 @@ pub proof fn follows_formula(
   require follows(found, node, used), node.is_for(subject, before, after)
   require node.is_fixed or used == worth
   claim describes(found, subject, before, after)
-  claim is_weighted(found, subject, before, after, worth)
+  claim has_worth(found, subject, before, after, worth)
 
   inner = subject.children(before, after)
   rational.zero_and_one(node.movement.before.value())
   rational.zero_and_one(worth)
   prove every at, child in found.children {
     describes(child, inner[at], before, after)
-      and is_weighted(
+      and has_worth(
         child,
         inner[at],
         before,
         after,
-        worth.times(subject.weight(at, before, after)),
+        worth.times(subject.multiplier(at, before, after)),
       )
   } by {
     follows_formula(
@@ -34,8 +34,8 @@ pub proof fn follows_formula(
       inner[at],
       before,
       after,
-      worth.times(subject.weight(at, before, after)),
-      used.times(node.weights[at].value()),
+      worth.times(subject.multiplier(at, before, after)),
+      used.times(node.multipliers[at].value()),
     )
   }
 }

@@ -38,7 +38,7 @@ pub spec fn Effect.row_shares(self, figures: Figures, rows: [Shift]) -> [Rationa
 
 pub spec fn Effect.row_share(self, figures: Figures, shift: Shift) -> Rational {
   opaque
-  @unit(figures, shift).times(@row_change(shift).amount())
+  @multiplier(figures, shift).times(@row_change(shift).amount())
 }
 
 pub proof fn rows_add_up(effect: Effect, shifts: [Shift]) {
@@ -91,7 +91,7 @@ proof fn sides_at(shifts: [Shift], at: Int) {
   claim ends(held)[at] == Pair { weight: shift.after.weight, rate: midpoint(shift.rate()) }
 }
 
-// Under mix, new and gone, what a unit of weight is worth is a straight line in the segment's rate.
+// Under mix, new and gone, a row's multiplier is a straight line in the segment's rate.
 pub spec data Line { slope: Rational, offset: Rational }
 
 pub spec fn Line.at(self, rate: Rational) -> Rational { rate.times(@slope).minus(@offset) }
@@ -178,7 +178,7 @@ pub spec fn mix_line(held: Change, portion: Change) -> Line {
 }
 
 pub proof fn mix_is_line(rate: Rational, held: Change, portion: Change) {
-  claim mix_unit(rate, held, portion) == mix_line(held, portion).at(rate)
+  claim mix_multiplier(rate, held, portion) == mix_line(held, portion).at(rate)
 
   (left, right) = (held.before.times(portion.after), held.after.times(portion.before))
   both = portion.before.plus(portion.after)
@@ -234,12 +234,16 @@ proof fn mix_is_a_difference(figures: Figures, rows: [Shift]) {
 
 proof fn mix_row(figures: Figures, shift: Shift) {
   spec portion = figures.staying_total.inverse()
-  spec unit = mix_line(figures.held_average, portion).at(midpoint(shift.rate()))
-  claim unit.times(shift.after.weight)
-    == Effect.mix.row_share(figures, shift).plus(unit.times(shift.before.weight))
+  spec multiplier = mix_line(figures.held_average, portion).at(midpoint(shift.rate()))
+  claim multiplier.times(shift.after.weight)
+    == Effect.mix.row_share(figures, shift).plus(multiplier.times(shift.before.weight))
 
   mix_is_line(midpoint(shift.rate()), figures.held_average, portion)
-  rational.distributive(unit, shift.after.weight.minus(shift.before.weight), shift.before.weight)
+  rational.distributive(
+    multiplier,
+    shift.after.weight.minus(shift.before.weight),
+    shift.before.weight,
+  )
   rational.minus_undoes_plus(shift.after.weight, shift.before.weight)
 }
 

@@ -68,25 +68,25 @@ proof fn equal_steps_add_up(figures: Figures, staying: [Shift], step: Rational) 
   spec row_shares = Effect.rate.row_shares(figures, staying)
   claim sum_of(row_shares) == step
 
-  units = rate_units(staying, totals(staying).inverse())
-  prove every at, unit in units { row_shares[at] == unit.times(step) } by {
+  multipliers = rate_multipliers(staying, totals(staying).inverse())
+  prove every at, multiplier in multipliers { row_shares[at] == multiplier.times(step) } by {
     unfold Effect.rate.row_share(figures, staying[at])
   }
 
-  rational.scale_sum(units, row_shares, step)
-  rate_units_make_one(staying)
+  rational.scale_sum(multipliers, row_shares, step)
+  rate_multipliers_make_one(staying)
   rational.zero_and_one(step)
 }
 
-spec fn rate_units(staying: [Shift], portion: Change) -> [Rational] {
-  staying.map(shift => rate_unit(shift, portion))
+spec fn rate_multipliers(staying: [Shift], portion: Change) -> [Rational] {
+  staying.map(shift => rate_multiplier(shift, portion))
 }
 
-proof fn rate_units_make_one(staying: [Shift]) {
+proof fn rate_multipliers_make_one(staying: [Shift]) {
   require have_averages(staying)
 
   spec portion = totals(staying).inverse()
-  claim sum_of(rate_units(staying, portion)) == whole(1)
+  claim sum_of(rate_multipliers(staying, portion)) == whole(1)
 
   first = staying.map(shift => shift.before.weight.times(portion.before))
   last = staying.map(shift => shift.after.weight.times(portion.after))
@@ -94,7 +94,7 @@ proof fn rate_units_make_one(staying: [Shift]) {
   portions_make_one(starts(staying), first)
   portions_make_one(ends(staying), last)
   rational.sum_in_step(first, last, both)
-  rational.scale_sum(both, rate_units(staying, portion), whole(2).inverse())
+  rational.scale_sum(both, rate_multipliers(staying, portion), whole(2).inverse())
   rational.halves_add_up(whole(1))
 }
 

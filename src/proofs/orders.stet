@@ -1,6 +1,6 @@
 part of orders
 
-// A factor's weight doesn't depend on how the others are listed.
+// A factor's multiplier doesn't depend on how the others are listed.
 pub proof fn listing_is_ignored(a: [Factor], b: [Factor], ahead: Int, behind: Int) {
   require is_permutation(a, b)
   decreases a.size

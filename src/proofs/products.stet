@@ -10,7 +10,8 @@ spec fn steady_of(factors: [Movement]) -> Rational {
 
 spec fn exact_average(factors: [Movement]) -> Rational { shares.average_product(changes(factors)) }
 
-// Whether each factor that moved has the weight that it has without the steady ones, times `scale`.
+// Whether each factor that moved has the multiplier that it has without the steady ones, times
+// `scale`.
 spec fn are_scaled(
   found: [Fraction],
   factors: [Movement],
@@ -58,22 +59,22 @@ proof fn steady_factors_scale(factors: [Movement], more: [Movement]) {
   }
 }
 
-proof fn weight_is_average(factors: [Movement], at: Int) {
+proof fn multiplier_is_average(factors: [Movement], at: Int) {
   require 0 <= at < factors.size
-  claim shares.weight(:product, changes(factors), at) == exact_average(factors.without(at))
+  claim shares.multiplier(:product, changes(factors), at) == exact_average(factors.without(at))
 }
 
-proof fn weight_of_moved(factors: [Movement], at: Int) {
+proof fn multiplier_of_moved(factors: [Movement], at: Int) {
   require 0 <= at < factors.size, factors[at].has_moved()
 
   spec moved = moved_of(factors)
   spec turn = moved_of(factors[..at]).size
   claim turn < moved.size
-  claim shares.weight(:product, changes(factors), at)
-    == steady_of(factors).times(shares.weight(:product, changes(moved), turn))
+  claim shares.multiplier(:product, changes(factors), at)
+    == steady_of(factors).times(shares.multiplier(:product, changes(moved), turn))
 
   without_moved(factors, at)
-  weight_is_average(factors, at)
+  multiplier_is_average(factors, at)
   steady_factors_scale(factors.without(at), [])
 }
 
@@ -90,13 +91,13 @@ proof fn without_moved(factors: [Movement], at: Int) {
   if at < rest.size { without_moved(rest, at) }
 }
 
-proof fn weight_of_steady(factors: [Movement], at: Int, inverse: Rational) {
+proof fn multiplier_of_steady(factors: [Movement], at: Int, inverse: Rational) {
   require 0 <= at < factors.size, not factors[at].has_moved()
   require inverse.times(factors[at].before.value()) == whole(1)
-  claim shares.weight(:product, changes(factors), at) == inverse.times(exact_average(factors))
+  claim shares.multiplier(:product, changes(factors), at) == inverse.times(exact_average(factors))
 
   others = exact_average(factors.without(at))
-  weight_is_average(factors, at)
+  multiplier_is_average(factors, at)
   steady_factor_scales(factors, at)
   rational.times_is_associative(inverse, factors[at].before.value(), others)
   rational.zero_and_one(others)
@@ -149,8 +150,8 @@ proof fn shares_are_scaled(
 ) {
   require are_scaled(found, factors, alone, scale), moved_of(factors).size <= alone.size
   decreases factors.size
-  claim weights.total_share(found, factors)
-    == scale.times(weights.total_share(alone, moved_of(factors)))
+  claim splits.total_share(found, factors)
+    == scale.times(splits.total_share(alone, moved_of(factors)))
 
   rational.zero_and_one(scale)
   if factors.last() is some(last) {
@@ -161,13 +162,13 @@ proof fn shares_are_scaled(
       rational.times_is_associative(scale, own, last.exact_change())
       rational.distributive(
         scale,
-        weights.total_share(alone, moved_of(rest)),
+        splits.total_share(alone, moved_of(rest)),
         own.times(last.exact_change()),
       )
     } else {
       rational.zero_and_one(last.before.value())
       rational.zero_and_one(found[rest.size].value())
-      rational.zero_and_one(weights.total_share(found, rest))
+      rational.zero_and_one(splits.total_share(found, rest))
     }
   }
 }

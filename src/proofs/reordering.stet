@@ -82,7 +82,7 @@ proof fn same_average(segments: [Segment], moved: [Segment], sources: [Int], val
 }
 
 spec fn Explained.has_worth(self, worth: Rational, before: Values, after: Values) -> Bool {
-  is_weighted(@found, :formula(@formula), before, after, worth)
+  has_worth(@found, :formula(@formula), before, after, worth)
 }
 
 pub proof fn same_shares(
@@ -125,12 +125,12 @@ pub proof fn same_shares(
     } by {
       from = moves.sources[at]
       changes = changes_of(operands_of(first.formula), before, after)
-      weight = shares.weight(operation_of(first.formula), changes, from)
-      same_weight(moves, first.formula, other.formula, before, after, at)
+      multiplier = shares.multiplier(operation_of(first.formula), changes, from)
+      same_multiplier(moves, first.formula, other.formula, before, after, at)
       operand_has_worth(first, from, before, after, worth)
       operand_has_worth(other, at, before, after, worth)
       if first.operand(from) is some(source) and other.operand(at) is some(moved) {
-        same_shares(inner, source, moved, before, after, worth.times(weight))
+        same_shares(inner, source, moved, before, after, worth.times(multiplier))
       }
     }
   }
@@ -147,10 +147,11 @@ proof fn operand_has_worth(
 
   require parent.has_worth(worth, before, after), 0 <= at < changes.size
 
-  spec weight = shares.weight(operation_of(parent.formula), changes, at)
-  claim parent.operand(at) is some(child) and child.has_worth(worth.times(weight), before, after)
+  spec multiplier = shares.multiplier(operation_of(parent.formula), changes, at)
+  claim parent.operand(at) is some(child)
+    and child.has_worth(worth.times(multiplier), before, after)
 
-  unfold subjects.Subject.formula(parent.formula).weight(at, before, after)
+  unfold subjects.Subject.formula(parent.formula).multiplier(at, before, after)
 }
 
 proof fn same_figures(
@@ -206,15 +207,9 @@ proof fn effect_has_worth(
 
   spec children = average.found.children
   claim children.size == 4
-    and is_weighted(
-      children[Int(effect)],
-      :effect(effect, average.segments()),
-      before,
-      after,
-      worth,
-    )
+    and has_worth(children[Int(effect)], :effect(effect, average.segments()), before, after, worth)
 
-  unfold subjects.Subject.formula(average.formula).weight(Int(effect), before, after)
+  unfold subjects.Subject.formula(average.formula).multiplier(Int(effect), before, after)
   rational.zero_and_one(worth)
 }
 
@@ -249,14 +244,14 @@ proof fn same_row(
   row_has_worth(first, effect, from, before, after, worth)
   row_has_worth(other, effect, at, before, after, worth)
   if row is some(source) and other_row is some(moved) {
-    unit = effect.unit(figures, shift_of(segment, before, after))
+    multiplier = effect.multiplier(figures, shift_of(segment, before, after))
     same_shares(
       moves.inner[if effect is :rate { 1 } else { 0 }],
       source.inner,
       moved.inner,
       before,
       after,
-      worth.times(unit),
+      worth.times(multiplier),
     )
   }
 }
@@ -284,12 +279,12 @@ proof fn row_has_worth(
   require 0 <= at < segments.size, average.has_worth(worth, before, after)
 
   spec shift = shift_of(segments[at], before, after)
-  spec unit = effect.unit(subjects.figures_of(segments, before, after), shift)
+  spec multiplier = effect.multiplier(subjects.figures_of(segments, before, after), shift)
   claim (average.row(effect, at, before, after) is not none) == effect.lists(shift)
   claim if average.row(effect, at, before, after) is some(row) {
     row.amount == row.inner.found.amount.value()
       and identical(row.inner.formula, subjects.formula_under(effect, segments[at]))
-      and row.inner.has_worth(worth.times(unit), before, after)
+      and row.inner.has_worth(worth.times(multiplier), before, after)
   }
 
   if effect.lists(shift) {
@@ -315,11 +310,10 @@ proof fn listed_row_has_worth(
   after: Values,
   worth: Rational,
 ) {
-  require 0 <= at < segments.size,
-    is_weighted(found, :effect(effect, segments), before, after, worth)
+  require 0 <= at < segments.size, has_worth(found, :effect(effect, segments), before, after, worth)
 
   spec shift = shift_of(segments[at], before, after)
-  spec unit = effect.unit(subjects.figures_of(segments, before, after), shift)
+  spec multiplier = effect.multiplier(subjects.figures_of(segments, before, after), shift)
   spec place = listed(effect, segments[..at], before, after).size
   spec formula = subjects.formula_under(effect, segments[at])
 
@@ -328,17 +322,17 @@ proof fn listed_row_has_worth(
   claim found.children.get(place) is some(row)
     and row.children.first() is some(child)
     and row.amount.value() == child.amount.value()
-    and is_weighted(child, :formula(formula), before, after, worth.times(unit))
+    and has_worth(child, :formula(formula), before, after, worth.times(multiplier))
 
   subjects.listed_at(effect, segments, at, before, after)
-  prove subjects.Subject.effect(effect, segments).weight(place, before, after) == unit
+  prove subjects.Subject.effect(effect, segments).multiplier(place, before, after) == multiplier
   own = subjects.row_of(effect, segments[at])
-  prove is_weighted(found.children[place], own, before, after, worth.times(unit))
-  unfold own.weight(0, before, after)
-  rational.zero_and_one(worth.times(unit))
+  prove has_worth(found.children[place], own, before, after, worth.times(multiplier))
+  unfold own.multiplier(0, before, after)
+  rational.zero_and_one(worth.times(multiplier))
 }
 
-proof fn same_weight(
+proof fn same_multiplier(
   moves: Moves,
   formula: Formula,
   reordered: Formula,
@@ -352,8 +346,8 @@ proof fn same_weight(
   require moves.reorder(formula, reordered), 0 <= at < moves.sources.size
   require 0 <= moves.sources[at] < changes.size
 
-  claim shares.weight(operation_of(reordered), moved_changes, at)
-    == shares.weight(operation_of(formula), changes, moves.sources[at])
+  claim shares.multiplier(operation_of(reordered), moved_changes, at)
+    == shares.multiplier(operation_of(formula), changes, moves.sources[at])
 
   (operands, moved) = (operands_of(formula), operands_of(reordered))
   prove every i, source in moves.sources { moved_changes[i] == changes[source] } by {

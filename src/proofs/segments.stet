@@ -3,28 +3,28 @@
 part of formula
 
 proof fn children_add_up(split: Split, children: [Node], terms: [Rational]) {
-  require split.weights.size == children.size, terms.size == children.size
+  require split.multipliers.size == children.size, terms.size == children.size
   require every at, child in children {
-    terms[at] == split.weights[at].value().times(child.movement.exact_change())
+    terms[at] == split.multipliers[at].value().times(child.movement.exact_change())
   }
 
   require sum_of(terms) == split.movement.exact_change()
-  claim weights.adds_up(split.movement, split.weights, children.map(child => child.movement))
+  claim splits.adds_up(split.movement, split.multipliers, children.map(child => child.movement))
 
-  total_share_is_sum(split.weights, children.map(child => child.movement), terms)
+  total_share_is_sum(split.multipliers, children.map(child => child.movement), terms)
 }
 
-proof fn total_share_is_sum(units: [Fraction], operands: [Movement], terms: [Rational]) {
-  require operands.size <= units.size, terms.size == operands.size
+proof fn total_share_is_sum(multipliers: [Fraction], operands: [Movement], terms: [Rational]) {
+  require operands.size <= multipliers.size, terms.size == operands.size
   require every at, operand in operands {
-    terms[at] == units[at].value().times(operand.exact_change())
+    terms[at] == multipliers[at].value().times(operand.exact_change())
   }
 
   decreases terms.size
-  claim weights.total_share(units, operands) == sum_of(terms)
+  claim splits.total_share(multipliers, operands) == sum_of(terms)
 
   if terms.size > 0 {
-    total_share_is_sum(units, operands[..terms.size - 1], terms[..terms.size - 1])
+    total_share_is_sum(multipliers, operands[..terms.size - 1], terms[..terms.size - 1])
   }
 }
 
@@ -35,9 +35,9 @@ proof fn effect_adds_up(effect: Effect, split: Split, rows: [Rows]) {
   require effects.have_averages(shifts),
     mix.is_split_of(split, effect, figures, effect.rows(shifts))
 
-  claim weights.adds_up(
+  claim splits.adds_up(
     split.movement,
-    split.weights,
+    split.multipliers,
     nodes_under(effect, rows).map(child => child.movement),
   )
 
@@ -45,7 +45,7 @@ proof fn effect_adds_up(effect: Effect, split: Split, rows: [Rows]) {
   terms = effect.row_shares(figures, listed)
   nodes_have_row_changes(effect, rows)
   prove every at, child in children {
-    terms[at] == split.weights[at].value().times(child.movement.exact_change())
+    terms[at] == split.multipliers[at].value().times(child.movement.exact_change())
   } by {
     unfold effect.row_share(figures, listed[at])
   }
@@ -70,14 +70,14 @@ proof fn nodes_have_row_changes(effect: Effect, rows: [Rows]) {
 }
 
 proof fn average_adds_up(split: Split, children: [Node], figures: Figures) {
-  require is_in_full(split.weights, 4),
+  require is_in_full(split.multipliers, 4),
     split.movement.exact() == figures.average,
     children.size == 4
   require children[0].movement.exact() == Effect.mix.change(figures)
   require children[1].movement.exact() == Effect.rate.change(figures)
   require children[2].movement.exact() == Effect.new.change(figures)
   require children[3].movement.exact() == Effect.gone.change(figures)
-  claim weights.adds_up(split.movement, split.weights, children.map(child => child.movement))
+  claim splits.adds_up(split.movement, split.multipliers, children.map(child => child.movement))
 
   terms = children.map(child => child.movement.exact_change())
   prove every term in terms { term == whole(1).times(term) } by { rational.zero_and_one(term) }
@@ -117,7 +117,7 @@ proof fn average_is_for(
   subject: Subject = :formula(:weighted_average(name, segments))
   rows_give_results(rows, segments, before, after)
   prove subject.has_rowless(node.rowless, before, after)
-  prove every at in 0..4 { subject.weight(at, before, after) == whole(1) }
+  prove every at in 0..4 { subject.multiplier(at, before, after) == whole(1) }
   effect_is_for(node.children[0], :mix, rows, segments, before, after)
   effect_is_for(node.children[1], :rate, rows, segments, before, after)
   effect_is_for(node.children[2], :new, rows, segments, before, after)
@@ -139,7 +139,9 @@ proof fn effect_is_for(
   subject: Subject = :effect(effect, segments)
   nodes_are_for_rows(effect, rows, segments, before, after)
   subjects.listed_shifts(effect, segments, before, after)
-  prove every at, weight in node.weights { weight.value() == subject.weight(at, before, after) }
+  prove every at, multiplier in node.multipliers {
+    multiplier.value() == subject.multiplier(at, before, after)
+  }
 }
 
 proof fn nodes_are_for_rows(

@@ -1,6 +1,6 @@
 part of shares
 
-// A factor's weight doesn't depend on how the others are listed.
+// A factor's multiplier doesn't depend on how the others are listed.
 pub proof fn listing_is_ignored(a: [Change], b: [Change], ahead: Int, behind: Int) {
   require is_permutation(a, b)
   decreases a.size

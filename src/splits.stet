@@ -2,9 +2,12 @@
 //
 // An operand's share is its effect on the result, averaged over every order in which the operands
 // could have changed (its Shapley value). That's always the operand's own change times some number,
-// its *weight*. Working with weights means never dividing by a change, which may be zero.
+// its *multiplier*. Working with multipliers means never dividing by a change, which may be zero.
+//
+// A node's *worth* is the product of the multipliers from the root down to it. A *weight* is only
+// ever a segment's, and *units* count a rounded figure's last decimal place.
 
-part proofs/weights
+part proofs/splits
 
 import big { Integer }
 import ./fraction { Fraction }
@@ -23,13 +26,16 @@ pub fn Movement.change(self) -> Fraction {
 
 pub fn Movement.has_moved(self) -> Bool { @before != @after }
 
-// How an operation's result moved, and the weight of each of its operands.
-pub data Split { movement: Movement, weights: List<Fraction> }
+// How an operation's result moved, and the multiplier of each of its operands.
+pub data Split { movement: Movement, multipliers: List<Fraction> }
 
 pub fn of_sum(terms: [Movement]) -> Split {
   claim result.movement.goes(sum_of(befores(terms)), sum_of(afters(terms)))
-  claim adds_up(result.movement, result.weights, terms) by { sum_adds_up(result.weights, terms) }
-  claim are_weights_of(result.weights, :sum, changes(terms))
+  claim adds_up(result.movement, result.multipliers, terms) by {
+    sum_adds_up(result.multipliers, terms)
+  }
+
+  claim are_multipliers_of(result.multipliers, :sum, changes(terms))
 
   var before = Fraction.from_int(0), after = Fraction.from_int(0)
   for at, term in terms {
@@ -42,7 +48,7 @@ pub fn of_sum(terms: [Movement]) -> Split {
 
   Split {
     movement: Movement { before, after },
-    weights: List.filled(terms.size, Fraction.from_int(1)),
+    multipliers: List.filled(terms.size, Fraction.from_int(1)),
   }
 }
 
@@ -51,8 +57,8 @@ pub fn of_difference(left: Movement, right: Movement) -> Split {
     left.before.value().minus(right.before.value()),
     left.after.value().minus(right.after.value()),
   )
-  claim are_weights_of(result.weights, :difference, changes([left, right]))
-  claim adds_up(result.movement, result.weights, [left, right]) by {
+  claim are_multipliers_of(result.multipliers, :difference, changes([left, right]))
+  claim adds_up(result.movement, result.multipliers, [left, right]) by {
     rational.change_in_difference(
       left.before.value(),
       left.after.value(),
@@ -67,14 +73,14 @@ pub fn of_difference(left: Movement, right: Movement) -> Split {
       before: left.before.sub(right.before),
       after: left.after.sub(right.after),
     },
-    weights: [Fraction.from_int(1), Fraction.from_int(-1)],
+    multipliers: [Fraction.from_int(1), Fraction.from_int(-1)],
   }
 }
 
 pub fn of_product(factors: [Movement]) -> Split {
   claim result.movement.goes(product_of(befores(factors)), product_of(afters(factors)))
-  claim adds_up(result.movement, result.weights, factors)
-  claim are_weights_of(result.weights, :product, changes(factors))
+  claim adds_up(result.movement, result.multipliers, factors)
+  claim are_multipliers_of(result.multipliers, :product, changes(factors))
 
   var before = Fraction.from_int(1), after = Fraction.from_int(1)
   for at, factor in factors {
@@ -85,15 +91,15 @@ pub fn of_product(factors: [Movement]) -> Split {
     after = after.mul(factor.after)
   }
 
-  Split { movement: Movement { before, after }, weights: factor_weights(factors) }
+  Split { movement: Movement { before, after }, multipliers: factor_multipliers(factors) }
 }
 
 // The orders are added up in whole numbers, since reducing a fraction at each step is far slower.
 // Each factor is multiplied by its scale to make it whole, and the scales are divided out at the
 // end.
-fn factor_weights(factors: [Movement]) -> List<Fraction> {
+fn factor_multipliers(factors: [Movement]) -> List<Fraction> {
   claim result.size == factors.size
-  claim are_weights_of(result, :product, changes(factors))
+  claim are_multipliers_of(result, :product, changes(factors))
   claim total_share(result, factors)
     == product_of(afters(factors)).minus(product_of(befores(factors)))
 
@@ -104,22 +110,24 @@ fn factor_weights(factors: [Movement]) -> List<Fraction> {
 
   (wholes, scales) = as_wholes(factors)
   divisor = orders.count(factors.size).mul(scales)
-  var weights = List<Fraction>()
-  for at, total in orders.total_weights(wholes) {
-    invariant weights.size == at
+  var multipliers = List<Fraction>()
+  for at, total in orders.total_multipliers(wholes) {
+    invariant multipliers.size == at
 
-    // Each weight is the product of the other factors, averaged over all orders.
-    invariant every i, weight in weights { weight.value() == average_weight(wholes, factors, i) }
+    // Each multiplier is the product of the other factors, averaged over all orders.
+    invariant every i, multiplier in multipliers {
+      multiplier.value() == average_multiplier(wholes, factors, i)
+    }
 
-    weights.push(
+    multipliers.push(
       Fraction.from_ratio(total.mul(scale_of(factors[at])), divisor)
         else panic("scales are positive")
     )
   }
 
-  proof product_adds_up(weights, wholes, factors)
-  proof scales_cancel(weights, wholes, factors)
-  weights
+  proof product_adds_up(multipliers, wholes, factors)
+  proof scales_cancel(multipliers, wholes, factors)
+  multipliers
 }
 
 // The product of `others` at the moment that one more factor changes, averaged over all orders.
@@ -170,11 +178,11 @@ pub fn of_ratio(numerator: Movement, denominator: Movement) -> Split? {
     split.movement.goes(
       numerator.before.value().times(denominator.before.value().inverse()),
       numerator.after.value().times(denominator.after.value().inverse()),
-    ) and adds_up(split.movement, split.weights, [numerator, denominator])
+    ) and adds_up(split.movement, split.multipliers, [numerator, denominator])
   }
 
   claim if result is some(split) {
-    are_weights_of(split.weights, :ratio, changes([numerator, denominator]))
+    are_multipliers_of(split.multipliers, :ratio, changes([numerator, denominator]))
   }
 
   inverse = Movement {
@@ -184,9 +192,9 @@ pub fn of_ratio(numerator: Movement, denominator: Movement) -> Split? {
 
   product = of_product([numerator, inverse])
 
-  // 1/b - 1/a is (b - a) × -1/ab, which turns the inverse's weight into the denominator's.
+  // 1/b - 1/a is (b - a) × -1/ab, which turns the inverse's multiplier into the denominator's.
   slope = inverse.before.mul(inverse.after).neg()
-  weights: List<Fraction> = [product.weights[0], product.weights[1].mul(slope)]
+  multipliers: List<Fraction> = [product.multipliers[0], product.multipliers[1].mul(slope)]
   proof {
     product_is_ratio(befores([numerator, inverse]), denominator.before.value())
     product_is_ratio(afters([numerator, inverse]), denominator.after.value())
@@ -197,36 +205,41 @@ pub fn of_ratio(numerator: Movement, denominator: Movement) -> Split? {
       inverse.after.value(),
     )
     rational.times_is_associative(
-      product.weights[1].value(),
+      product.multipliers[1].value(),
       slope.value(),
       denominator.exact_change(),
     )
-    unfold total_share(product.weights, [numerator, inverse]) 3
-    unfold total_share(weights, [numerator, denominator]) 3
+    unfold total_share(product.multipliers, [numerator, inverse]) 3
+    unfold total_share(multipliers, [numerator, denominator]) 3
     rational.only_inverse(inverse.before.value(), denominator.before.value())
     rational.only_inverse(inverse.after.value(), denominator.after.value())
-    ratio_weights(weights, product.weights, numerator, denominator, inverse)
+    ratio_multipliers(multipliers, product.multipliers, numerator, denominator, inverse)
   }
 
-  Split { movement: product.movement, weights }
+  Split { movement: product.movement, multipliers }
 }
 
 // Whether the operands' shares add up to exactly the change in their operation's result.
-pub spec fn adds_up(outcome: Movement, weights: [Fraction], operands: [Movement]) -> Bool {
-  weights.size == operands.size and total_share(weights, operands) == outcome.exact_change()
+pub spec fn adds_up(outcome: Movement, multipliers: [Fraction], operands: [Movement]) -> Bool {
+  multipliers.size == operands.size and total_share(multipliers, operands) == outcome.exact_change()
 }
 
-pub spec fn are_weights_of(weights: [Fraction], operation: Operation, operands: [Change]) -> Bool {
-  weights.size == operands.size
-    and every at, weight in weights { weight.value() == shares.weight(operation, operands, at) }
+pub spec fn are_multipliers_of(
+  multipliers: [Fraction],
+  operation: Operation,
+  operands: [Change],
+) -> Bool {
+  multipliers.size == operands.size and every at, multiplier in multipliers {
+    multiplier.value() == shares.multiplier(operation, operands, at)
+  }
 }
 
-pub spec fn total_share(weights: [Fraction], operands: [Movement]) -> Rational {
-  require operands.size <= weights.size
+pub spec fn total_share(multipliers: [Fraction], operands: [Movement]) -> Rational {
+  require operands.size <= multipliers.size
 
   last = operands.last() else return whole(0)
   at = operands.size - 1
-  total_share(weights, operands[..at]).plus(weights[at].value().times(last.exact_change()))
+  total_share(multipliers, operands[..at]).plus(multipliers[at].value().times(last.exact_change()))
 }
 
 pub spec fn Movement.exact_change(self) -> Rational { @after.value().minus(@before.value()) }

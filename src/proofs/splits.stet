@@ -1,16 +1,17 @@
-part of weights
+part of splits
 
-proof fn sum_adds_up(weights: [Fraction], terms: [Movement]) {
-  require terms.size <= weights.size, every weight in weights { weight.value() == whole(1) }
+proof fn sum_adds_up(multipliers: [Fraction], terms: [Movement]) {
+  require terms.size <= multipliers.size,
+    every multiplier in multipliers { multiplier.value() == whole(1) }
   decreases terms.size
-  claim total_share(weights, terms) == sum_of(afters(terms)).minus(sum_of(befores(terms)))
+  claim total_share(multipliers, terms) == sum_of(afters(terms)).minus(sum_of(befores(terms)))
 
   rational.zero_and_one(whole(0))
   if terms.last() is some(last) {
     rest = terms[..terms.size - 1]
     prove befores(terms)[..rest.size] == befores(rest)
       and afters(terms)[..rest.size] == afters(rest)
-    sum_adds_up(weights, rest)
+    sum_adds_up(multipliers, rest)
     rational.zero_and_one(last.exact_change())
     rational.change_in_sum(
       sum_of(befores(rest)),
@@ -23,7 +24,7 @@ proof fn sum_adds_up(weights: [Fraction], terms: [Movement]) {
 
 proof fn lone_factor(factors: [Movement]) {
   require factors.size == 1
-  claim shares.weight(:product, changes(factors), 0) == whole(1)
+  claim shares.multiplier(:product, changes(factors), 0) == whole(1)
   claim whole(0).plus(whole(1).times(factors[0].exact_change()))
     == product_of(afters(factors)).minus(product_of(befores(factors)))
 
@@ -72,7 +73,7 @@ spec fn common_divisor(factors: [Movement]) -> Int {
   orders.factorial(factors.size) * all_scales(factors)
 }
 
-spec fn average_weight(wholes: [Factor], factors: [Movement], at: Int) -> Rational {
+spec fn average_multiplier(wholes: [Factor], factors: [Movement], at: Int) -> Rational {
   require 0 <= at < factors.size, wholes.size == factors.size
 
   quotient(
@@ -81,14 +82,17 @@ spec fn average_weight(wholes: [Factor], factors: [Movement], at: Int) -> Ration
   )
 }
 
-proof fn product_adds_up(weights: [Fraction], wholes: [Factor], factors: [Movement]) {
-  require are_wholes_of(wholes, factors), weights.size == factors.size
-  require every at, weight in weights { weight.value() == average_weight(wholes, factors, at) }
-  claim total_share(weights, factors)
+proof fn product_adds_up(multipliers: [Fraction], wholes: [Factor], factors: [Movement]) {
+  require are_wholes_of(wholes, factors), multipliers.size == factors.size
+  require every at, multiplier in multipliers {
+    multiplier.value() == average_multiplier(wholes, factors, at)
+  }
+
+  claim total_share(multipliers, factors)
     == product_of(afters(factors)).minus(product_of(befores(factors)))
 
   (start, end) = (orders.product_before(wholes), orders.product_after(wholes))
-  shares_are_scaled_effects(weights, wholes, factors, factors.size)
+  shares_are_scaled_effects(multipliers, wholes, factors, factors.size)
   products_are_scaled(wholes, factors)
   orders.effects_add_up(wholes)
   rational.same_bottom(end, start, all_scales(factors))
@@ -101,15 +105,20 @@ proof fn product_adds_up(weights: [Fraction], wholes: [Factor], factors: [Moveme
 }
 
 proof fn shares_are_scaled_effects(
-  weights: [Fraction],
+  multipliers: [Fraction],
   wholes: [Factor],
   factors: [Movement],
   size: Int,
 ) {
-  require are_wholes_of(wholes, factors), weights.size == factors.size, 0 <= size <= factors.size
-  require every at, weight in weights { weight.value() == average_weight(wholes, factors, at) }
+  require are_wholes_of(wholes, factors),
+    multipliers.size == factors.size,
+    0 <= size <= factors.size
+  require every at, multiplier in multipliers {
+    multiplier.value() == average_multiplier(wholes, factors, at)
+  }
+
   decreases size
-  claim total_share(weights, factors[..size])
+  claim total_share(multipliers, factors[..size])
     == quotient(orders.effects(wholes, size, 0, 0), common_divisor(factors))
 
   divisor = common_divisor(factors)
@@ -119,7 +128,7 @@ proof fn shares_are_scaled_effects(
     at = size - 1
     (start, end, own) = (wholes[at].before.value(), wholes[at].after.value(), scale(factors[at]))
     total = orders.over_orders(wholes.without(at), 0, 0)
-    shares_are_scaled_effects(weights, wholes, factors, at)
+    shares_are_scaled_effects(multipliers, wholes, factors, at)
     rational.same_bottom(end, start, own)
     rational.multiply_quotients(total * own, divisor, end - start, own)
     rational.equal_quotients(
@@ -168,14 +177,17 @@ proof fn widen(fraction: Fraction, by_factor: Integer) {
   rational.equal_quotients(top, bottom, top * by_factor.value(), bottom * by_factor.value())
 }
 
-// Working in whole numbers gives the same weights, however each fraction happens to be written.
-proof fn scales_cancel(weights: [Fraction], wholes: [Factor], factors: [Movement]) {
-  require are_wholes_of(wholes, factors), weights.size == factors.size
-  require every at, weight in weights { weight.value() == average_weight(wholes, factors, at) }
-  claim are_weights_of(weights, :product, changes(factors))
+// Working in whole numbers gives the same multipliers, however each fraction happens to be written.
+proof fn scales_cancel(multipliers: [Fraction], wholes: [Factor], factors: [Movement]) {
+  require are_wholes_of(wholes, factors), multipliers.size == factors.size
+  require every at, multiplier in multipliers {
+    multiplier.value() == average_multiplier(wholes, factors, at)
+  }
 
-  prove every at, weight in weights {
-    weight.value() == shares.average_product(changes(factors).without(at))
+  claim are_multipliers_of(multipliers, :product, changes(factors))
+
+  prove every at, multiplier in multipliers {
+    multiplier.value() == shares.average_product(changes(factors).without(at))
   } by {
     scales_cancel_at(wholes, factors, at)
   }
@@ -183,7 +195,8 @@ proof fn scales_cancel(weights: [Fraction], wholes: [Factor], factors: [Movement
 
 proof fn scales_cancel_at(wholes: [Factor], factors: [Movement], at: Int) {
   require are_wholes_of(wholes, factors), 0 <= at < factors.size
-  claim average_weight(wholes, factors, at) == shares.average_product(changes(factors).without(at))
+  claim average_multiplier(wholes, factors, at)
+    == shares.average_product(changes(factors).without(at))
 
   (total, count) = (orders.over_orders(wholes.without(at), 0, 0), orders.factorial(factors.size))
   others = all_scales(factors.without(at))
@@ -229,18 +242,18 @@ proof fn total_is_scaled(wholes: [Factor], factors: [Movement], ahead: Int, behi
   }
 }
 
-proof fn ratio_weights(
-  weights: [Fraction],
+proof fn ratio_multipliers(
+  multipliers: [Fraction],
   as_product: [Fraction],
   top: Movement,
   bottom: Movement,
   inverse: Movement,
 ) {
   require inverse.exact() == bottom.exact().inverse()
-  require are_weights_of(as_product, :product, changes([top, inverse]))
-  require weights.size == 2, weights[0].value() == as_product[0].value()
-  require weights[1].value() == as_product[1].value().times(bottom.exact().slope_of_inverse())
-  claim are_weights_of(weights, :ratio, changes([top, bottom]))
+  require are_multipliers_of(as_product, :product, changes([top, inverse]))
+  require multipliers.size == 2, multipliers[0].value() == as_product[0].value()
+  require multipliers[1].value() == as_product[1].value().times(bottom.exact().slope_of_inverse())
+  claim are_multipliers_of(multipliers, :ratio, changes([top, bottom]))
 
   prove changes([top, inverse]).without(0)
     == changes([top, bottom]).without(0).map(other => other.inverse())

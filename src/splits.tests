@@ -11,8 +11,8 @@ fn movement_of(pair: (Small, Small)) -> Movement {
 }
 
 fn shares(split: Split, operands: [Movement]) -> List<Fraction> {
-  expect split.weights.size == operands.size
-  List.filled_by(operands.size, i => split.weights[i].mul(operands[i].change()))
+  expect split.multipliers.size == operands.size
+  List.filled_by(operands.size, i => split.multipliers[i].mul(operands[i].change()))
 }
 
 fn expect_as_in_model(split: Split, operation: model.Operation, operands: [Movement]) {
