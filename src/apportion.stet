@@ -54,7 +54,7 @@ fn by_largest_remainder(parts: [Fraction]) -> List<Int> {
   // Tiny negative parts all have remainders just below 1, which are slow to tell apart. Their
   // offsets are tiny instead, and are in the same order.
   offsets = parts.map(offset_from_nearest)
-  order = largest_first(offsets, 64)
+  order = largest_first(offsets)
   order.filter(at => offsets[at].is_negative()) + order.filter(at => not offsets[at].is_negative())
 }
 

@@ -157,6 +157,10 @@ pub fn Fraction.round(self, rounding: Round) -> Integer {
 // Returns the nearest float, or none if that would be infinite.
 pub fn Fraction.to_float(self) -> F64? { @numerator.divide_to_float(@denominator) }
 
+// How many binary places an estimate keeps past the leading zeros. Any number gives the same
+// answers. This many fit in about a word, and still seldom leave the exact fractions to decide.
+pub const estimate_bits = 64
+
 // About how many zeros follow the binary point. An estimate has to look past them.
 pub fn leading_zeros(number: Fraction) -> Size {
   max(number.denominator.magnitude.bit_length() - number.numerator.magnitude.bit_length(), 0)

@@ -27,7 +27,7 @@ pub fn choose(amounts: [Fraction], keep: Size) -> Choice {
   }
 
   sizes = amounts.map(without_sign)
-  order = largest_first(sizes, 64)
+  order = largest_first(sizes)
   prove every a in 0..amounts.size {
     every b in 0..amounts.size { ranking.beats(sizes, a, b) == beats(amounts, a, b) }
   }

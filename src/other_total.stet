@@ -3,7 +3,7 @@
 part proofs/other_total
 
 import big { Integer }
-import ./fraction { Fraction, leading_zeros }
+import ./fraction { Fraction, estimate_bits, leading_zeros }
 import ./rational { Rational, quotient, sum_of }
 
 // Rounds the sum of `left_out` down or up, whichever is closer to `wanted`. `both` is the sum of
@@ -21,7 +21,7 @@ pub fn round_left_out(
   claim result.value() == toward(sum_of_parts(left_out), wanted.value())
 
   zeros = left_out.filter_map(part => if part.is_zero() { none } else { some(leading_zeros(part)) })
-  (low, high) = estimate_sum(left_out, 64 + (zeros.min() else 0))
+  (low, high) = estimate_sum(left_out, estimate_bits + (zeros.min() else 0))
   figure = round_toward(low, wanted)
   if figure == round_toward(high, wanted) { return figure }
 

@@ -1,21 +1,24 @@
 // Puts fractions in order, quickly even if they're long.
 
 import big { Integer }
-import ./fraction { Fraction, leading_zeros }
+import ./fraction { Fraction, estimate_bits, leading_zeros }
+
+// Leading zeros are counted in steps of this many. So numbers of about one size get the same
+// places, and their estimates compare without a shift.
+const zeros_step = 64
 
 // Returns the numbers' positions, from the largest to the smallest. A tie goes to the earlier one.
 //
 // Comparing two fractions multiplies them out, which is slow if they're long. So this only does
 // that if they agree to at least `bits` binary places past their leading zeros. The result is the
 // same for any `bits`.
-pub fn largest_first(numbers: [Fraction], bits: Size) -> List<Int> {
+pub fn largest_first(numbers: [Fraction], bits: Size = estimate_bits) -> List<Int> {
   claim every at in 0..numbers.size { result.has(at) }
   claim is_permutation(result, range_list(0, numbers.size))
   claim is_in_order(numbers, result)
 
-  // Numbers of about one size get the same places, so their estimates compare without a shift.
   estimates =
-    numbers.map(number => estimate(number, bits + (leading_zeros(number) + 1).round_up(64)))
+    numbers.map(number => estimate(number, bits + (leading_zeros(number) + 1).round_up(zeros_step)))
   var positions = List.filled_by(numbers.size, at => at)
   prove every at, known in estimates { known.exact == numbers[at] }
   positions.sort_with((a, b) => estimates[a].exceeds(estimates[b]))
@@ -39,6 +42,8 @@ pub fn largest_first(numbers: [Fraction], bits: Size) -> List<Int> {
   positions
 }
 
+// A fraction, and a short stand-in for it: `first_bits` is `exact` times 2 to the power `bits`,
+// rounded down. If two of those differ, they give the order of the fractions.
 type Estimate { exact: read Fraction, bits: Size, first_bits: Integer }
   claim @first_bits.value() * @exact.bottom() <= @exact.top() * big.power(2, @bits)
   claim @exact.top() * big.power(2, @bits) < (@first_bits.value() + 1) * @exact.bottom()

@@ -1,7 +1,7 @@
 import ./samples { Small, number }
 
 fn expect_exact_order(numbers: [Fraction]) {
-  order = largest_first(numbers, each(0, 2, 64))
+  order = largest_first(numbers, each(0, 2, estimate_bits))
   expect order.sorted() == List.filled_by(numbers.size, at => at)
   for turn in 1..order.size {
     (ahead, behind) = (numbers[order[turn - 1]], numbers[order[turn]])
