@@ -20,11 +20,21 @@ pub fn add_rowless(edit labels: Set<Label>, segment: Segment, status: Status) {
     labels.has(label) == ((old labels).has(label) or label.is_rowless_in(segment, status))
   }
 
-  if status is not :staying { add_all(edit labels, segment.rate) }
-  if status is :idle {
-    labels.put(Label { name: segment.name, kind: :other })
-    add_all(edit labels, segment.weight)
+  match status {
+    :staying => {}
+    :new | :gone => add_all(edit labels, segment.rate)
+    :idle => add_segment(edit labels, segment)
   }
+}
+
+fn add_segment(edit labels: Set<Label>, segment: Segment) {
+  claim every label: Label {
+    labels.has(label) == ((old labels).has(label) or label.is_in_segment(segment))
+  }
+
+  add_all(edit labels, segment.rate)
+  labels.put(Label { name: segment.name, kind: :other })
+  add_all(edit labels, segment.weight)
 }
 
 fn add_all(edit labels: Set<Label>, formula: Formula) {
@@ -42,9 +52,7 @@ fn add_all(edit labels: Set<Label>, formula: Formula) {
       add_all(edit labels, left)
       add_all(edit labels, right)
     }
-    :weighted_average(_, segments) => for segment in segments {
-      add_rowless(edit labels, segment, :idle)
-    }
+    :weighted_average(_, segments) => for segment in segments { add_segment(edit labels, segment) }
   }
 }
 
@@ -72,11 +80,15 @@ pub spec fn Label.is_in(self, formula: Formula) -> Bool {
   }
 }
 
+spec fn Label.is_in_segment(self, segment: Segment) -> Bool {
+  @matches(segment.name, :other) or @is_in(segment.weight) or @is_in(segment.rate)
+}
+
 pub spec fn Label.is_rowless_in(self, segment: Segment, status: Status) -> Bool {
   match status {
     :staying => false
     :new | :gone => @is_in(segment.rate)
-    :idle => @matches(segment.name, :other) or @is_in(segment.weight) or @is_in(segment.rate)
+    :idle => @is_in_segment(segment)
   }
 }
 
