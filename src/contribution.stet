@@ -23,9 +23,12 @@ pub type Contribution {
   // Its share of the change, in the units of the whole formula's result.
   pub readonly amount: Fraction,
   pub readonly children: List<Contribution>,
+  // These two decide what a name means to `total_for`. `kind` also tells the four effects from the
+  // caller's own nodes, but it's private, and `is_input` is the part of it that callers can read.
   kind: Kind,
   rowless: Rowless,
 }
+  claim @is_input == (@kind is :input)
   // Children add up exactly to their parent, and only an input has an amount without them.
   claim if @kind is :input {
     @children.is_empty()
