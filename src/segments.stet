@@ -2,8 +2,19 @@
 
 part of formula
 
-// The two rows that a segment may have. Its status says which of them appear.
-data Rows { weight: Node, rate: Node }
+// A segment that has been worked out. Its status says which effects list its weight's row.
+type Rows { weight: Node, rate: Rate }
+  claim (@rate is :with_row(_)) == (mix.status_of(@weight.movement) is :staying)
+
+// Only a staying segment's rate has a row. Of any other, the average needs just the two values.
+type Rate = with_row(Node) | without_row(Movement)
+
+fn Rate.movement(self) -> read Movement {
+  match self {
+    :with_row(node) => node.movement
+    :without_row(movement) => movement
+  }
+}
 
 fn evaluate_average(name: Text, segments: List<Segment>, before: Values, after: Values) -> Node
     fails Problem {
@@ -71,14 +82,12 @@ fn evaluate_segment(segment: Segment, before: Values, after: Values) -> Rows fai
 
   if mix.status_of(weight.movement) is :staying {
     rate = evaluate_child(segment.name, 1, segment.rate, before, after)
-    return Rows { weight, rate: row(segment.name, rate) }
+    return Rows { weight, rate: :with_row(row(segment.name, rate)) }
   }
 
   first = rate_if_needed(segment, weight.movement.before, before, :before)
   last = rate_if_needed(segment, weight.movement.after, after, :after)
-
-  // This rate gets no row, so only its values matter.
-  Rows { weight, rate: input(segment.name, first, last) }
+  Rows { weight, rate: :without_row(Movement { before: first, after: last }) }
 }
 
 // Works out a rate on one side alone. With no weight it counts for nothing, so zero stands in.
@@ -131,13 +140,12 @@ fn list_rows(name: Str, take breakdown: Breakdown, take rows: List<Rows>) -> Nod
     invariant identical(new, nodes_under(:new, given[..at]))
     invariant identical(gone, nodes_under(:gone, given[..at]))
 
-    match mix.status_of(each.weight.movement) {
-      :staying => {
-        mixes.push(each.weight)
-        rates.push(each.rate)
-      }
-      :new => new.push(each.weight)
-      :gone => gone.push(each.weight)
+    Rows { weight, rate } = take each
+    if take rate is :with_row(node) { rates.push(node) }
+    match mix.status_of(weight.movement) {
+      :staying => mixes.push(weight)
+      :new => new.push(weight)
+      :gone => gone.push(weight)
       :idle => {}
     }
   }
@@ -188,7 +196,7 @@ fn in_full(take movement: Movement, children: Size) -> Split {
 fn movements_in(rows: [Rows]) -> List<SegmentMovement> {
   claim mix.shifts_of(result) == shifts_in(rows)
 
-  rows.map(each => SegmentMovement { weight: each.weight.movement, rate: each.rate.movement })
+  rows.map(each => SegmentMovement { weight: each.weight.movement, rate: each.rate.movement() })
 }
 
 spec fn have_pairs(segments: [Segment], before: Values, after: Values) -> Bool {
@@ -248,8 +256,7 @@ spec fn are_rowless(rowless: Rowless, segments: [Segment], rows: [Rows]) -> Bool
 spec fn Rows.are_for(self, segment: Segment, before: Values, after: Values) -> Bool {
   @exact() == subjects.shift_of(segment, before, after)
     and @weight.is_for(:row(segment.name, segment.weight), before, after)
-    and (not Effect.rate.lists(@exact())
-      or @rate.is_for(:row(segment.name, segment.rate), before, after))
+    and if @rate is :with_row(node) { node.is_for(:row(segment.name, segment.rate), before, after) }
 }
 
 // Whether this is the node of an average whose segments have these rows.
@@ -277,8 +284,11 @@ spec fn Node.is_effect(self, effect: Effect, rows: [Rows]) -> Bool {
 spec fn nodes_under(effect: Effect, rows: [Rows]) -> [Node] {
   last = rows.last() else return []
   earlier = nodes_under(effect, rows[..rows.size - 1])
-  if not effect.lists(last.exact()) { return earlier }
-  earlier + [if effect is :rate { last.rate } else { last.weight }]
+  if effect is :rate {
+    return if last.rate is :with_row(node) { earlier + [node] } else { earlier }
+  }
+
+  if effect.lists(last.exact()) { earlier + [last.weight] } else { earlier }
 }
 
 spec fn is_in_full(multipliers: [Fraction], size: Int) -> Bool {
@@ -288,5 +298,5 @@ spec fn is_in_full(multipliers: [Fraction], size: Int) -> Bool {
 spec fn shifts_in(rows: [Rows]) -> [Shift] { rows.map(each => each.exact()) }
 
 spec fn Rows.exact(self) -> Shift {
-  SegmentMovement { weight: @weight.movement, rate: @rate.movement }.exact()
+  SegmentMovement { weight: @weight.movement, rate: @rate.movement() }.exact()
 }
