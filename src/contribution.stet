@@ -9,6 +9,7 @@ import ./rational { Rational, sum_of, whole }
 import ./rounded { Rounded }
 import ./subjects { Subject }
 import ./splits
+import ./worths
 
 // What one node of a formula added to the change in the whole formula's result. The tree has the
 // formula's shape and order, except that a weighted average has the children mix, rate, new and
@@ -55,24 +56,18 @@ fn pass_down(node: Node, worth: Fraction) -> Contribution {
 
   proof rational.zero_and_one(worth.value())
 
-  // With two callers, `of_node` stays out of this stack frame, so more levels fit.
-  if node.children.is_empty() { return of_node(node, worth, []) }
+  child_worths = worths.of_children(node, worth)
+  spec given = child_worths
+  var children = List<Contribution>()
 
-  spec operands = node.children.map(child => child.movement)
-  var children = List<Contribution>(), last: Box<Scaled>? = none
-  for at, child in node.children {
-    spec done = splits.total_share(node.multipliers, operands[..at])
-
-    invariant children.size == at and sum_of(amounts_of(children)) == worth.value().times(done)
+  // Worths can be long, so each is freed as soon as it has been used.
+  for at, own in take child_worths {
+    invariant children.size == at
+    invariant sum_of(amounts_of(children)) == splits.total_share(given, node.operands()[..at])
 
     spec earlier = children
-    children.push(pass_down(child, worth_of(child, node.multipliers[at], worth, edit last)))
-    proof {
-      (multiplier, change) = (node.multipliers[at].value(), child.movement.exact_change())
-      prove amounts_of(children)[..at] == amounts_of(earlier)
-      rational.times_is_associative(worth.value(), multiplier, change)
-      rational.distributive(worth.value(), done, multiplier.times(change))
-    }
+    children.push(pass_down(node.children[at], own))
+    prove amounts_of(children)[..at] == amounts_of(earlier)
   }
 
   of_node(node, worth, children)
@@ -107,46 +102,6 @@ fn of_node(node: Node, worth: Fraction, take children: List<Contribution>) -> Co
     kind: node.kind,
     rowless: node.rowless,
   }
-}
-
-// A number, and that times a node's worth. It's boxed to save stack in a deep formula.
-data Scaled { plain: Fraction, scaled: Fraction }
-
-// Multiplies a child's multiplier by its parent's worth, which is slow if both are long. In a
-// product, the factors that didn't move all have the same multiplier times value, so `last` lets
-// them share that.
-fn worth_of(
-  child: Node,
-  multiplier: Fraction,
-  worth: Fraction,
-  edit last: Box<Scaled>?,
-) -> Fraction {
-  proved require is_scaled_by(last, worth)
-  claim is_scaled_by(last, worth) and result.value() == worth.value().times(multiplier.value())
-
-  if child.is_fixed or child.movement.has_moved() { return worth.mul(multiplier) }
-  own = child.movement.before
-  inverse = own.reciprocal() else return worth.mul(multiplier)
-  plain = own.mul(multiplier)
-  scaled = if last is some(known) and known.plain == plain {
-    known.scaled
-  } else {
-    worth.mul(plain)
-  }
-
-  proof {
-    rational.swap_factors(inverse.value(), worth.value(), plain.value())
-    rational.times_is_associative(inverse.value(), own.value(), multiplier.value())
-    rational.zero_and_one(multiplier.value())
-  }
-
-  last = Box.of(Scaled { plain, scaled })
-  inverse.mul(scaled)
-}
-
-spec fn is_scaled_by(last: Box<Scaled>?, worth: Fraction) -> Bool {
-  known = last else return true
-  known.scaled.value() == worth.value().times(known.plain.value())
 }
 
 // Rounds the tree to a number of decimal places. This node goes to the nearest figure, with a half
@@ -213,7 +168,7 @@ pub spec fn has_worth(
     }
 }
 
-// Whether `found` is `node`'s tree, with each change multiplied by the multipliers above it.
+// Whether `found` is `node`'s tree, with each change times the worth that's passed down to it.
 pub spec fn follows(found: Contribution, node: Node, worth: Rational) -> Bool {
   found.name == node.name
     and found.is_input == (node.kind is :input)
@@ -223,6 +178,6 @@ pub spec fn follows(found: Contribution, node: Node, worth: Rational) -> Bool {
     and found.amount.value() == worth.times(node.movement.exact_change())
     and found.children.size == node.children.size
     and every at, child in found.children {
-      follows(child, node.children[at], worth.times(node.multipliers[at].value()))
+      follows(child, node.children[at], worths.of_child(node, at, worth))
     }
 }

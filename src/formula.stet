@@ -6,7 +6,7 @@ import ./effects { Effect, Figures, Pair, Shift }
 import ./fraction { Fraction }
 import ./labels { Kind, Label, Rowless }
 import ./mix { Breakdown, SegmentMovement }
-import ./products
+import ./worths { Multipliers }
 import ./rational { Rational, product_of, sum_of, whole }
 import ./shares { Change, Operation }
 import ./subjects { Subject }
@@ -57,21 +57,22 @@ pub Problem is Shown {
   }
 }
 
-// A formula that has been worked out. An input or a constant has no children and no multipliers.
+// A formula that has been worked out. An input or a constant has no children.
 pub type Node {
   pub readonly name: Text,
   pub readonly kind: Kind,
   pub readonly movement: Movement,
-  // Nothing in it moved, so its multiplier doesn't matter.
+  // Nothing in it moved, so worths.stet can skip it.
   pub readonly is_fixed: Bool,
-  pub readonly multipliers: List<Fraction>,
+  // What each unit of change in a child adds to this node. They're true even for a fixed child.
+  pub readonly multipliers: Multipliers,
   pub readonly children: List<Node>,
   pub readonly rowless: Rowless = Rowless {},
 }
   claim if @kind is :input {
-    @children.is_empty()
+    @children.is_empty() and @multipliers is :listed(_)
   } else {
-    splits.adds_up(@movement, @multipliers, @children.map(child => child.movement))
+    @multipliers.fit(@movement, @children.map(child => child.movement))
   }
 
   claim if @is_fixed {
@@ -118,7 +119,7 @@ fn combine(name: Str, operation: Operation, take children: List<Node>) -> Node f
 
   split = match operation {
     :sum => splits.of_sum(movements(children))
-    :product => split_product(children)
+    :product => return product(name, children)
     :difference => splits.of_difference(children[0].movement, children[1].movement)
     :ratio => splits.of_ratio(children[0].movement, children[1].movement) else {
       side: Side = if children[1].movement.before.is_zero() { :before } else { :after }
@@ -203,12 +204,17 @@ fn look_up(name: Str, values: Values, side: Side) -> Fraction fails Problem {
 fn input(name: Str, take before: Fraction, take after: Fraction) -> Node {
   movement = Movement { before, after }
   is_fixed = not movement.has_moved()
-  Node { name, kind: :input, movement, is_fixed, multipliers: [], children: [] }
+  Node { name, kind: :input, movement, is_fixed, multipliers: :listed([]), children: [] }
 }
 
 fn constant(name: Str, value: Fraction) -> Node {
   proof rational.zero_and_one(value.value())
   branch(name, Split { movement: Movement { before: value, after: value }, multipliers: [] }, [])
+}
+
+fn product(name: Str, take factors: List<Node>) -> Node {
+  (movement, multipliers) = worths.split_product(movements(factors))
+  parent_of(factors, name, movement, multipliers)
 }
 
 fn branch(name: Str, take split: Split, take children: List<Node>) -> Node {
@@ -218,47 +224,41 @@ fn branch(name: Str, take split: Split, take children: List<Node>) -> Node {
     children.map(child => child.movement),
   )
 
-  is_fixed = not split.movement.has_moved() and children.all(child => child.is_fixed)
-  Node {
-    name,
-    kind: :other,
-    movement: split.movement,
-    is_fixed,
-    multipliers: split.multipliers,
-    children,
-  }
+  parent_of(children, name, split.movement, :listed(split.multipliers))
 }
 
-fn split_product(factors: [Node]) -> Split {
-  spec operands = factors.map(factor => factor.movement)
-  claim result.movement.goes(
-    product_of(splits.befores(operands)),
-    product_of(splits.afters(operands)),
-  )
-  claim splits.adds_up(result.movement, result.multipliers, operands)
-  claim every at, multiplier in result.multipliers {
-    factors[at].is_fixed
-      or multiplier.value() == shares.multiplier(:product, splits.changes(operands), at)
-  }
+fn parent_of(
+  take children: List<Node>,
+  name: Str,
+  take movement: Movement,
+  take multipliers: Multipliers,
+) -> Node {
+  proved require multipliers.fit(movement, children.map(child => child.movement))
 
-  products.split(movements(factors), factors.map(factor => factor.is_fixed))
+  is_fixed = not movement.has_moved() and children.all(child => child.is_fixed)
+  Node { name, kind: :other, movement, is_fixed, multipliers, children }
 }
 
-fn movements(nodes: [Node]) -> List<Movement> { nodes.map(node => node.movement) }
+pub fn movements(nodes: [Node]) -> List<Movement> { nodes.map(node => node.movement) }
+
+pub spec fn Node.operands(self) -> [Movement] { @children.map(child => child.movement) }
+
+pub spec fn Node.multiplier(self, at: Int) -> Rational {
+  require 0 <= at < @children.size
+
+  @multipliers.of_child(@operands(), at)
+}
 
 // Whether the tree has the subject's shape and names, and each node has its own two values and the
-// multipliers of its children that aren't fixed.
+// multipliers of its children.
 pub spec fn Node.is_for(self, subject: Subject, before: Values, after: Values) -> Bool {
   inner = subject.children(before, after)
   @name == subject.name()
     and @kind == subject.kind()
     and subject.has_rowless(@rowless, before, after)
     and @movement.exact() == subject.change(before, after)
-    and @multipliers.size == inner.size
     and @children.size == inner.size
-    and every at, multiplier in @multipliers {
-      @children[at].is_fixed or multiplier.value() == subject.multiplier(at, before, after)
-    }
+    and (every at in 0..inner.size { @multiplier(at) == subject.multiplier(at, before, after) })
     and every at, child in @children { child.is_for(inner[at], before, after) }
 }
 

@@ -179,7 +179,7 @@ fn effect_node(
 
 fn row(name: Str, take child: Node) -> Node {
   claim result.name == name and result.kind is :other and result.rowless.labels is none
-  claim is_in_full(result.multipliers, 1)
+  claim result.multipliers is :listed(own) and is_in_full(own, 1)
   claim result.movement == (old child).movement and identical(result.children, [old child])
 
   proof rational.zero_and_one(child.movement.exact_change())
@@ -264,7 +264,7 @@ spec fn Node.lists(self, name: Str, rows: [Rows]) -> Bool {
   @name == name
     and @kind is :other
     and @movement.exact() == effects.averages(shifts_in(rows))
-    and is_in_full(@multipliers, 4)
+    and (@multipliers is :listed(own) and is_in_full(own, 4))
     and @children.size == 4
     and @children[0].is_effect(:mix, rows)
     and @children[1].is_effect(:rate, rows)
@@ -273,7 +273,8 @@ spec fn Node.lists(self, name: Str, rows: [Rows]) -> Bool {
 }
 
 spec fn Node.is_effect(self, effect: Effect, rows: [Rows]) -> Bool {
-  (shifts, split) = (shifts_in(rows), Split { movement: @movement, multipliers: @multipliers })
+  :listed(multipliers) = @multipliers else return false
+  (shifts, split) = (shifts_in(rows), Split { movement: @movement, multipliers })
   @name == effect.name
     and @kind is :effect
     and @rowless.labels is none

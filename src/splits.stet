@@ -77,6 +77,7 @@ pub fn of_difference(left: Movement, right: Movement) -> Split {
   }
 }
 
+// Takes every factor through all the orders. worths.stet sets aside those that didn't move first.
 pub fn of_product(factors: [Movement]) -> Split {
   claim result.movement.goes(product_of(befores(factors)), product_of(afters(factors)))
   claim adds_up(result.movement, result.multipliers, factors)

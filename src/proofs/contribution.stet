@@ -1,6 +1,7 @@
 part of contribution
 
-// `used` is the worth that was passed down, which may differ from the true one if nothing moved.
+// `used` is the worth that was passed down, which may differ from the true one if the node is
+// fixed.
 pub proof fn follows_formula(
   found: Contribution,
   node: Node,
@@ -35,7 +36,7 @@ pub proof fn follows_formula(
       before,
       after,
       worth.times(subject.multiplier(at, before, after)),
-      used.times(node.multipliers[at].value()),
+      worths.of_child(node, at, used),
     )
   }
 }

@@ -8,12 +8,11 @@ proof fn operation_is_for(node: Node, formula: Formula, before: Values, after: V
     node.kind == labels.kind_of(formula),
     node.rowless.labels is none
   require node.movement.goes(result_of(formula, before), result_of(formula, after))
-  require node.children.size == operands.size, node.multipliers.size == operands.size
+  require node.children.size == operands.size
   require every at, child in node.children { child.is_for(:formula(operands[at]), before, after) }
-  require every at, multiplier in node.multipliers {
-    node.children[at].is_fixed
-      or multiplier.value()
-        == shares.multiplier(operation_of(formula), changes_of(operands, before, after), at)
+  require every at in 0..operands.size {
+    node.multiplier(at)
+      == shares.multiplier(operation_of(formula), changes_of(operands, before, after), at)
   }
 
   claim node.is_for(:formula(formula), before, after)

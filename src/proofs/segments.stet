@@ -139,8 +139,8 @@ proof fn effect_is_for(
   subject: Subject = :effect(effect, segments)
   nodes_are_for_rows(effect, rows, segments, before, after)
   subjects.listed_shifts(effect, segments, before, after)
-  prove every at, multiplier in node.multipliers {
-    multiplier.value() == subject.multiplier(at, before, after)
+  prove every at in 0..node.children.size {
+    node.multiplier(at) == subject.multiplier(at, before, after)
   }
 }
 

@@ -1,4 +1,4 @@
-part of products
+part of worths
 
 spec fn moved_of(factors: [Movement]) -> [Movement] { factors.filter(factor => factor.has_moved()) }
 
@@ -23,6 +23,19 @@ spec fn are_scaled(
       alone.get(moved_of(factors[..at]).size) is some(own)
         and found[at].value() == scale.times(own.value())
     }
+  }
+}
+
+// Whether these are the worths of a product's first few factors.
+spec fn are_worths(found: [Fraction], nodes: [Node], worth: Rational) -> Bool {
+  factors = changes(nodes.map(node => node.movement))
+  found.size <= nodes.size and every at, own in found {
+    own.value()
+      == if nodes[at].is_fixed {
+        whole(0)
+      } else {
+        worth.times(shares.multiplier(:product, factors, at))
+      }
   }
 }
 
@@ -64,18 +77,23 @@ proof fn multiplier_is_average(factors: [Movement], at: Int) {
   claim shares.multiplier(:product, changes(factors), at) == exact_average(factors.without(at))
 }
 
-proof fn multiplier_of_moved(factors: [Movement], at: Int) {
+proof fn worth_of_moved(factors: [Movement], at: Int, worth: Rational) {
   require 0 <= at < factors.size, factors[at].has_moved()
 
   spec moved = moved_of(factors)
   spec turn = moved_of(factors[..at]).size
   claim turn < moved.size
-  claim shares.multiplier(:product, changes(factors), at)
-    == steady_of(factors).times(shares.multiplier(:product, changes(moved), turn))
+  claim worth.times(shares.multiplier(:product, changes(factors), at))
+    == worth.times(steady_of(factors)).times(shares.multiplier(:product, changes(moved), turn))
 
   without_moved(factors, at)
   multiplier_is_average(factors, at)
   steady_factors_scale(factors.without(at), [])
+  rational.times_is_associative(
+    worth,
+    steady_of(factors),
+    shares.multiplier(:product, changes(moved), turn),
+  )
 }
 
 proof fn without_moved(factors: [Movement], at: Int) {
@@ -91,16 +109,22 @@ proof fn without_moved(factors: [Movement], at: Int) {
   if at < rest.size { without_moved(rest, at) }
 }
 
-proof fn multiplier_of_steady(factors: [Movement], at: Int, inverse: Rational) {
+proof fn worth_of_steady(factors: [Movement], at: Int, inverse: Rational, worth: Rational) {
   require 0 <= at < factors.size, not factors[at].has_moved()
   require inverse.times(factors[at].before.value()) == whole(1)
-  claim shares.multiplier(:product, changes(factors), at) == inverse.times(exact_average(factors))
+  claim worth.times(shares.multiplier(:product, changes(factors), at))
+    == inverse.times(worth.times(exact_average(factors)))
+  claim worth.times(exact_average(factors))
+    == worth.times(steady_of(factors)).times(exact_average(moved_of(factors)))
 
   others = exact_average(factors.without(at))
   multiplier_is_average(factors, at)
   steady_factor_scales(factors, at)
   rational.times_is_associative(inverse, factors[at].before.value(), others)
   rational.zero_and_one(others)
+  rational.swap_factors(worth, inverse, exact_average(factors))
+  steady_factors_scale(factors, [])
+  rational.times_is_associative(worth, steady_of(factors), exact_average(moved_of(factors)))
 }
 
 proof fn zero_makes_zero(factors: [Movement]) {
@@ -170,5 +194,32 @@ proof fn shares_are_scaled(
       rational.zero_and_one(found[rest.size].value())
       rational.zero_and_one(splits.total_share(found, rest))
     }
+  }
+}
+
+proof fn listed_shares_are_scaled(
+  found: [Fraction],
+  operands: [Movement],
+  multipliers: [Fraction],
+  worth: Rational,
+) {
+  require operands.size <= found.size, operands.size <= multipliers.size
+  require every at, operand in operands {
+    not operand.has_moved() or found[at].value() == worth.times(multipliers[at].value())
+  }
+
+  decreases operands.size
+  claim total_share(found, operands) == worth.times(total_share(multipliers, operands))
+
+  rational.zero_and_one(worth)
+  if operands.last() is some(last) {
+    rest = operands[..operands.size - 1]
+    own = multipliers[rest.size].value()
+    listed_shares_are_scaled(found, rest, multipliers, worth)
+    rational.times_is_associative(worth, own, last.exact_change())
+    rational.distributive(worth, total_share(multipliers, rest), own.times(last.exact_change()))
+    rational.zero_and_one(last.before.value())
+    rational.zero_and_one(found[rest.size].value())
+    rational.zero_and_one(worth.times(own))
   }
 }
