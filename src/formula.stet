@@ -1,4 +1,16 @@
 // Formulas, and working one out for two sets of values.
+//
+// Depth. Each pass over a formula recurses, so the depths in README.md rely on small stack frames:
+// at most 1,100 bytes a level, or three times that for a weighted average. A frame has room for the
+// temporaries of all that the compiler inlines into it. The largest are those of `evaluate`,
+// `evaluate_average` and contribution.stet's `pass_down`, which are kept down in two ways:
+// - Node and Contribution stay small. What only a few of them have is boxed, as in `Rowless` and
+//   `Multipliers`.
+// - Long arithmetic stays in functions that don't recurse, such as `combine`, `mix.break_down` and
+//   `worths.of_factors`. The compiler doesn't inline those, but nothing here can forbid it.
+//
+// Only an optimized build shows whether the depths still fit, so run test/largest.sh after a
+// change.
 
 part segments, proofs/formula, proofs/segments
 
@@ -113,7 +125,6 @@ pub fn evaluate(formula: Formula, before: Values, after: Values) -> Node fails P
   }
 }
 
-// This is apart from `evaluate` so that each level of a deep formula doesn't need the stack for it.
 fn combine(name: Str, operation: Operation, take children: List<Node>) -> Node fails Problem {
   proved require operation is :sum | :product or children.size == 2
 

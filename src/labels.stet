@@ -8,8 +8,8 @@ pub type Kind = input | other | effect
 
 pub data Label { name: Text, kind: Kind }
 
-// The labels in a weighted average's parts that get no row. Every node has this field, so it's
-// boxed: the larger a node is, the fewer levels fit on the stack.
+// The labels in a weighted average's parts that get no row. For why they're boxed, see the note on
+// depth in formula.stet.
 pub data Rowless { labels: Box<Set<Label>>? = none }
 
 pub fn Rowless.has(self, label: Label) -> Bool { @labels is some(all) and all.value.has(label) }
