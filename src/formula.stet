@@ -9,8 +9,7 @@
 // - Long arithmetic stays in functions that don't recurse, such as `combine`, `mix.break_down` and
 //   `worths.of_factors`. The compiler doesn't inline those, but nothing here can forbid it.
 //
-// Only an optimized build shows whether the depths still fit, so run test/largest.sh after a
-// change.
+// Only an optimized build shows whether the depths still fit, so run test/sizes.sh after a change.
 
 part segments, proofs/formula, proofs/segments
 

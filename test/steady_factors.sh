@@ -1,3 +1,3 @@
 #!/bin/sh
 # Times products whose factors mostly didn't move.
-exec sh test/largest.sh steady
+exec sh largest/run.sh steady_factors

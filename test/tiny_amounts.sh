@@ -1,3 +1,3 @@
 #!/bin/sh
 # Times the rounding of amounts that are far below the last digit.
-exec sh test/largest.sh tiny
+exec sh largest/run.sh tiny_amounts
