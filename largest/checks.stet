@@ -11,13 +11,30 @@ pub fn explain_within(
   after: Values,
   about: Str,
 ) -> (Contribution, Rounded) {
-  tasks.isolated(limits: tasks.Limits { cpu: :total(limit) }, () => {
+  run_within(limit, about, () => {
     exact = explain(formula, before, after)
     shown = exact.round(2)
     (exact, shown)
-  }) catch tasks.StopReport(_) {
+  })
+}
+
+// Fails if the work takes more than `limit`. Only its CPU time counts, so a busy machine passes.
+pub fn run_within<R: Copy + Owned, E: Copy>(
+  limit: Duration,
+  about: Str,
+  work: concurrent fn() -> R fails E,
+) -> R {
+  tasks.isolated(limits: tasks.Limits { cpu: :total(limit) }, work) catch tasks.StopReport(_) {
     fail WrongAnswer { about: "the time for {about}" }
   }
+}
+
+// Also returns how long the work took. A limit that's a multiple of that suits a machine of any
+// speed.
+pub fn timed<R: Owned, E>(work: fn() -> R fails E) -> (R, Duration) {
+  start = Clock.monotonic()
+  found = work()
+  (found, Clock.monotonic() - start)
 }
 
 pub fn number(text: Str) -> Fraction { Fraction.parse(text) else panic("not a number") }

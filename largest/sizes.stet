@@ -1,11 +1,8 @@
 // The widest and deepest formulas, and those with long fractions.
 
 import random
-import tasks
-import why_moved {
-  Contribution, Formula, Fraction, Rounded, Segment, Values, explain, parse_values,
-}
-import ./checks { WrongAnswer, check, explain_within, number }
+import why_moved { Contribution, Formula, Fraction, Segment, Values, explain, parse_values }
+import ./checks { check, explain_within, number, run_within, timed }
 
 pub fn check_all() {
   check_wide_sum()
@@ -94,32 +91,18 @@ fn check_long_fractions(largest_step: Size) {
   check_rounding_time(:product("scaled", [rates, total]), before, after, "rounding a product")
 }
 
-// Rounding should take about as long as explaining, on a machine of any speed. Only its CPU time
-// is limited, so a busy machine doesn't fail this.
+// Rounding should take about as long as explaining.
 fn check_rounding_time(formula: Formula, before: Values, after: Values, about: Str) {
-  start = Clock.monotonic()
-  exact = explain(formula, before, after)
-  limits = tasks.Limits { cpu: :total((Clock.monotonic() - start) * 8) }
-  _ = tasks.isolated(limits: limits, () => exact.round(2).amount_text()) catch tasks.StopReport(_) {
-    fail WrongAnswer { about }
-  }
-
+  (exact, explaining) = timed(() => explain(formula, before, after))
+  _ = run_within(explaining * 8, about, () => exact.round(2).amount_text())
   check_short_table_time(exact, [5, 2500], "{about} as a short table")
 }
 
 // A short table should take about as long as the full one, whether it keeps few rows or many.
 fn check_short_table_time(exact: Contribution, keeps: [Size], about: Str) {
-  start = Clock.monotonic()
-  full = exact.round(2)
-  limits = tasks.Limits { cpu: :total((Clock.monotonic() - start) * 4 + 200ms) }
+  (full, rounding) = timed(() => exact.round(2))
   for keep in keeps {
-    short = tasks.isolated(
-      limits: limits,
-      () => exact.short_table(2, keep),
-    ) catch tasks.StopReport(_) {
-      fail WrongAnswer { about }
-    }
-
+    short = run_within(rounding * 4 + 200ms, about, () => exact.short_table(2, keep))
     check(short.units == full.units, about)
   }
 }

@@ -1,11 +1,8 @@
 // The time for products whose factors mostly didn't move.
 
 import random
-import tasks
-import why_moved {
-  Contribution, Formula, Fraction, Rounded, Segment, Values, explain, parse_values,
-}
-import ./checks { WrongAnswer, check, explain_within, number }
+import why_moved { Formula, Fraction, Rounded, Segment, parse_values }
+import ./checks { check, explain_within, number }
 
 pub fn check_all() {
   check_fixed_interest()
@@ -26,7 +23,7 @@ fn check_fixed_interest() {
   check(figures_under(doubled.children[3651]) == "1584.54 -1584.54", "changes that cancel")
 }
 
-// The kinds of factor that don't move. In the last two, changes cancel.
+// The kinds of steady factor. The first four are fixed, and in the last two, changes cancel.
 type Steady = constant | input | ratio | average | canceling | zero
 
 // Ten years of unlike daily factors, wherever their product stands. The limit on CPU time is
@@ -64,8 +61,8 @@ fn check_steady_factors(kind: Steady) {
     formulas.push(running)
   }
 
-  for at, formula in formulas {
-    _ = explain_within(20s, formula, before, after, "{kind.name} factors in formula {at}")
+  for formula in formulas {
+    _ = explain_within(20s, formula, before, after, "{kind.name} factors in \"{name_of(formula)}\"")
   }
 }
 
@@ -78,6 +75,13 @@ fn steady_factor(kind: Steady, input: Formula, growth: Fraction) -> Formula {
     :average => :weighted_average("day", [Segment { name: "all", weight: input, rate: input }])
     :canceling => :difference("day", :sum("in", [input, x]), x)
     :zero => :difference("day", x, x)
+  }
+}
+
+fn name_of(formula: Formula) -> Text {
+  match formula {
+    :input(name) | :constant(name, _) | :sum(name, _) | :product(name, _) => name
+    :difference(name, _, _) | :ratio(name, _, _) | :weighted_average(name, _) => name
   }
 }
 

@@ -1,11 +1,8 @@
 // The time to round amounts that are far below the last digit.
 
 import random
-import tasks
-import why_moved {
-  Contribution, Formula, Fraction, Rounded, Segment, Values, explain, parse_values,
-}
-import ./checks { WrongAnswer, check, explain_within, number }
+import why_moved { Contribution, Formula, Fraction, Rounded, Segment, Values, explain }
+import ./checks { number, run_within, timed }
 
 pub fn check_all() {
   check_float_shares()
@@ -78,12 +75,8 @@ fn explain_scattered(least: Size, most: Size) -> Contribution {
 // Each table of `tiny` may take three times as long as that of `ordinary`.
 fn check_as_quick(tiny: Contribution, ordinary: Contribution, keep: Size, about: Str) {
   for rows in [none, some(keep)] {
-    start = Clock.monotonic()
-    _ = table_of(ordinary, rows)
-    limits = tasks.Limits { cpu: :total((Clock.monotonic() - start) * 3) }
-    _ = tasks.isolated(limits: limits, () => table_of(tiny, rows)) catch tasks.StopReport(_) {
-      fail WrongAnswer { about: "the time to round {about}" }
-    }
+    (_, usual) = timed(() => table_of(ordinary, rows))
+    _ = run_within(usual * 3, "rounding {about}", () => table_of(tiny, rows))
   }
 }
 
