@@ -7,8 +7,8 @@ import ./fraction { Fraction }
 import ./labels { Kind, Label, Rowless }
 import ./rational { Rational, sum_of, whole }
 import ./rounded { Rounded }
-import ./subjects { Subject }
 import ./splits
+import ./subjects { Subject }
 import ./worths
 
 // What one node of a formula added to the change in the whole formula's result. The tree has the

@@ -17,11 +17,11 @@ import ./effects { Effect, Figures, Pair, Shift }
 import ./fraction { Fraction }
 import ./labels { Kind, Label, Rowless }
 import ./mix { Breakdown, SegmentMovement }
-import ./worths { Multipliers }
 import ./rational { Rational, product_of, sum_of, whole }
 import ./shares { Change, Operation }
-import ./subjects { Subject }
 import ./splits { Movement, Split }
+import ./subjects { Subject }
+import ./worths { Multipliers }
 
 // Every node starts with a name, which labels its contribution. An input's name is also its key in
 // the values.

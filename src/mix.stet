@@ -3,7 +3,7 @@
 import ./effects { Effect, Figures, Pair, Shift }
 import ./formula { Side }
 import ./fraction { Fraction }
-import ./rational { sum_of, whole }
+import ./rational { whole }
 import ./splits { Movement, Split }
 
 // The values of one segment. Where its weight is zero, any rate will do.

@@ -8,8 +8,8 @@ import ./apportion { apportion, are_near }
 import ./contribution { Contribution }
 import ./fraction { Fraction }
 import ./movers { Choice }
-import ./rational { Rational, sum_of, whole }
 import ./other_total { round_left_out, sum_of_parts }
+import ./rational { Rational, sum_of, whole }
 
 // A contribution with a fixed number of decimal places. The tree has the exact one's shape, unless
 // it's a short table.

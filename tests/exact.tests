@@ -1,12 +1,10 @@
 // The rules about exact shares, tried on whole formulas as a user would call them.
 
 import random
-import why_moved {
-  Contribution, Formula, Fraction, Problem, Segment, Values, explain, parse_values,
-}
+import why_moved { Contribution, Formula, Fraction, Problem, Segment, explain, parse_values }
 import /src/mix_model { Numbers }
 import /src/model
-import /src/samples { number, over }
+import /src/samples { over }
 import ./cases { Case, random_case }
 import ./plain { joined, name_of, operands_of, operation_of, rebuilt, value_of }
 
