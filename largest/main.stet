@@ -1,5 +1,5 @@
-// Checks the largest formulas that README.md names. Each script in test/ runs one group of checks,
-// through run.sh.
+// Checks very large formulas, including the depths that README.md promises. Each script in test/
+// runs one group of checks, through run.sh.
 
 import ./sizes
 import ./steady_factors

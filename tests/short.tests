@@ -83,7 +83,7 @@ test "a row that's called other is treated like any row" {
   expect outline(exact.short_table(0, 1)) == "total 10 [other (2) 7, other (2) 3]"
 }
 
-// README.md's revenue from four plans. The demo's test has all of its short table.
+// The revenue of demo/prices, whose test has all of its short table.
 fn revenue() -> Contribution {
   plans = ["basic", "plus", "legacy", "pro"]
   volume: Formula = :sum("volume", plans.map(plan => Formula.input("{plan} weight")))

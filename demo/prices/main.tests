@@ -1,6 +1,6 @@
 import system { FakeLog, FakeStdout }
 
-test "the demo splits revenue as README.md shows" {
+test "the demo splits revenue, in full and as a short table" {
   var stdout = FakeStdout.new()
   code = with Console = edit stdout, Log = FakeLog.new() { main() }
   expect code == 0
