@@ -98,6 +98,8 @@ fn of_factors(nodes: [Node], factored: Factored, worth: Fraction) -> List<Fracti
   var found = List<Fraction>(), turn = 0, average: Fraction? = none
   for at, node in nodes {
     invariant found.size == at and turn == moved_of(factors[..at]).size
+
+    // Each factor so far has the worth that trying every order would give, unless it's fixed.
     invariant are_worths(found, nodes, worth.value())
     invariant are_scaled(found, factors[..at], factored.alone, scale.value())
     invariant if average is some(known) {

@@ -64,8 +64,9 @@ proof fn effect_is_its_total(
   claim has_row(found, label) and total_of(found, label) == found.children[at].amount.value()
 
   inner = Subject.formula(average).children(before, after)
-  keeps_labels(found, :formula(average), before, after, Label { ..label, kind: :input })
 
+  // No input and no other node has the name, so it means the effect.
+  keeps_labels(found, :formula(average), before, after, Label { ..label, kind: :input })
   keeps_labels(found, :formula(average), before, after, Label { ..label, kind: :other })
 
   prove every i, child in found.children {

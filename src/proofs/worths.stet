@@ -124,7 +124,6 @@ proof fn worth_of_steady(factors: [Movement], at: Int, inverse: Rational, worth:
   rational.zero_and_one(others)
   rational.swap_factors(worth, inverse, exact_average(factors))
   steady_factors_scale(factors, [])
-  rational.times_is_associative(worth, steady_of(factors), exact_average(moved_of(factors)))
 }
 
 proof fn zero_makes_zero(factors: [Movement]) {
